@@ -1,0 +1,3 @@
+# manga
+
+A library for C++ drawing programs that lays out the pages of a manga. SPEC.md says what it's for.
