@@ -1,0 +1,175 @@
+// Convex shapes with exact corners. x runs to the right, and y runs down the page.
+//
+// Nothing here is rounded, so no number of edits can make a shape drift.
+
+part geometry_lemmas
+
+// This keeps the exact arithmetic within 128 bits.
+pub const max_coordinate = 1_000_000
+
+pub type Coordinate = Int where -max_coordinate <= it <= max_coordinate
+pub type Length = Int where 1 <= it <= max_coordinate
+pub data Point { x: Coordinate, y: Coordinate }
+
+pub data Rectangle { left: Coordinate, top: Coordinate, right: Coordinate, bottom: Coordinate }
+  where left < right and top < bottom
+
+pub type Coefficient = Int where -4 * max_coordinate <= it <= 4 * max_coordinate
+pub type Offset = Int where -(1 << 50) <= it <= 1 << 50
+
+// The points where a * x + b * y >= c. Its line is part of it.
+pub data HalfPlane { a: Coefficient, b: Coefficient, c: Offset }
+
+type Numerator = i128 where -(1 << 80) <= it <= 1 << 80
+type Denominator = Int where 1 <= it <= 1 << 50
+
+// The point (x / w, y / w).
+pub data Corner { x: Numerator, y: Numerator, w: Denominator }
+
+pub data Edge { line: HalfPlane, from: Corner, to: Corner }
+
+// A convex polygon that has some area. Its edges run clockwise.
+pub type Shape { pub readonly edges: List<Edge> }
+  claim not @edges.is_empty()
+  claim every edge in @edges { edge.is_on_its_line() }
+
+pub fn Point.corner(self) -> Corner { Corner { x: @x, y: @y, w: 1 } }
+
+// This is positive inside the half-plane, 0 on its line and negative outside.
+pub fn HalfPlane.depth(self, corner: Corner) -> i128 {
+  corner.x * @a + corner.y * @b - i128(corner.w) * @c
+}
+
+pub fn HalfPlane.contains(self, point: Point) -> Bool { @a * point.x + @b * point.y >= @c }
+
+pub fn Edge.is_within(self, bound: HalfPlane) -> Bool {
+  bound.depth(@from) >= 0 and bound.depth(@to) >= 0
+}
+
+spec fn Edge.is_on_its_line(self) -> Bool { @line.depth(@from) == 0 and @line.depth(@to) == 0 }
+
+pub fn Shape.is_within(self, bound: HalfPlane) -> Bool { @edges.all(edge => edge.is_within(bound)) }
+
+// Returns the half-planes of the top, right, bottom and left sides.
+pub fn Rectangle.bounds(self) -> [HalfPlane; 4] {
+  [
+    HalfPlane { a: 0, b: 1, c: @top },
+    HalfPlane { a: -1, b: 0, c: -@right },
+    HalfPlane { a: 0, b: -1, c: -@bottom },
+    HalfPlane { a: 1, b: 0, c: @left },
+  ]
+}
+
+fn Rectangle.shape(self) -> Shape {
+  claim every bound in @bounds() { result.is_within(bound) }
+
+  lines = @bounds()
+  top_left = Point { x: @left, y: @top }.corner()
+  top_right = Point { x: @right, y: @top }.corner()
+  bottom_right = Point { x: @right, y: @bottom }.corner()
+  bottom_left = Point { x: @left, y: @bottom }.corner()
+
+  Shape {
+    edges: [
+      Edge { line: lines[0], from: top_left, to: top_right },
+      Edge { line: lines[1], from: top_right, to: bottom_right },
+      Edge { line: lines[2], from: bottom_right, to: bottom_left },
+      Edge { line: lines[3], from: bottom_left, to: top_left },
+    ],
+  }
+}
+
+// Returns the part of the rectangle that's within all the bounds, or none if that has no area.
+pub fn Rectangle.clipped(self, bounds: [HalfPlane]) -> Shape? {
+  claim if result is some(shape) {
+    every bound in @bounds() { shape.is_within(bound) }
+  }
+
+  claim if result is some(shape) {
+    every bound in bounds { shape.is_within(bound) }
+  }
+
+  var shape = @shape()
+  for at, bound in bounds {
+    invariant every side in @bounds() { shape.is_within(side) }
+    invariant every done in bounds[..at] { shape.is_within(done) }
+
+    if not shape.is_within(bound) { shape = try shape.clipped(bound) }
+  }
+
+  shape
+}
+
+fn Shape.clipped(self, bound: HalfPlane) -> Shape? {
+  claim if result is some(shape) { shape.is_within(bound) }
+  claim if result is some(shape) {
+    every other: HalfPlane {
+      if @is_within(other) { shape.is_within(other) }
+    }
+  }
+
+  kept = @edges.filter_map(edge => edge.clipped(bound))
+  if kept.is_empty() { return none }
+  prove every edge in kept { edge.is_on_its_line() and edge.is_within(bound) }
+  prove every other: HalfPlane {
+    if @is_within(other) {
+      every edge in kept { edge.is_within(other) }
+    }
+  }
+
+  var edges = List<Edge>()
+  for at, edge in kept {
+    invariant edges.size >= at
+    invariant every done in edges { done.is_on_its_line() and done.is_within(bound) }
+    invariant every other: HalfPlane {
+      if @is_within(other) {
+        every done in edges { done.is_within(other) }
+      }
+    }
+
+    edges.push(edge)
+
+    // Where the outline left the half-plane and came back, a new edge closes the gap.
+    next = kept[(at + 1) % kept.size]
+    if edge.to != next.from and bound.depth(edge.to) == 0 and bound.depth(next.from) == 0 {
+      edges.push(Edge { line: bound, from: edge.to, to: next.from })
+    }
+  }
+
+  Shape { edges }
+}
+
+fn Edge.clipped(self, bound: HalfPlane) -> Edge? {
+  proved require @is_on_its_line()
+  claim if result is some(edge) { edge.is_on_its_line() and edge.is_within(bound) }
+  claim if result is some(edge) {
+    every other: HalfPlane {
+      if @is_within(other) { edge.is_within(other) }
+    }
+  }
+
+  (start, end) = (bound.depth(@from), bound.depth(@to))
+  if start <= 0 and end <= 0 { return none }
+  if start >= 0 and end >= 0 { return self }
+
+  corner = crossing(@line, bound)
+  prove every other: HalfPlane {
+    if @is_within(other) { other.depth(corner) >= 0 }
+  } by {
+    crossing_is_between_the_ends(self, bound, corner, other)
+  }
+
+  if start < 0 { Edge { ..self, from: corner } } else { Edge { ..self, to: corner } }
+}
+
+fn crossing(first: HalfPlane, second: HalfPlane) -> Corner {
+  claim first.depth(result) == 0 and second.depth(result) == 0
+  claim determinant(first, second) != 0
+
+  x = i128(first.c) * second.b - i128(second.c) * first.b
+  y = i128(second.c) * first.a - i128(first.c) * second.a
+  w = first.a * second.b - second.a * first.b
+  if w == 0 { panic("an edge that crosses a line isn't parallel to it") }
+
+  if w > 0 { Corner { x, y, w } } else { Corner { x: -x, y: -y, w: -w } }
+}
