@@ -1,3 +1,127 @@
 // Lays out the pages of a manga: panels, gutters, speech balloons and reading order.
+//
+// Positions are whole numbers in a unit of the caller's choice, such as pixels. They're measured
+// from a page's top left corner, with x to the right and y down.
 
 pub module
+
+// A panic would cost the drawing program its book.
+must only panic explicitly
+
+import ./layout/geometry { Coordinate, Length, Rectangle, Shape }
+import ./layout/ids
+import ./layout/page { Page }
+import ./layout/refusal
+import ./layout/sheet { PanelSize, Sheet }
+
+pub type PageId = ids.PageId
+pub type PanelId = ids.PanelId
+pub type Refusal = refusal.Refusal
+
+// No size may be larger than this, and no coordinate further from 0.
+export const max_coordinate = geometry.max_coordinate
+
+// What callers pass in has plain Ints, since a C call with a number outside its type's range is
+// stopped like a panic, and a stray drag of the mouse should only be refused.
+pub data Frame { left: Int, top: Int, right: Int, bottom: Int }
+
+pub type PageSide = left | right
+
+pub data Format {
+  width: Int,
+  height: Int,
+  // The part of each page that its panels fill.
+  frame: Frame,
+  // The width of the gutter between an upper and a lower panel. It's at least 1.
+  row_gutter: Int,
+  // The width of the gutter between a right and a left panel. It's at least 1.
+  column_gutter: Int,
+  // Every panel keeps room for a circle this wide. It's at least 3.
+  smallest_panel: Int,
+  // Where the first page lies in the open book. It's usually on the left.
+  first_page: PageSide,
+}
+
+pub data PagePlace { id: PageId, side: PageSide }
+
+// A corner of an outline. Slanted cuts meet between whole numbers.
+pub data Vertex { x: F64, y: F64 }
+
+// An outline is convex, and runs clockwise.
+pub data PanelLayout { id: PanelId, outline: List<Vertex> }
+
+// A book that's bound on the right, and read from right to left.
+pub type Book { sheet: Sheet, first_page: PageSide, pages: List<Page> = [] }
+
+// Says in English why a call was refused.
+export fn explain(reason: Refusal) -> Text { "{reason}" }
+
+// Starts a book that has no pages.
+export fn Book.new(format: Format) -> Book fails Refusal {
+  Book { sheet: format.sheet() else fail :bad_format, first_page: format.first_page }
+}
+
+// Inserts a page that has one panel, after `position` other pages.
+export fn Book.insert_page(edit self, position: Int) -> PageId fails Refusal {
+  claim fails == not 0 <= position <= old @pages.size
+  claim if fails { identical(self, old self) }
+  claim if succeeds {
+    @pages[position].id == result and @pages.without(position) == old @pages
+  }
+
+  if not 0 <= position <= @pages.size { fail :out_of_range }
+  id = PageId { number: @pages.size + 1 }
+  @pages.insert(position, Page.new(id, @sheet))
+  id
+}
+
+// Lists the pages in reading order.
+export fn Book.list_pages(self) -> List<PagePlace> {
+  List.filled_by(@pages.size, at => PagePlace { id: @pages[at].id, side: @side_at(at) })
+}
+
+// Lists a page's panels in reading order.
+export fn Book.panels(self, page: PageId) -> List<PanelLayout> fails Refusal {
+  @pages[@position(page)].panels.map(panel => {
+    PanelLayout { id: panel.id, outline: outline(panel.shape) }
+  })
+}
+
+fn Book.position(self, id: PageId) -> Size fails Refusal {
+  claim if succeeds { result < @pages.size and @pages[result].id == id }
+
+  @pages.find_where(page => page.id == id) else fail :unknown_page
+}
+
+fn Book.side_at(self, position: Size) -> PageSide {
+  if (position % 2 == 0) == (@first_page == :left) { :left } else { :right }
+}
+
+fn Format.sheet(self) -> Sheet? {
+  (width, height) = (try Length.of(@width), try Length.of(@height))
+  smallest_panel = try PanelSize.of(@smallest_panel)
+  Frame { left, top, right, bottom } = @frame
+  if not (0 <= left < right <= width and 0 <= top < bottom <= height) { return none }
+  if min(right - left, bottom - top) < smallest_panel { return none }
+
+  Sheet {
+    width,
+    frame: Rectangle { left, top, right, bottom },
+    row_gutter: try Length.of(@row_gutter),
+    column_gutter: try Length.of(@column_gutter),
+    smallest_panel,
+  }
+}
+
+fn outline(shape: Shape) -> List<Vertex> {
+  shape.edges.map(edge => {
+    corner = edge.from
+    Vertex { x: quotient(corner.x, corner.w), y: quotient(corner.y, corner.w) }
+  })
+}
+
+// Divides in two steps, so that a corner on a whole number comes out exactly.
+fn quotient(numerator: i128, denominator: geometry.Denominator) -> F64 {
+  whole = Int.of(numerator / denominator) else panic("a shape lies within its frame")
+  F64(whole) + F64(Int(numerator % denominator)) / F64(denominator)
+}

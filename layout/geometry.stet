@@ -21,7 +21,7 @@ pub type Offset = Int where -(1 << 50) <= it <= 1 << 50
 pub data HalfPlane { a: Coefficient, b: Coefficient, c: Offset }
 
 type Numerator = i128 where -(1 << 80) <= it <= 1 << 80
-type Denominator = Int where 1 <= it <= 1 << 50
+pub type Denominator = Int where 1 <= it <= 1 << 50
 
 // The point (x / w, y / w).
 pub data Corner { x: Numerator, y: Numerator, w: Denominator }

@@ -1,0 +1,30 @@
+import manga { Book, Format, Frame, PanelId, Vertex }
+
+pub const format = Format {
+  width: 1000,
+  height: 1400,
+  frame: Frame { left: 100, top: 100, right: 900, bottom: 1300 },
+  row_gutter: 20,
+  column_gutter: 10,
+  smallest_panel: 50,
+  first_page: :left,
+}
+
+// Returns a book of one page, and that page's only panel.
+pub fn new_book() -> (Book, PanelId) {
+  var book = Book.new(format)
+  page = book.insert_page(0)
+  panel = book.panels(page)[0].id
+  (book, panel)
+}
+
+// Writes the corners to the nearest unit, starting from the topmost and then leftmost.
+pub fn describe(outline: [Vertex]) -> Text {
+  start = outline.find_min_by(vertex => (vertex.y, vertex.x)) else return ""
+  (outline[start..] + outline[..start]).map(v => "{v.x.round()},{v.y.round()}").join(" ")
+}
+
+// Describes the panels of the page that `panel` is on, in reading order.
+pub fn outlines(book: Book, panel: PanelId) -> List<Text> {
+  book.panels(panel.page).map(each_panel => describe(each_panel.outline))
+}
