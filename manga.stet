@@ -16,6 +16,8 @@ import ./layout/sheet { PanelSize, Sheet }
 
 pub type PageId = ids.PageId
 pub type PanelId = ids.PanelId
+pub type CutId = ids.CutId
+pub type Split = page.Split
 pub type Refusal = refusal.Refusal
 
 // No size may be larger than this, and no coordinate further from 0.
@@ -23,6 +25,7 @@ export const max_coordinate = geometry.max_coordinate
 
 // What callers pass in has plain Ints, since a C call with a number outside its type's range is
 // stopped like a panic, and a stray drag of the mouse should only be refused.
+pub data Point { x: Int, y: Int }
 pub data Frame { left: Int, top: Int, right: Int, bottom: Int }
 
 pub type PageSide = left | right
@@ -81,10 +84,22 @@ export fn Book.list_pages(self) -> List<PagePlace> {
 }
 
 // Lists a page's panels in reading order.
-export fn Book.panels(self, page: PageId) -> List<PanelLayout> fails Refusal {
-  @pages[@position(page)].panels.map(panel => {
+export fn Book.panels(self, page_id: PageId) -> List<PanelLayout> fails Refusal {
+  @pages[@position(page_id)].panels.map(panel => {
     PanelLayout { id: panel.id, outline: outline(panel.shape) }
   })
+}
+
+// Lists all the book's panels in reading order.
+export fn Book.reading_order(self) -> List<PanelId> {
+  @pages.flat_map(each_page => each_page.panels.map(panel => panel.id))
+}
+
+// Cuts a panel in two along the whole line through two points, which may be anywhere on that line.
+export fn Book.cut(edit self, panel: PanelId, from: Point, to: Point) -> Split fails Refusal {
+  claim if fails { identical(self, old self) }
+
+  @pages[@position(panel.page)].cut(panel, from.checked(), to.checked())
 }
 
 fn Book.position(self, id: PageId) -> Size fails Refusal {
@@ -95,6 +110,13 @@ fn Book.position(self, id: PageId) -> Size fails Refusal {
 
 fn Book.side_at(self, position: Size) -> PageSide {
   if (position % 2 == 0) == (@first_page == :left) { :left } else { :right }
+}
+
+fn Point.checked(self) -> geometry.Point fails Refusal {
+  geometry.Point {
+    x: Coordinate.of(@x) else fail :out_of_range,
+    y: Coordinate.of(@y) else fail :out_of_range,
+  }
 }
 
 fn Format.sheet(self) -> Sheet? {

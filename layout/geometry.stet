@@ -14,11 +14,18 @@ pub data Point { x: Coordinate, y: Coordinate }
 pub data Rectangle { left: Coordinate, top: Coordinate, right: Coordinate, bottom: Coordinate }
   where left < right and top < bottom
 
-pub type Coefficient = Int where -4 * max_coordinate <= it <= 4 * max_coordinate
+// A half-plane's (a, b) is kept at least this long, so that adding 1 to its c moves its line by
+// less than a millionth of a unit.
+pub const normal_scale = 2 * max_coordinate
+
+pub type Coefficient = Int where -2 * normal_scale <= it <= 2 * normal_scale
 pub type Offset = Int where -(1 << 50) <= it <= 1 << 50
 
 // The points where a * x + b * y >= c. Its line is part of it.
 pub data HalfPlane { a: Coefficient, b: Coefficient, c: Offset }
+
+// One side of the frame or of a gutter. The narrower range leaves room to inset it.
+pub type Bound = HalfPlane where -(1 << 45) <= it.c <= 1 << 45
 
 type Numerator = i128 where -(1 << 80) <= it <= 1 << 80
 pub type Denominator = Int where 1 <= it <= 1 << 50
@@ -42,6 +49,29 @@ pub fn HalfPlane.depth(self, corner: Corner) -> i128 {
 
 pub fn HalfPlane.contains(self, point: Point) -> Bool { @a * point.x + @b * point.y >= @c }
 
+// Returns the length of (a, b), rounded up.
+pub fn normal_length(a: Coefficient, b: Coefficient) -> Int {
+  claim 0 <= result <= 4 * normal_scale and result * result >= a * a + b * b
+  claim result == 0 or (result - 1) * (result - 1) < a * a + b * b
+
+  square = a * a + b * b
+  root = square.isqrt()
+  if root * root == square { root } else { root + 1 }
+}
+
+// Returns what to add to the c of a half-plane with this (a, b), to move it by half of `width`.
+pub fn half_of(width: Length, a: Coefficient, b: Coefficient) -> Int {
+  claim 0 <= result <= 1 << 42 and 0 <= 2 * result - width * normal_length(a, b) <= 1
+
+  (width * normal_length(a, b)).ceil_div(2)
+}
+
+// Returns where the centre of a circle can be, if the circle is to stay within the bound. It gives
+// way by 1, since a circle that only just fits would otherwise leave its centre no area.
+pub fn Bound.inset_for_circle(self, diameter: Length) -> HalfPlane {
+  HalfPlane { a: @a, b: @b, c: @c + half_of(diameter, @a, @b) - 1 }
+}
+
 pub fn Edge.is_within(self, bound: HalfPlane) -> Bool {
   bound.depth(@from) >= 0 and bound.depth(@to) >= 0
 }
@@ -51,12 +81,12 @@ spec fn Edge.is_on_its_line(self) -> Bool { @line.depth(@from) == 0 and @line.de
 pub fn Shape.is_within(self, bound: HalfPlane) -> Bool { @edges.all(edge => edge.is_within(bound)) }
 
 // Returns the half-planes of the top, right, bottom and left sides.
-pub fn Rectangle.bounds(self) -> [HalfPlane; 4] {
+pub fn Rectangle.bounds(self) -> [Bound; 4] {
   [
-    HalfPlane { a: 0, b: 1, c: @top },
-    HalfPlane { a: -1, b: 0, c: -@right },
-    HalfPlane { a: 0, b: -1, c: -@bottom },
-    HalfPlane { a: 1, b: 0, c: @left },
+    HalfPlane { a: 0, b: normal_scale, c: @top * normal_scale },
+    HalfPlane { a: -normal_scale, b: 0, c: -@right * normal_scale },
+    HalfPlane { a: 0, b: -normal_scale, c: -@bottom * normal_scale },
+    HalfPlane { a: normal_scale, b: 0, c: @left * normal_scale },
   ]
 }
 

@@ -5,3 +5,4 @@
 pub data PageId { number: Int }
 
 pub data PanelId { page: PageId, number: Int }
+pub data CutId { page: PageId, number: Int }

@@ -1,5 +1,13 @@
+import ./ids { PanelId }
+
 // Why a call was refused. A refused call changes nothing.
-pub type Refusal = bad_format | out_of_range | unknown_page
+pub type Refusal =
+  | bad_format
+  | out_of_range
+  | unknown_page
+  | unknown_panel
+  | no_line
+  | would_squeeze(PanelId)
 
 pub Refusal is Shown {
   fn text(self) -> Text {
@@ -7,6 +15,9 @@ pub Refusal is Shown {
       :bad_format => "the format's measurements are out of range, or don't fit on its page"
       :out_of_range => "a position or a size is out of range"
       :unknown_page => "the book has no such page"
+      :unknown_panel => "the page has no such panel"
+      :no_line => "a cut needs two different points"
+      :would_squeeze(panel) => "that would squeeze panel {panel.number} away"
     }
   }
 }

@@ -1,4 +1,4 @@
-import manga { Book, Format, Frame, PanelId, Vertex }
+import manga { Book, Format, Frame, PanelId, Point, Split, Vertex }
 
 pub const format = Format {
   width: 1000,
@@ -16,6 +16,16 @@ pub fn new_book() -> (Book, PanelId) {
   page = book.insert_page(0)
   panel = book.panels(page)[0].id
   (book, panel)
+}
+
+pub fn at(x: Int, y: Int) -> Point { Point { x, y } }
+
+pub fn cut_row(edit book: Book, panel: PanelId, y: Int) -> Split {
+  book.cut(panel, at(0, y), at(1000, y))
+}
+
+pub fn cut_column(edit book: Book, panel: PanelId, x: Int) -> Split {
+  book.cut(panel, at(x, 0), at(x, 1400))
 }
 
 // Writes the corners to the nearest unit, starting from the topmost and then leftmost.

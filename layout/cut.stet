@@ -1,0 +1,71 @@
+import ./geometry { Bound, Coefficient, Corner, HalfPlane, Length, Point, normal_scale }
+import ./ids { CutId }
+import ./sheet { Sheet }
+
+// A straight line with a gutter along it. (a, b) is at right angles to the line, and points to the
+// side that's read first.
+pub type Cut {
+  pub readonly id: CutId,
+  pub readonly a: Coefficient,
+  pub readonly b: Coefficient,
+  pub readonly through: Point,
+  pub readonly gutter: Length,
+}
+  // The first side is the upper one, or the right one if the cut is steeper than 45 degrees.
+  claim if @a.abs() <= @b.abs() { @b < 0 } else { @a > 0 }
+
+pub type Side = first | second
+
+// Says that a panel lies on one side of a cut, though it may not reach it.
+pub data Border { cut: Cut, side: Side }
+
+// Returns the cut along the line through two points, or none if they're the same point.
+pub fn Cut.new(id: CutId, from: Point, to: Point, sheet: Sheet) -> Cut? {
+  claim (result is none) == (from == to)
+  claim if result is some(cut) {
+    cut.id == id and cut.through == from and cut.a * (to.x - from.x) + cut.b * (to.y - from.y) == 0
+  }
+
+  claim if result is some(cut) {
+    cut.gutter
+      == if (to.y - from.y).abs() <= (to.x - from.x).abs() {
+        sheet.row_gutter
+      } else {
+        sheet.column_gutter
+      }
+  }
+
+  if from == to { return none }
+  (run, rise) = (to.x - from.x, to.y - from.y)
+  is_row = rise.abs() <= run.abs()
+  scale = 2 * (normal_scale / max(run.abs(), rise.abs()))
+  (a, b) = (rise * scale, -run * scale)
+  is_forward = if is_row { b < 0 } else { a > 0 }
+
+  Cut {
+    id,
+    a: if is_forward { a } else { -a },
+    b: if is_forward { b } else { -b },
+    through: from,
+    gutter: if is_row { sheet.row_gutter } else { sheet.column_gutter },
+  }
+}
+
+pub fn Cut.border(self, side: Side) -> Border { Border { cut: self, side } }
+
+// Returns what's left for the panels on this side, once half of the gutter is taken from it.
+pub fn Border.bound(self) -> Bound {
+  (a, b) = if @side == :first { (@cut.a, @cut.b) } else { (-@cut.a, -@cut.b) }
+  margin = geometry.half_of(@cut.gutter, @cut.a, @cut.b)
+  HalfPlane { a, b, c: a * @cut.through.x + b * @cut.through.y + margin }
+}
+
+// The two sides of a cut have no point in common, and are at least its gutter apart.
+pub proof fn sides_are_apart(cut: Cut, corner: Corner) {
+  spec first = cut.border(:first).bound()
+  spec second = cut.border(:second).bound()
+
+  claim first.depth(corner) < 0 or second.depth(corner) < 0
+  claim first.a == -second.a and first.b == -second.b
+  claim first.c + second.c >= cut.gutter * geometry.normal_length(cut.a, cut.b)
+}
