@@ -53,6 +53,9 @@ pub data Vertex { x: F64, y: F64 }
 // An outline is convex, and runs clockwise.
 pub data PanelLayout { id: PanelId, outline: List<Vertex> }
 
+// The blank strip along a cut. Sliding the cut back to `through` undoes any later slide of it.
+pub data Gutter { cut: CutId, through: Point, outline: List<Vertex> }
+
 // A book that's bound on the right, and read from right to left.
 pub type Book { sheet: Sheet, first_page: PageSide, pages: List<Page> = [] }
 
@@ -90,6 +93,17 @@ export fn Book.panels(self, page_id: PageId) -> List<PanelLayout> fails Refusal 
   })
 }
 
+// Lists a page's gutters. The nth is that of the cut that parts the nth panel from the next.
+export fn Book.gutters(self, page_id: PageId) -> List<Gutter> fails Refusal {
+  @pages[@position(page_id)].gutters().map(((cut, shape)) => {
+    Gutter {
+      cut: cut.id,
+      through: Point { x: cut.through.x, y: cut.through.y },
+      outline: outline(shape),
+    }
+  })
+}
+
 // Lists all the book's panels in reading order.
 export fn Book.reading_order(self) -> List<PanelId> {
   @pages.flat_map(each_page => each_page.panels.map(panel => panel.id))
@@ -100,6 +114,14 @@ export fn Book.cut(edit self, panel: PanelId, from: Point, to: Point) -> Split f
   claim if fails { identical(self, old self) }
 
   @pages[@position(panel.page)].cut(panel, from.checked(), to.checked())
+}
+
+// Moves a cut, without turning it, so that it runs through a point. Cuts that end on it grow or
+// shrink to meet it.
+export fn Book.slide(edit self, cut: CutId, through: Point) fails Refusal {
+  claim if fails { identical(self, old self) }
+
+  @pages[@position(cut.page)].slide(cut, through.checked())
 }
 
 fn Book.position(self, id: PageId) -> Size fails Refusal {

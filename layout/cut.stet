@@ -51,6 +51,8 @@ pub fn Cut.new(id: CutId, from: Point, to: Point, sheet: Sheet) -> Cut? {
   }
 }
 
+pub fn Cut.moved_to(self, through: Point) -> Cut { Cut { ..self, through } }
+
 pub fn Cut.border(self, side: Side) -> Border { Border { cut: self, side } }
 
 // Returns what's left for the panels on this side, once half of the gutter is taken from it.
@@ -58,6 +60,14 @@ pub fn Border.bound(self) -> Bound {
   (a, b) = if @side == :first { (@cut.a, @cut.b) } else { (-@cut.a, -@cut.b) }
   margin = geometry.half_of(@cut.gutter, @cut.a, @cut.b)
   HalfPlane { a, b, c: a * @cut.through.x + b * @cut.through.y + margin }
+}
+
+// Returns the two half-planes that the gutter lies within.
+pub fn Cut.gutter_bounds(self) -> List<HalfPlane> {
+  Side.all.map(side => {
+    bound = @border(side).bound()
+    HalfPlane { a: -bound.a, b: -bound.b, c: -bound.c }
+  })
 }
 
 // The two sides of a cut have no point in common, and are at least its gutter apart.

@@ -1,5 +1,5 @@
 import ./cut { Border, Cut }
-import ./geometry { Point }
+import ./geometry { Point, Shape }
 import ./ids { CutId, PageId, PanelId }
 import ./panel { Panel }
 import ./refusal { Refusal }
@@ -89,6 +89,50 @@ pub fn Page.cut(edit self, id: PanelId, from: Point, to: Point) -> Split fails R
   @panels.insert(at + 1, second)
   @next_number += 1
   Split { cut: cut.id, first: id, second: new_id }
+}
+
+// Moves a cut, without turning it, so that it runs through a point.
+pub fn Page.slide(edit self, id: CutId, through: Point) fails Refusal {
+  claim if fails { identical(self, old self) }
+  claim @id == old @id and @sheet == old @sheet and @panels.size == old @panels.size
+  claim every at, panel in @panels { panel.id == (old @panels)[at].id }
+  claim if succeeds {
+    every at, panel in @panels {
+      panel.borders == (old @panels)[at].borders.map(border => slid(border, id, through))
+    }
+  }
+
+  if not @panels.any(panel => panel.is_bounded_by(id)) { fail :unknown_cut }
+
+  var panels = List<Panel>()
+  for panel in @panels {
+    borders = panel.borders.map(border => slid(border, id, through))
+    panels.push(
+      if borders == panel.borders {
+        panel
+      } else {
+        Panel.new(panel.id, borders, @sheet) else fail :would_squeeze(panel.id)
+      }
+    )
+  }
+
+  @panels = panels
+}
+
+fn slid(border: Border, id: CutId, through: Point) -> Border {
+  if border.cut.id == id { border.cut.moved_to(through).border(border.side) } else { border }
+}
+
+// Returns each cut and the shape of its gutter. There's one between each panel and the next.
+pub fn Page.gutters(self) -> List<(Cut, Shape)> {
+  // Only the last panel is on the first side of no cut.
+  @panels.filter_map(panel => {
+    depth = try panel.borders.find_last_where(border => border.side == :first)
+    cut = panel.borders[depth].cut
+    var bounds = cut.gutter_bounds()
+    for border in panel.borders[..depth] { bounds.push(border.bound()) }
+    (cut, @sheet.frame.clipped(bounds) else panic("a gutter lies between two panels"))
+  })
 }
 
 fn Page.position(self, id: PanelId) -> Size fails Refusal {

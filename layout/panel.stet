@@ -1,6 +1,6 @@
 import ./cut { Border }
 import ./geometry { Bound, Corner, Shape }
-import ./ids { PanelId }
+import ./ids { CutId, PanelId }
 import ./sheet { Sheet }
 
 pub type Panel {
@@ -34,6 +34,8 @@ pub fn Panel.new(id: PanelId, take borders: List<Border>, sheet: Sheet) -> Panel
   shape = try sheet.frame.clipped(borders.map(border => border.bound()))
   Panel { id, borders, shape, core: room.edges[0].from }
 }
+
+pub fn Panel.is_bounded_by(self, id: CutId) -> Bool { @borders.any(border => border.cut.id == id) }
 
 fn all_bounds(borders: [Border], sheet: Sheet) -> List<Bound> {
   claim every bound in sheet.frame.bounds() { result.has(bound) }

@@ -6,6 +6,7 @@ pub type Refusal =
   | out_of_range
   | unknown_page
   | unknown_panel
+  | unknown_cut
   | no_line
   | would_squeeze(PanelId)
 
@@ -16,6 +17,7 @@ pub Refusal is Shown {
       :out_of_range => "a position or a size is out of range"
       :unknown_page => "the book has no such page"
       :unknown_panel => "the page has no such panel"
+      :unknown_cut => "the page has no such cut"
       :no_line => "a cut needs two different points"
       :would_squeeze(panel) => "that would squeeze panel {panel.number} away"
     }
