@@ -124,6 +124,16 @@ export fn Book.slide(edit self, cut: CutId, through: Point) fails Refusal {
   @pages[@position(cut.page)].slide(cut, through.checked())
 }
 
+// Joins two panels that are read one after the other, and that have the whole of one cut to
+// themselves. Returns the id of the one that was read first, which the joined panel keeps.
+export fn Book.rejoin(edit self, one: PanelId, other: PanelId) -> PanelId fails Refusal {
+  claim if fails { identical(self, old self) }
+
+  at = @position(one.page)
+  if @position(other.page) != at { fail :not_consecutive }
+  @pages[at].rejoin(one, other)
+}
+
 fn Book.position(self, id: PageId) -> Size fails Refusal {
   claim if succeeds { result < @pages.size and @pages[result].id == id }
 

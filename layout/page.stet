@@ -1,3 +1,5 @@
+part page_lemmas
+
 import ./cut { Border, Cut }
 import ./geometry { Point, Shape }
 import ./ids { CutId, PageId, PanelId }
@@ -14,16 +16,8 @@ pub type Page {
   // Every id on this page has a lower number.
   next_number: Int,
 }
-  // **No overlap, and reading order.** Any two panels are on opposite sides of some cut.
-  claim every j, later in @panels {
-    every earlier in @panels[..j] { are_divided(earlier, later) }
-  }
-  // Whatever is on the first side of a cut is read before whatever is on its second.
-  claim every i, panel in @panels {
-    every j, other in @panels {
-      if crosses_forward(panel, other) { i < j }
-    }
-  }
+  // **No overlap, and reading order.**
+  claim are_in_order(@panels)
   // **Every panel once.**
   claim every j, later in @panels {
     every earlier in @panels[..j] { earlier.id != later.id }
@@ -36,7 +30,20 @@ pub type Page {
       and every border in panel.borders { border.cut.id.number < @next_number }
   }
 
-pub spec fn are_divided(earlier: Panel, later: Panel) -> Bool {
+// Any two panels are on opposite sides of some cut, and whatever is on the first side of a cut is
+// read before whatever is on its second.
+spec fn are_in_order(panels: [Panel]) -> Bool {
+  every j in 0..panels.size {
+    every i in 0..j { are_divided(panels[i], panels[j]) }
+  }
+    and every i in 0..panels.size {
+      every j in 0..panels.size {
+        if crosses_forward(panels[i], panels[j]) { i < j }
+      }
+    }
+}
+
+spec fn are_divided(earlier: Panel, later: Panel) -> Bool {
   any border in earlier.borders {
     border.side == :first and later.borders.has(border.cut.border(:second))
   }
@@ -121,6 +128,82 @@ pub fn Page.slide(edit self, id: CutId, through: Point) fails Refusal {
 
 fn slid(border: Border, id: CutId, through: Point) -> Border {
   if border.cut.id == id { border.cut.moved_to(through).border(border.side) } else { border }
+}
+
+// Removes the cut between two panels, and returns the id that they now share. The panels needn't be
+// the two halves of one: of three tiers, the middle one can join either of the others.
+pub fn Page.rejoin(edit self, one: PanelId, other: PanelId) -> PanelId fails Refusal {
+  claim if fails { identical(self, old self) }
+  claim @id == old @id and @sheet == old @sheet
+
+  // The joined panel takes the place of the two, and every other panel keeps its place and outline.
+  claim if succeeds {
+    (old self).position(one) returns i
+      and (old self).position(other) returns j
+      and are_joined(old @panels, @panels, min(i, j))
+      and result == @panels[min(i, j)].id
+  }
+
+  (i, j) = (@position(one), @position(other))
+  if (i - j).abs() != 1 { fail :not_consecutive }
+  at = min(i, j)
+  (earlier, later) = (@panels[at], @panels[at + 1])
+  divider = earlier.borders.last_where(border => divides(border, later))
+    else panic("any two panels are on opposite sides of a cut")
+
+  var panels = List<Panel>()
+  for place in 0..@panels.size - 1 {
+    invariant panels.size == place
+    invariant every k in 0..place { is_regrown(self, at, divider.cut.id, k, panels[k]) }
+
+    panel = @panels[if place < at { place } else { place + 1 }]
+    borders = without_cut(panel.borders, divider.cut.id, earlier)
+    id = if place == at { earlier.id } else { panel.id }
+    grown = Panel.new(id, borders, @sheet) else fail :no_whole_border
+
+    // If a third panel lies along the cut, it shows here, by growing or by being cut into.
+    if not (grown.covers(panel)
+        and if place == at { grown.covers(earlier) } else { panel.covers(grown) }) {
+      fail :no_whole_border
+    }
+
+    panels.push(grown)
+  }
+
+  proof rejoining_keeps_order(self, panels, at, divider.cut)
+  joined = earlier.id
+  @panels = panels
+  joined
+}
+
+spec fn are_joined(before: [Panel], after: [Panel], at: Int) -> Bool {
+  after.size == before.size - 1
+    and 0 <= at < after.size
+    and after[at].id == before[at].id
+    and after[at].covers(before[at])
+    and after[at].covers(before[at + 1])
+    and every place in 0..at { is_unchanged(before[place], after[place]) }
+    and every place in at + 1..after.size { is_unchanged(before[place + 1], after[place]) }
+}
+
+spec fn is_unchanged(before: Panel, after: Panel) -> Bool {
+  after.id == before.id and after.covers(before) and before.covers(after)
+}
+
+fn divides(border: Border, later: Panel) -> Bool {
+  border.side == :first and later.borders.has(border.cut.border(:second))
+}
+
+// Returns a panel's borders once a cut is gone. What was on the cut's second side moves into the
+// place of `earlier`, the last panel on its first side, and so takes on that panel's borders.
+fn without_cut(borders: [Border], id: CutId, earlier: Panel) -> List<Border> {
+  claim is_without_cut(borders, result, id, earlier)
+
+  borders.flat_map(border => {
+    if border.cut.id != id { return [border] }
+    if border.side == :first { return [] }
+    earlier.borders.filter(inherited => inherited.side == :second and not borders.has(inherited))
+  })
 }
 
 // Returns each cut and the shape of its gutter. There's one between each panel and the next.

@@ -37,6 +37,11 @@ pub fn Panel.new(id: PanelId, take borders: List<Border>, sheet: Sheet) -> Panel
 
 pub fn Panel.is_bounded_by(self, id: CutId) -> Bool { @borders.any(border => border.cut.id == id) }
 
+// Says whether every corner of the other panel is within this one's borders.
+pub fn Panel.covers(self, other: Panel) -> Bool {
+  @borders.all(border => other.shape.is_within(border.bound()))
+}
+
 fn all_bounds(borders: [Border], sheet: Sheet) -> List<Bound> {
   claim every bound in sheet.frame.bounds() { result.has(bound) }
   claim every border in borders { result.has(border.bound()) }

@@ -9,6 +9,8 @@ pub type Refusal =
   | unknown_cut
   | no_line
   | would_squeeze(PanelId)
+  | not_consecutive
+  | no_whole_border
 
 pub Refusal is Shown {
   fn text(self) -> Text {
@@ -20,6 +22,8 @@ pub Refusal is Shown {
       :unknown_cut => "the page has no such cut"
       :no_line => "a cut needs two different points"
       :would_squeeze(panel) => "that would squeeze panel {panel.number} away"
+      :not_consecutive => "the panels aren't read one after the other on one page"
+      :no_whole_border => "the panels don't have a whole border to themselves"
     }
   }
 }

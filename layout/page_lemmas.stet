@@ -1,0 +1,77 @@
+part of page
+
+spec fn is_after(borders: [Border], id: CutId) -> Bool {
+  any border in borders { border.cut.id == id and border.side == :second }
+}
+
+spec fn is_without_cut(before: [Border], after: [Border], id: CutId, earlier: Panel) -> Bool {
+  every border in before { border.cut.id == id or after.has(border) }
+    and every border in after {
+      before.has(border)
+        or (is_after(before, id) and border.side == :second and earlier.borders.has(border))
+    }
+    and every border in earlier.borders {
+      if is_after(before, id) and border.side == :second and border.cut.id != id {
+        after.has(border)
+      }
+    }
+}
+
+// Where a panel was, before the one at `at` was joined with the next.
+spec fn old_place(place: Int, at: Int) -> Int {
+  if place < at { place } else { place + 1 }
+}
+
+// What a rejoin at `at` makes of the panel that ends up at `place`.
+spec fn is_regrown(page: Page, at: Int, id: CutId, place: Int, grown: Panel) -> Bool {
+  if not (0 <= at < page.panels.size - 1 and 0 <= place < page.panels.size - 1) { return false }
+  (panel, earlier) = (page.panels[old_place(place, at)], page.panels[at])
+
+  grown.fits(page.sheet)
+    and is_without_cut(panel.borders, grown.borders, id, earlier)
+    and if place == at {
+      grown.id == earlier.id and grown.covers(earlier) and grown.covers(panel)
+    } else {
+      is_unchanged(panel, grown)
+    }
+}
+
+proof fn rejoining_keeps_order(page: Page, after: [Panel], at: Int, cut: Cut) {
+  require after.size == page.panels.size - 1, 0 <= at < after.size
+  require page.panels[at].borders.has(cut.border(:first))
+  require page.panels[at + 1].borders.has(cut.border(:second))
+  require every k in 0..after.size { is_regrown(page, at, cut.id, k, after[k]) }
+  claim are_in_order(after)
+
+  before = page.panels
+  prove every k in 0..before.size {
+    if is_after(before[k].borders, cut.id) { at < k }
+  } by {
+    prove crosses_forward(before[at], before[k])
+  }
+
+  prove every j in 0..after.size {
+    every i in 0..j { are_divided(after[i], after[j]) }
+  } by {
+    (x, y) = (before[old_place(i, at)], before[old_place(j, at)])
+    prove is_regrown(page, at, cut.id, i, after[i]) and is_regrown(page, at, cut.id, j, after[j])
+    prove are_divided(x, y)
+    if x.borders.any(border => border.cut.id == cut.id and border.side == :first) {
+      // The cut that's gone may have divided these two. Then the one between x and the earlier
+      // panel takes over.
+      prove crosses_forward(x, before[at + 1])
+      prove are_divided(x, before[at])
+      prove not is_after(before[at].borders, cut.id)
+    }
+  }
+
+  prove every i in 0..after.size {
+    every j in 0..after.size {
+      if crosses_forward(after[i], after[j]) { i < j }
+    }
+  } by {
+    (x, y) = (before[old_place(i, at)], before[old_place(j, at)])
+    prove is_regrown(page, at, cut.id, i, after[i]) and is_regrown(page, at, cut.id, j, after[j])
+    prove crosses_forward(x, y) or (is_after(y.borders, cut.id) and crosses_forward(x, before[at]))
+  }
+}
