@@ -8,6 +8,7 @@ pub module
 // A panic would cost the drawing program its book.
 must only panic explicitly
 
+import ./layout/balloon
 import ./layout/geometry { Coordinate, Length, Rectangle, Shape }
 import ./layout/ids
 import ./layout/page { Page }
@@ -17,6 +18,7 @@ import ./layout/sheet { PanelSize, Sheet }
 pub type PageId = ids.PageId
 pub type PanelId = ids.PanelId
 pub type CutId = ids.CutId
+pub type BalloonId = ids.BalloonId
 pub type Split = page.Split
 pub type Refusal = refusal.Refusal
 
@@ -50,10 +52,14 @@ pub data PagePlace { id: PageId, side: PageSide }
 // A corner of an outline. Slanted cuts meet between whole numbers.
 pub data Vertex { x: F64, y: F64 }
 
-// An outline is convex, and runs clockwise.
-pub data PanelLayout { id: PanelId, outline: List<Vertex> }
+// Where a balloon is. It counts as the whole box around it, whatever shape it's drawn in.
+pub data Oval { centre: Point, width: Int, height: Int }
+pub data Balloon { id: BalloonId, oval: Oval }
 
-// The blank strip along a cut. Sliding the cut back to `through` undoes any later slide of it.
+// An outline is convex, and runs clockwise.
+pub data PanelLayout { id: PanelId, outline: List<Vertex>, balloons: List<Balloon> }
+
+// The blank strip along a cut. Sliding the cut back to `through` puts it where it is now.
 pub data Gutter { cut: CutId, through: Point, outline: List<Vertex> }
 
 // A book that's bound on the right, and read from right to left.
@@ -89,18 +95,18 @@ export fn Book.list_pages(self) -> List<PagePlace> {
 // Lists a page's panels in reading order.
 export fn Book.panels(self, page_id: PageId) -> List<PanelLayout> fails Refusal {
   @pages[@position(page_id)].panels.map(panel => {
-    PanelLayout { id: panel.id, outline: outline(panel.shape) }
+    PanelLayout {
+      id: panel.id,
+      outline: outline(panel.shape),
+      balloons: panel.balloons.map(Balloon.from),
+    }
   })
 }
 
 // Lists a page's gutters. The nth is that of the cut that parts the nth panel from the next.
 export fn Book.gutters(self, page_id: PageId) -> List<Gutter> fails Refusal {
   @pages[@position(page_id)].gutters().map(((cut, shape)) => {
-    Gutter {
-      cut: cut.id,
-      through: Point { x: cut.through.x, y: cut.through.y },
-      outline: outline(shape),
-    }
+    Gutter { cut: cut.id, through: Point.from(cut.through), outline: outline(shape) }
   })
 }
 
@@ -110,6 +116,7 @@ export fn Book.reading_order(self) -> List<PanelId> {
 }
 
 // Cuts a panel in two along the whole line through two points, which may be anywhere on that line.
+// Each balloon goes to the side that its centre is on.
 export fn Book.cut(edit self, panel: PanelId, from: Point, to: Point) -> Split fails Refusal {
   claim if fails { identical(self, old self) }
 
@@ -117,8 +124,9 @@ export fn Book.cut(edit self, panel: PanelId, from: Point, to: Point) -> Split f
 }
 
 // Moves a cut, without turning it, so that it runs through a point. Cuts that end on it grow or
-// shrink to meet it.
-export fn Book.slide(edit self, cut: CutId, through: Point) fails Refusal {
+// shrink to meet it. A balloon whose centre it passes is pushed back into its own panel, and the
+// result lists those.
+export fn Book.slide(edit self, cut: CutId, through: Point) -> List<BalloonId> fails Refusal {
   claim if fails { identical(self, old self) }
 
   @pages[@position(cut.page)].slide(cut, through.checked())
@@ -132,6 +140,27 @@ export fn Book.rejoin(edit self, one: PanelId, other: PanelId) -> PanelId fails 
   at = @position(one.page)
   if @position(other.page) != at { fail :not_consecutive }
   @pages[at].rejoin(one, other)
+}
+
+// Adds a balloon after a panel's others. Its centre has to be in the panel, but the rest may stick
+// out.
+export fn Book.add_balloon(edit self, panel: PanelId, oval: Oval) -> BalloonId fails Refusal {
+  claim if fails { identical(self, old self) }
+
+  @pages[@position(panel.page)].add_balloon(panel, oval.checked())
+}
+
+// Moves or resizes a balloon within its panel.
+export fn Book.place_balloon(edit self, id: BalloonId, oval: Oval) fails Refusal {
+  claim if fails { identical(self, old self) }
+
+  @pages[@position(id.page)].place_balloon(id, oval.checked())
+}
+
+export fn Book.remove_balloon(edit self, id: BalloonId) fails Refusal {
+  claim if fails { identical(self, old self) }
+
+  @pages[@position(id.page)].remove_balloon(id)
 }
 
 fn Book.position(self, id: PageId) -> Size fails Refusal {
@@ -148,6 +177,24 @@ fn Point.checked(self) -> geometry.Point fails Refusal {
   geometry.Point {
     x: Coordinate.of(@x) else fail :out_of_range,
     y: Coordinate.of(@y) else fail :out_of_range,
+  }
+}
+
+fn Point.from(point: geometry.Point) -> Point { Point { x: point.x, y: point.y } }
+
+fn Oval.checked(self) -> balloon.Oval fails Refusal {
+  balloon.Oval {
+    centre: @centre.checked(),
+    width: Length.of(@width) else fail :out_of_range,
+    height: Length.of(@height) else fail :out_of_range,
+  }
+}
+
+fn Balloon.from(stored: balloon.Balloon) -> Balloon {
+  oval = stored.oval
+  Balloon {
+    id: stored.id,
+    oval: Oval { centre: Point.from(oval.centre), width: oval.width, height: oval.height },
   }
 }
 

@@ -53,6 +53,11 @@ pub fn Cut.new(id: CutId, from: Point, to: Point, sheet: Sheet) -> Cut? {
 
 pub fn Cut.moved_to(self, through: Point) -> Cut { Cut { ..self, through } }
 
+// A point on the line itself counts as being on the first side.
+pub fn Cut.side_of(self, point: Point) -> Side {
+  if @a * (point.x - @through.x) + @b * (point.y - @through.y) >= 0 { :first } else { :second }
+}
+
 pub fn Cut.border(self, side: Side) -> Border { Border { cut: self, side } }
 
 // Returns what's left for the panels on this side, once half of the gutter is taken from it.

@@ -72,6 +72,13 @@ pub fn Bound.inset_for_circle(self, diameter: Length) -> HalfPlane {
   HalfPlane { a: @a, b: @b, c: @c + half_of(diameter, @a, @b) - 1 }
 }
 
+// Returns where the centre of an upright box can be, if the box is to stay within the bound.
+pub fn Bound.inset_for_box(self, width: Size, height: Size) -> HalfPlane {
+  require width <= 2 * max_coordinate, height <= 2 * max_coordinate
+
+  HalfPlane { a: @a, b: @b, c: @c + (@a.abs() * width + @b.abs() * height).ceil_div(2) }
+}
+
 pub fn Edge.is_within(self, bound: HalfPlane) -> Bool {
   bound.depth(@from) >= 0 and bound.depth(@to) >= 0
 }
@@ -79,6 +86,35 @@ pub fn Edge.is_within(self, bound: HalfPlane) -> Bool {
 spec fn Edge.is_on_its_line(self) -> Bool { @line.depth(@from) == 0 and @line.depth(@to) == 0 }
 
 pub fn Shape.is_within(self, bound: HalfPlane) -> Bool { @edges.all(edge => edge.is_within(bound)) }
+
+// Returns the point of the outline that's nearest to `point`, rounded to whole numbers.
+pub fn Shape.nearest_to(self, point: Point) -> Point {
+  feet = @edges
+    .filter_map(edge => edge.line.foot_from(point))
+    .filter(foot => @edges.all(edge => edge.line.depth(foot) >= 0))
+  candidates = (feet + @edges.map(edge => edge.from)).map(corner => corner.rounded())
+  candidates.min_by(candidate => candidate.squared_distance(point))
+    else panic("a shape has corners")
+}
+
+// Returns the point of the line that's nearest to `point`, or none if there's no line.
+fn HalfPlane.foot_from(self, point: Point) -> Corner? {
+  w = try Denominator.of(@a * @a + @b * @b)
+  shortfall = i128(@c - @a * point.x - @b * point.y)
+  Corner { x: i128(w) * point.x + shortfall * @a, y: i128(w) * point.y + shortfall * @b, w }
+}
+
+fn Corner.rounded(self) -> Point {
+  Point { x: nearest_coordinate(@x, @w), y: nearest_coordinate(@y, @w) }
+}
+
+fn nearest_coordinate(numerator: Numerator, w: Denominator) -> Coordinate {
+  Coordinate.of((2 * numerator + w).floor_div(2 * w)) else panic("a shape lies within its frame")
+}
+
+fn Point.squared_distance(self, other: Point) -> Int {
+  (@x - other.x) * (@x - other.x) + (@y - other.y) * (@y - other.y)
+}
 
 // Returns the half-planes of the top, right, bottom and left sides.
 pub fn Rectangle.bounds(self) -> [Bound; 4] {

@@ -6,3 +6,4 @@ pub data PageId { number: Int }
 
 pub data PanelId { page: PageId, number: Int }
 pub data CutId { page: PageId, number: Int }
+pub data BalloonId { page: PageId, number: Int }

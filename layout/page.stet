@@ -1,8 +1,9 @@
 part page_lemmas
 
-import ./cut { Border, Cut }
+import ./balloon { Balloon, Oval, are_the_same }
+import ./cut { Border, Cut, Side }
 import ./geometry { Point, Shape }
-import ./ids { CutId, PageId, PanelId }
+import ./ids { BalloonId, CutId, PageId, PanelId }
 import ./panel { Panel }
 import ./refusal { Refusal }
 import ./sheet { Sheet }
@@ -58,13 +59,19 @@ spec fn crosses_forward(panel: Panel, other: Panel) -> Bool {
 }
 
 // What a cut made. `first` is read first, and has the id of the panel that was cut.
-pub data Split { cut: CutId, first: PanelId, second: PanelId }
+pub data Split {
+  cut: CutId,
+  first: PanelId,
+  second: PanelId,
+  // The balloons that had to be pushed out of the new gutter.
+  moved: List<BalloonId>,
+}
 
 // A new page has one panel, which fills the frame.
 pub fn Page.new(id: PageId, sheet: Sheet) -> Page {
   claim result.id == id and result.sheet == sheet and result.panels.size == 1
 
-  panel = Panel.new(PanelId { page: id, number: 1 }, [], sheet)
+  panel = Panel.new(PanelId { page: id, number: 1 }, [], [], sheet)
     else panic("a book's frame has room for a panel")
   Page { id, sheet, panels: [panel], next_number: 2 }
 }
@@ -84,25 +91,56 @@ pub fn Page.cut(edit self, id: PanelId, from: Point, to: Point) -> Split fails R
       and @panels[at + 2..] == (old @panels)[at + 1..]
   }
 
+  // **No balloon is lost.** Each goes to the half on its side of the line.
+  claim if succeeds {
+    (old self).position(id) returns at
+      and Cut.new(result.cut, from, to, @sheet) is some(cut)
+      and is_half((old @panels)[at], cut, :first, @panels[at])
+      and is_half((old @panels)[at], cut, :second, @panels[at + 1])
+  }
+
   at = @position(id)
   whole = @panels[at]
   cut = Cut.new(CutId { page: @id, number: @next_number }, from, to, @sheet) else fail :no_line
   new_id = PanelId { page: @id, number: @next_number }
-  first = Panel.new(id, whole.borders + [cut.border(:first)], @sheet) else fail :would_squeeze(id)
-  second =
-    Panel.new(new_id, whole.borders + [cut.border(:second)], @sheet) else fail :would_squeeze(id)
+  first = half(whole, cut, :first, id, @sheet) else fail :would_squeeze(id)
+  second = half(whole, cut, :second, new_id, @sheet) else fail :would_squeeze(id)
+  moved = first.moved_balloons(whole.balloons) + second.moved_balloons(whole.balloons)
 
   @panels[at] = first
   @panels.insert(at + 1, second)
   @next_number += 1
-  Split { cut: cut.id, first: id, second: new_id }
+  Split { cut: cut.id, first: id, second: new_id, moved }
 }
 
-// Moves a cut, without turning it, so that it runs through a point.
-pub fn Page.slide(edit self, id: CutId, through: Point) fails Refusal {
+fn half(whole: Panel, cut: Cut, side: Side, id: PanelId, sheet: Sheet) -> Panel? {
+  claim if result is some(panel) {
+    panel.id == id and panel.fits(sheet) and is_half(whole, cut, side, panel)
+  }
+
+  balloons = whole.balloons.filter(balloon => cut.side_of(balloon.oval.centre) == side)
+  Panel.new(id, whole.borders + [cut.border(side)], balloons, sheet)
+}
+
+spec fn is_half(whole: Panel, cut: Cut, side: Side, panel: Panel) -> Bool {
+  panel.borders == whole.borders + [cut.border(side)]
+    and are_the_same(
+      whole.balloons.filter(balloon => cut.side_of(balloon.oval.centre) == side),
+      panel.balloons,
+    )
+}
+
+// Moves a cut, without turning it, so that it runs through a point. Returns the balloons that it
+// pushed.
+pub fn Page.slide(edit self, id: CutId, through: Point) -> List<BalloonId> fails Refusal {
   claim if fails { identical(self, old self) }
   claim @id == old @id and @sheet == old @sheet and @panels.size == old @panels.size
-  claim every at, panel in @panels { panel.id == (old @panels)[at].id }
+
+  // **No balloon is transferred.** Every panel keeps its place in the order, and its balloons.
+  claim every at, panel in @panels {
+    panel.id == (old @panels)[at].id and are_the_same((old @panels)[at].balloons, panel.balloons)
+  }
+
   claim if succeeds {
     every at, panel in @panels {
       panel.borders == (old @panels)[at].borders.map(border => slid(border, id, through))
@@ -111,19 +149,22 @@ pub fn Page.slide(edit self, id: CutId, through: Point) fails Refusal {
 
   if not @panels.any(panel => panel.is_bounded_by(id)) { fail :unknown_cut }
 
-  var panels = List<Panel>()
+  var panels = List<Panel>(), moved = List<BalloonId>()
   for panel in @panels {
     borders = panel.borders.map(border => slid(border, id, through))
-    panels.push(
-      if borders == panel.borders {
-        panel
-      } else {
-        Panel.new(panel.id, borders, @sheet) else fail :would_squeeze(panel.id)
-      }
-    )
+    if borders == panel.borders {
+      panels.push(panel)
+      continue
+    }
+
+    resized =
+      Panel.new(panel.id, borders, panel.balloons, @sheet) else fail :would_squeeze(panel.id)
+    moved.append(resized.moved_balloons(panel.balloons))
+    panels.push(resized)
   }
 
   @panels = panels
+  moved
 }
 
 fn slid(border: Border, id: CutId, through: Point) -> Border {
@@ -150,6 +191,7 @@ pub fn Page.rejoin(edit self, one: PanelId, other: PanelId) -> PanelId fails Ref
   (earlier, later) = (@panels[at], @panels[at + 1])
   divider = earlier.borders.last_where(border => divides(border, later))
     else panic("any two panels are on opposite sides of a cut")
+  gathered = earlier.balloons + later.balloons
 
   var panels = List<Panel>()
   for place in 0..@panels.size - 1 {
@@ -159,7 +201,8 @@ pub fn Page.rejoin(edit self, one: PanelId, other: PanelId) -> PanelId fails Ref
     panel = @panels[if place < at { place } else { place + 1 }]
     borders = without_cut(panel.borders, divider.cut.id, earlier)
     id = if place == at { earlier.id } else { panel.id }
-    grown = Panel.new(id, borders, @sheet) else fail :no_whole_border
+    balloons = if place == at { gathered } else { panel.balloons }
+    grown = Panel.new(id, borders, balloons, @sheet) else fail :no_whole_border
 
     // If a third panel lies along the cut, it shows here, by growing or by being cut into.
     if not (grown.covers(panel)
@@ -182,12 +225,16 @@ spec fn are_joined(before: [Panel], after: [Panel], at: Int) -> Bool {
     and after[at].id == before[at].id
     and after[at].covers(before[at])
     and after[at].covers(before[at + 1])
+    and are_the_same(before[at].balloons + before[at + 1].balloons, after[at].balloons)
     and every place in 0..at { is_unchanged(before[place], after[place]) }
     and every place in at + 1..after.size { is_unchanged(before[place + 1], after[place]) }
 }
 
 spec fn is_unchanged(before: Panel, after: Panel) -> Bool {
-  after.id == before.id and after.covers(before) and before.covers(after)
+  after.id == before.id
+    and after.covers(before)
+    and before.covers(after)
+    and are_the_same(before.balloons, after.balloons)
 }
 
 fn divides(border: Border, later: Panel) -> Bool {
@@ -204,6 +251,49 @@ fn without_cut(borders: [Border], id: CutId, earlier: Panel) -> List<Border> {
     if border.side == :first { return [] }
     earlier.borders.filter(inherited => inherited.side == :second and not borders.has(inherited))
   })
+}
+
+pub fn Page.add_balloon(edit self, panel: PanelId, oval: Oval) -> BalloonId fails Refusal {
+  claim if fails { identical(self, old self) }
+
+  at = @position(panel)
+  id = BalloonId { page: @id, number: @next_number }
+  @set_balloons(at, @panels[at].balloons + [Balloon { id, oval }])
+  @next_number += 1
+  id
+}
+
+pub fn Page.place_balloon(edit self, id: BalloonId, oval: Oval) fails Refusal {
+  claim if fails { identical(self, old self) }
+
+  at = @owner(id)
+  @set_balloons(at, @panels[at].balloons.map(balloon => if balloon.id == id {
+    Balloon { id, oval }
+  } else {
+    balloon
+  }))
+}
+
+pub fn Page.remove_balloon(edit self, id: BalloonId) fails Refusal {
+  claim if fails { identical(self, old self) }
+
+  at = @owner(id)
+  @set_balloons(at, @panels[at].balloons.filter(balloon => balloon.id != id))
+}
+
+fn Page.set_balloons(edit self, at: Size, take balloons: List<Balloon>) fails Refusal {
+  require at < @panels.size
+  claim if fails { identical(self, old self) }
+
+  @panels[at] = @panels[at].with_balloons(balloons, @sheet) else fail :outside_panel
+}
+
+// Returns the position of the panel that a balloon belongs to.
+fn Page.owner(self, id: BalloonId) -> Size fails Refusal {
+  claim if succeeds { result < @panels.size }
+
+  @panels.find_where(panel => panel.balloons.any(balloon => balloon.id == id))
+    else fail :unknown_balloon
 }
 
 // Returns each cut and the shape of its gutter. There's one between each panel and the next.

@@ -30,7 +30,10 @@ spec fn is_regrown(page: Page, at: Int, id: CutId, place: Int, grown: Panel) -> 
   grown.fits(page.sheet)
     and is_without_cut(panel.borders, grown.borders, id, earlier)
     and if place == at {
-      grown.id == earlier.id and grown.covers(earlier) and grown.covers(panel)
+      grown.id == earlier.id
+        and grown.covers(earlier)
+        and grown.covers(panel)
+        and are_the_same(earlier.balloons + panel.balloons, grown.balloons)
     } else {
       is_unchanged(panel, grown)
     }

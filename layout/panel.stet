@@ -1,6 +1,7 @@
+import ./balloon { Balloon, are_the_same }
 import ./cut { Border }
 import ./geometry { Bound, Corner, Shape }
-import ./ids { CutId, PanelId }
+import ./ids { BalloonId, CutId, PanelId }
 import ./sheet { Sheet }
 
 pub type Panel {
@@ -8,31 +9,62 @@ pub type Panel {
   // The cuts that divide the frame down to this panel, outermost first.
   pub readonly borders: List<Border>,
   pub readonly shape: Shape,
+  pub readonly balloons: List<Balloon>,
   // The centre of a circle, as wide as the smallest panel, that fits inside this one.
   core: Corner,
 }
   claim every border in @borders { @shape.is_within(border.bound()) }
+  claim every balloon in @balloons {
+    every border in @borders { border.bound().contains(balloon.oval.centre) }
+  }
 
-// The panel is inside the frame, and hasn't been squeezed away.
+// The panel and its balloons' centres are inside the frame, and it hasn't been squeezed away.
 pub spec fn Panel.fits(self, sheet: Sheet) -> Bool {
   every bound in sheet.frame.bounds() {
-    @shape.is_within(bound) and bound.inset_for_circle(sheet.smallest_panel).depth(@core) >= 0
+    @shape.is_within(bound)
+      and bound.inset_for_circle(sheet.smallest_panel).depth(@core) >= 0
+      and every balloon in @balloons { bound.contains(balloon.oval.centre) }
   }
     and every border in @borders {
       border.bound().inset_for_circle(sheet.smallest_panel).depth(@core) >= 0
     }
 }
 
-// Returns the panel that the borders leave of the frame, or none if they squeeze it away.
-pub fn Panel.new(id: PanelId, take borders: List<Border>, sheet: Sheet) -> Panel? {
+// Returns the panel that the borders leave of the frame, or none if they squeeze it away. Any of
+// the balloons that they leave outside are pushed in.
+pub fn Panel.new(
+  id: PanelId,
+  take borders: List<Border>,
+  balloons: [Balloon],
+  sheet: Sheet,
+) -> Panel? {
   claim if result is some(panel) {
-    panel.id == id and panel.borders == borders and panel.fits(sheet)
+    panel.id == id
+      and panel.borders == borders
+      and panel.fits(sheet)
+      and are_the_same(balloons, panel.balloons)
   }
 
   bounds = all_bounds(borders, sheet)
   room = try sheet.frame.clipped(bounds.map(bound => bound.inset_for_circle(sheet.smallest_panel)))
   shape = try sheet.frame.clipped(borders.map(border => border.bound()))
-  Panel { id, borders, shape, core: room.edges[0].from }
+  kept = balloons.map(balloon => balloon.kept_within(bounds, sheet.frame))
+  Panel { id, borders, shape, balloons: kept, core: room.edges[0].from }
+}
+
+// Returns this panel with other balloons, or none if one of their centres is outside it.
+pub fn Panel.with_balloons(self, take balloons: List<Balloon>, sheet: Sheet) -> Panel? {
+  claim if result is some(panel) { panel == Panel { ..self, balloons } }
+  claim if result is some(panel) and @fits(sheet) { panel.fits(sheet) }
+
+  bounds = all_bounds(@borders, sheet)
+  if not balloons.all(balloon => balloon.is_within(bounds)) { return none }
+  Panel { ..self, balloons }
+}
+
+// Lists which of this panel's balloons aren't where they were in `before`.
+pub fn Panel.moved_balloons(self, before: [Balloon]) -> List<BalloonId> {
+  @balloons.filter(balloon => not before.has(balloon)).map(balloon => balloon.id)
 }
 
 pub fn Panel.is_bounded_by(self, id: CutId) -> Bool { @borders.any(border => border.cut.id == id) }

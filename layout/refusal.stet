@@ -7,10 +7,12 @@ pub type Refusal =
   | unknown_page
   | unknown_panel
   | unknown_cut
+  | unknown_balloon
   | no_line
   | would_squeeze(PanelId)
   | not_consecutive
   | no_whole_border
+  | outside_panel
 
 pub Refusal is Shown {
   fn text(self) -> Text {
@@ -20,10 +22,12 @@ pub Refusal is Shown {
       :unknown_page => "the book has no such page"
       :unknown_panel => "the page has no such panel"
       :unknown_cut => "the page has no such cut"
+      :unknown_balloon => "the page has no such balloon"
       :no_line => "a cut needs two different points"
       :would_squeeze(panel) => "that would squeeze panel {panel.number} away"
       :not_consecutive => "the panels aren't read one after the other on one page"
       :no_whole_border => "the panels don't have a whole border to themselves"
+      :outside_panel => "a balloon's centre has to be inside its panel"
     }
   }
 }

@@ -1,4 +1,4 @@
-import manga { Book, Format, Frame, PanelId, Point, Split, Vertex }
+import manga { Book, Format, Frame, Oval, PanelId, Point, Split, Vertex }
 
 pub const format = Format {
   width: 1000,
@@ -19,6 +19,8 @@ pub fn new_book() -> (Book, PanelId) {
 }
 
 pub fn at(x: Int, y: Int) -> Point { Point { x, y } }
+
+pub fn oval(x: Int, y: Int) -> Oval { Oval { centre: at(x, y), width: 99, height: 199 } }
 
 pub fn cut_row(edit book: Book, panel: PanelId, y: Int) -> Split {
   book.cut(panel, at(0, y), at(1000, y))

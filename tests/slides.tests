@@ -15,7 +15,7 @@ test "a slide resizes the panels on both sides, and the cuts that end on it" {
   var (book, panel) = new_book()
   rows = cut_row(edit book, panel, 500)
   _ = cut_column(edit book, rows.first, 400)
-  book.slide(rows.cut, at(-7, 800))
+  _ = book.slide(rows.cut, at(-7, 800))
   expect outlines(book, panel) == [
     "405,100 900,100 900,790 405,790",
     "100,100 395,100 395,790 100,790",
@@ -30,10 +30,10 @@ test "a slanted cut keeps its slope, and sliding it back restores the page exact
   before = book.panels(panel.page)
   through = book.gutters(panel.page)[0].through
 
-  book.slide(split.cut, at(500, 700))
+  _ = book.slide(split.cut, at(500, 700))
   expect outlines(book, panel)[0] == "100,100 900,100 900,988 100,388"
 
-  book.slide(split.cut, through)
+  _ = book.slide(split.cut, through)
   expect book.panels(panel.page) == before
 }
 
@@ -48,7 +48,7 @@ test "a slide that would squeeze a panel away is refused, and names the panel" {
   expect book.slide(upper.cut, at(0, 0)) fails :would_squeeze(upper.first)
   expect book.panels(panel.page) == before
 
-  book.slide(upper.cut, at(0, 830))
+  _ = book.slide(upper.cut, at(0, 830))
 }
 
 test "a slide needs a cut and a point in range" {
