@@ -43,6 +43,8 @@ pub data Format {
   column_gutter: Int,
   // Every panel keeps room for a circle this wide. It's at least 3.
   smallest_panel: Int,
+  // A balloon that comes closer than this to the bound edge is warned of.
+  binding_zone: Int,
   // Where the first page lies in the open book. It's usually on the left.
   first_page: PageSide,
 }
@@ -62,8 +64,23 @@ pub data PanelLayout { id: PanelId, outline: List<Vertex>, balloons: List<Balloo
 // The blank strip along a cut. Sliding the cut back to `through` puts it where it is now.
 pub data Gutter { cut: CutId, through: Point, outline: List<Vertex> }
 
+// A picture that's drawn across two pages: the one with its right half, and the one with its left.
+pub data Picture { right: PageId, left: PageId }
+
+pub data Warnings {
+  // In reading order.
+  near_binding: List<BalloonId>,
+  // Those whose halves don't face each other, in the order that they were added.
+  split_pictures: List<Picture>,
+}
+
 // A book that's bound on the right, and read from right to left.
-pub type Book { sheet: Sheet, first_page: PageSide, pages: List<Page> = [] }
+pub type Book {
+  sheet: Sheet,
+  first_page: PageSide,
+  pages: List<Page> = [],
+  pictures: List<Picture> = [],
+}
 
 // Says in English why a call was refused.
 export fn explain(reason: Refusal) -> Text { "{reason}" }
@@ -163,6 +180,93 @@ export fn Book.remove_balloon(edit self, id: BalloonId) fails Refusal {
   @pages[@position(id.page)].remove_balloon(id)
 }
 
+// Records that a picture runs across two pages, whether or not they face each other yet.
+export fn Book.add_picture(edit self, picture: Picture) fails Refusal {
+  claim if fails { identical(self, old self) } else { @pictures.has(picture) }
+
+  if @position(picture.right) == @position(picture.left) { fail :same_page }
+  if not @pictures.has(picture) { @pictures.push(picture) }
+}
+
+export fn Book.remove_picture(edit self, picture: Picture) fails Refusal {
+  claim if fails { identical(self, old self) }
+
+  _ = @pictures.remove(@pictures.find(picture) else fail :unknown_picture)
+}
+
+// Lists what would print badly with the pages in their present order.
+export fn Book.warnings(self) -> Warnings {
+  // The halves face each other if the right one is on a right page, and the left one is next.
+  claim every picture: Picture {
+    result.split_pictures.has(picture)
+      == (@pictures.has(picture) and not any at in 1..@pages.size {
+        @pages[at - 1].id == picture.right
+          and @pages[at].id == picture.left
+          and @side_at(at) == :left
+      })
+  }
+
+  claim every id: BalloonId {
+    result.near_binding.has(id) == any at in 0..@pages.size { @has_in_zone(at, id) }
+  }
+
+  var near_binding = List<BalloonId>(), facing = Set<Picture>()
+  for at, each_page in @pages {
+    invariant every id: BalloonId {
+      near_binding.has(id) == any done in 0..at { @has_in_zone(done, id) }
+    }
+
+    invariant every picture: Picture {
+      facing.has(picture) == any done in 1..at {
+        @pages[done - 1].id == picture.right
+          and @pages[done].id == picture.left
+          and @side_at(done) == :left
+      }
+    }
+
+    near_binding.append(@near_binding(at))
+    if at > 0 and @side_at(at) == :left {
+      facing.add(Picture { right: @pages[at - 1].id, left: each_page.id })
+    }
+  }
+
+  Warnings { near_binding, split_pictures: @pictures.filter(picture => not facing.has(picture)) }
+}
+
+fn Book.near_binding(self, at: Size) -> List<BalloonId> {
+  require at < @pages.size
+  claim every id: BalloonId { result.has(id) == @has_in_zone(at, id) }
+
+  @pages[at].panels
+    .flat_map(panel => panel.balloons)
+    .filter(stored => is_near_binding(stored.oval, @side_at(at), @sheet))
+    .map(stored => stored.id)
+}
+
+fn is_near_binding(oval: balloon.Oval, side: PageSide, sheet: Sheet) -> Bool {
+  distance = match side {
+    :left => sheet.width - oval.centre.x
+    :right => oval.centre.x
+  }
+
+  2 * (distance - sheet.binding_zone) < oval.width
+}
+
+// Some of the balloon is in the zone along a right page's left edge, or a left page's right edge.
+// Everything is doubled, since a balloon's width may be odd.
+spec fn Book.has_in_zone(self, at: Int, id: BalloonId) -> Bool {
+  0 <= at < @pages.size and any panel in @pages[at].panels {
+    any stored in panel.balloons {
+      stored.id == id
+        and if @side_at(at) == :right {
+          2 * stored.oval.centre.x - stored.oval.width < 2 * @sheet.binding_zone
+        } else {
+          2 * stored.oval.centre.x + stored.oval.width > 2 * (@sheet.width - @sheet.binding_zone)
+        }
+    }
+  }
+}
+
 fn Book.position(self, id: PageId) -> Size fails Refusal {
   claim if succeeds { result < @pages.size and @pages[result].id == id }
 
@@ -204,6 +308,7 @@ fn Format.sheet(self) -> Sheet? {
   Frame { left, top, right, bottom } = @frame
   if not (0 <= left < right <= width and 0 <= top < bottom <= height) { return none }
   if min(right - left, bottom - top) < smallest_panel { return none }
+  if not 0 <= @binding_zone <= width { return none }
 
   Sheet {
     width,
@@ -211,6 +316,7 @@ fn Format.sheet(self) -> Sheet? {
     row_gutter: try Length.of(@row_gutter),
     column_gutter: try Length.of(@column_gutter),
     smallest_panel,
+    binding_zone: @binding_zone,
   }
 }
 

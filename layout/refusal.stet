@@ -8,11 +8,13 @@ pub type Refusal =
   | unknown_panel
   | unknown_cut
   | unknown_balloon
+  | unknown_picture
   | no_line
   | would_squeeze(PanelId)
   | not_consecutive
   | no_whole_border
   | outside_panel
+  | same_page
 
 pub Refusal is Shown {
   fn text(self) -> Text {
@@ -23,11 +25,13 @@ pub Refusal is Shown {
       :unknown_panel => "the page has no such panel"
       :unknown_cut => "the page has no such cut"
       :unknown_balloon => "the page has no such balloon"
+      :unknown_picture => "the book has no such two-page picture"
       :no_line => "a cut needs two different points"
       :would_squeeze(panel) => "that would squeeze panel {panel.number} away"
       :not_consecutive => "the panels aren't read one after the other on one page"
       :no_whole_border => "the panels don't have a whole border to themselves"
       :outside_panel => "a balloon's centre has to be inside its panel"
+      :same_page => "a two-page picture needs two different pages"
     }
   }
 }

@@ -1,4 +1,4 @@
-import ./geometry { Length, Rectangle }
+import ./geometry { Coordinate, Length, Rectangle }
 
 // Anything thinner might hold no whole-number point to put a balloon on.
 pub type PanelSize = Length where it >= 3
@@ -10,4 +10,5 @@ pub data Sheet {
   row_gutter: Length,
   column_gutter: Length,
   smallest_panel: PanelSize,
+  binding_zone: Coordinate,
 }

@@ -7,6 +7,7 @@ pub const format = Format {
   row_gutter: 20,
   column_gutter: 10,
   smallest_panel: 50,
+  binding_zone: 150,
   first_page: :left,
 }
 

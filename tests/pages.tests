@@ -40,13 +40,16 @@ test "a format that makes no sense is refused" {
       Format { ..format, column_gutter: -10 },
       Format { ..format, smallest_panel: 2 },
       Format { ..format, smallest_panel: 801 },
+      Format { ..format, binding_zone: -1 },
+      Format { ..format, binding_zone: 1001 },
     )
   ) fails :bad_format
 }
 
 test "the frame may be the whole page, and just as wide as the smallest panel" {
   frame = Frame { left: 0, top: 0, right: 51, bottom: 51 }
-  var book = Book.new(Format { ..format, width: 51, height: 51, frame, smallest_panel: 51 })
+  var book =
+    Book.new(Format { ..format, width: 51, height: 51, frame, smallest_panel: 51, binding_zone: 5 })
   page = book.insert_page(0)
   expect book.panels(page).size == 1
 }
