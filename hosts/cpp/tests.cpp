@@ -1,0 +1,160 @@
+// Makes each of the library's calls from C++, and tries it at sizes beyond any real book's.
+#include <cmath>
+#include <cstdio>
+#include <cstdlib>
+
+#include "manga.hpp"
+
+#define EXPECT(condition) expect(condition, #condition, __LINE__)
+#define EXPECT_REFUSED(call, why) EXPECT(refusal([&] { call; }).reason.kind == manga_Refusal_##why)
+
+namespace {
+
+void expect(bool is_true, const char *condition, int line) {
+  if (is_true) return;
+  std::fprintf(stderr, "tests.cpp:%d: failed: %s\n", line, condition);
+  std::exit(1);
+}
+
+template <class Call>
+manga::Refused refusal(Call call) {
+  try {
+    call();
+  } catch (const manga::Refused &refused) {
+    return refused;
+  }
+  std::fprintf(stderr, "failed: a call should have been refused\n");
+  std::exit(1);
+}
+
+manga::Format square_pages(int64_t size) {
+  manga::Format format{};
+  format.width = format.height = size;
+  format.frame = {0, 0, size, size};
+  format.row_gutter = 20;
+  format.column_gutter = 10;
+  format.smallest_panel = 50;
+  format.binding_zone = 100;
+  format.first_page = manga_PageSide_left;
+  return format;
+}
+
+manga::PanelId first_panel(const manga::Book &book, manga::PageId page) {
+  return book.panels(page).at(0).id;
+}
+
+void cut_slide_and_rejoin() {
+  manga::Book book(square_pages(1000));
+  auto page = book.insert_page(0);
+  auto balloon = book.add_balloon(first_panel(book, page), {{500, 400}, 99, 99});
+  auto split = book.cut(first_panel(book, page), {0, 500}, {1000, 500});
+  EXPECT(split.moved.empty());
+  EXPECT(book.reading_order() == (std::vector{split.first, split.second}));
+
+  EXPECT(book.slide(split.cut, {0, 300}) == std::vector{balloon});
+  auto panels = book.panels(page);
+  EXPECT(panels.at(0).balloons.at(0).oval.centre.y == 240 && panels.at(1).balloons.empty());
+  EXPECT(panels.at(0).outline.size() == 4);
+  for (auto corner : panels.at(0).outline) EXPECT(corner.y == 0 || corner.y == 290);
+
+  auto gutter = book.gutters(page).at(0);
+  EXPECT(gutter.cut == split.cut && gutter.through.y == 300 && gutter.outline.size() == 4);
+  for (auto corner : gutter.outline) EXPECT(corner.y == 290 || corner.y == 310);
+
+  EXPECT(book.rejoin(split.second, split.first) == split.first);
+  EXPECT(book.gutters(page).empty() && book.panels(page).at(0).balloons.at(0).id == balloon);
+}
+
+void refusals_leave_the_book_usable() {
+  EXPECT_REFUSED(manga::Book(manga::Format{}), bad_format);
+
+  manga::Book book(square_pages(1000));
+  auto page = book.insert_page(0);
+  auto split = book.cut(first_panel(book, page), {500, 0}, {500, 1000});
+  auto squeezed = refusal([&] { book.slide(split.cut, {10, 0}); });
+  EXPECT(squeezed.reason.kind == manga_Refusal_would_squeeze);
+  EXPECT(squeezed.reason.would_squeeze == split.second);
+  EXPECT(std::string(squeezed.what()) == "that would squeeze panel 2 away");
+
+  EXPECT_REFUSED(book.slide(split.cut, {INT64_MAX, INT64_MIN}), out_of_range);
+  EXPECT_REFUSED(book.insert_page(INT64_MIN), out_of_range);
+  EXPECT_REFUSED(book.panels({INT64_MAX}), unknown_page);
+  EXPECT_REFUSED(book.add_balloon(split.first, {{100, 100}, 10, 10}), outside_panel);
+  EXPECT(book.gutters(page).at(0).through.x == 500);
+}
+
+void warnings_follow_the_pages() {
+  manga::Book book(square_pages(1000));
+  book.insert_page(0);
+  manga::Picture picture{book.insert_page(1), book.insert_page(2)};
+  book.add_picture(picture);
+  auto balloon = book.add_balloon(first_panel(book, picture.right), {{900, 500}, 100, 100});
+  EXPECT(book.warnings().near_binding.empty() && book.warnings().split_pictures.empty());
+
+  book.insert_page(1);
+  EXPECT(book.list_pages().at(2).id == picture.right);
+  EXPECT(book.list_pages().at(2).side == manga_PageSide_left);
+  EXPECT(book.warnings().near_binding == std::vector{balloon});
+  EXPECT(book.warnings().split_pictures == std::vector{picture});
+
+  book.place_balloon(balloon, {{500, 500}, 100, 100});
+  book.remove_picture(picture);
+  EXPECT(book.warnings().near_binding.empty() && book.warnings().split_pictures.empty());
+
+  book.remove_balloon(balloon);
+  EXPECT_REFUSED(book.remove_balloon(balloon), unknown_balloon);
+}
+
+void a_long_book() {
+  manga::Book book(square_pages(1000));
+  for (int count = 0; count < 5000; count++) {
+    auto panel = first_panel(book, book.insert_page(count / 2));
+    for (int y = 200; y < 1000; y += 200) {
+      auto tier = book.cut(panel, {0, y - 20}, {1000, y + 20});
+      auto halves = book.cut(tier.first, {480, y - 200}, {520, y});
+      book.add_balloon(halves.first, {{950, y - 100}, 60, 90});
+      book.add_balloon(halves.second, {{50, y - 100}, 60, 90});
+      panel = tier.second;
+    }
+  }
+  EXPECT(book.reading_order().size() == 5000 * 9);
+  EXPECT(book.warnings().near_binding.size() == 5000 * 4);
+}
+
+// Each cut shaves the rim of what the last one left, so the middle panel ends up with 500 sides.
+void deeply_nested_cuts_on_the_largest_page() {
+  auto format = square_pages(manga_max_coordinate);
+  format.row_gutter = format.column_gutter = 1;
+  format.smallest_panel = 3;
+  manga::Book book(format);
+  auto page = book.insert_page(0);
+  auto middle = first_panel(book, page);
+  std::vector<manga::Split> splits;
+  for (int count = 0; count < 500; count++) {
+    double x = std::cos(count * 2 * M_PI / 500), y = std::sin(count * 2 * M_PI / 500);
+    manga::Point from{std::lround(500000 + 400000 * x), std::lround(500000 + 400000 * y)};
+    manga::Point to{from.x - std::lround(90000 * y), from.y + std::lround(90000 * x)};
+    splits.push_back(book.cut(middle, from, to));
+    bool is_middle_first = std::abs(x) <= std::abs(y) ? y > 0 : x < 0;
+    middle = is_middle_first ? splits.back().first : splits.back().second;
+  }
+
+  book.slide(splits.front().cut, {900001, 0});
+  EXPECT(book.gutters(page).size() == 500);
+  for (const auto &panel : book.panels(page)) {
+    if (panel.id == middle) EXPECT(panel.outline.size() == 500);
+  }
+
+  book.rejoin(splits.back().first, splits.back().second);
+  EXPECT(book.panels(page).size() == 500);
+}
+
+}  // namespace
+
+int main() {
+  cut_slide_and_rejoin();
+  refusals_leave_the_book_usable();
+  warnings_follow_the_pages();
+  a_long_book();
+  deeply_nested_cuts_on_the_largest_page();
+}
