@@ -1,5 +1,5 @@
 #!/bin/sh
-# Builds the library for C++, and runs the C++ tests. It runs in the package's folder.
+# Builds the library for C++, and runs the C++ tests and the demo. It runs in the package's folder.
 set -eu
 
 stet build --lib c manga.stet -o dist/c
@@ -10,3 +10,12 @@ compile() {
 
 compile tests
 dist/tests
+
+compile demo
+dist/demo > dist/demo.svg 2> dist/demo.log
+diff - dist/demo.log <<'END'
+The slide pushed 1 balloon(s).
+Refused: that would squeeze panel 2 away.
+After a new first page: 1 balloon(s) near the binding, 1 split picture(s).
+END
+[ "$(grep -c '<polygon' dist/demo.svg)" = 17 ]
