@@ -81,6 +81,9 @@ pub type Book {
   pages: List<Page> = [],
   pictures: List<Picture> = [],
 }
+  claim every j in 0..@pages.size {
+    @pages[j].id.number <= @pages.size and every i in 0..j { @pages[i].id != @pages[j].id }
+  }
 
 // Says in English why a call was refused.
 export fn explain(reason: Refusal) -> Text { "{reason}" }
@@ -129,6 +132,17 @@ export fn Book.gutters(self, page_id: PageId) -> List<Gutter> fails Refusal {
 
 // Lists all the book's panels in reading order.
 export fn Book.reading_order(self) -> List<PanelId> {
+  // **Every panel once.**
+  claim every id: PanelId {
+    result.has(id) == any each_page in @pages {
+      any panel in each_page.panels { panel.id == id }
+    }
+  }
+
+  claim every j in 0..result.size {
+    every i in 0..j { result[i] != result[j] }
+  }
+
   @pages.flat_map(each_page => each_page.panels.map(panel => panel.id))
 }
 
@@ -145,6 +159,10 @@ export fn Book.cut(edit self, panel: PanelId, from: Point, to: Point) -> Split f
 // result lists those.
 export fn Book.slide(edit self, cut: CutId, through: Point) -> List<BalloonId> fails Refusal {
   claim if fails { identical(self, old self) }
+
+  // **No balloon is transferred,** on this page or any other.
+  claim @pages.size == old @pages.size
+  claim every at in 0..@pages.size { page.keeps_its_balloons((old @pages)[at], @pages[at]) }
 
   @pages[@position(cut.page)].slide(cut, through.checked())
 }
@@ -274,6 +292,8 @@ fn Book.position(self, id: PageId) -> Size fails Refusal {
 }
 
 fn Book.side_at(self, position: Size) -> PageSide {
+  claim (position % 2 == 0) == (result == @first_page)
+
   if (position % 2 == 0) == (@first_page == :left) { :left } else { :right }
 }
 

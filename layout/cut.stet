@@ -13,6 +13,7 @@ pub type Cut {
 }
   // The first side is the upper one, or the right one if the cut is steeper than 45 degrees.
   claim if @a.abs() <= @b.abs() { @b < 0 } else { @a > 0 }
+  claim max(@a.abs(), @b.abs()) >= normal_scale
 
 pub type Side = first | second
 

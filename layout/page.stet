@@ -58,6 +58,24 @@ spec fn crosses_forward(panel: Panel, other: Panel) -> Bool {
   }
 }
 
+// No two panels overlap: there's a cut that has every corner of the one that's read earlier on its
+// upper or right side, and every corner of the other across its gutter.
+pub proof fn panels_never_overlap(page: Page, i: Int, j: Int) {
+  require 0 <= i < j < page.panels.size
+  claim any border in page.panels[i].borders {
+    page.panels[i].shape.is_within(border.cut.border(:first).bound())
+      and page.panels[j].shape.is_within(border.cut.border(:second).bound())
+  }
+}
+
+// No balloon's centre is ever in another panel than its own.
+pub proof fn balloons_never_stray(page: Page, own: Int, other: Int) {
+  require 0 <= own < page.panels.size, 0 <= other < page.panels.size, own != other
+  claim every balloon in page.panels[own].balloons {
+    any border in page.panels[other].borders { not border.bound().contains(balloon.oval.centre) }
+  }
+}
+
 // What a cut made. `first` is read first, and has the id of the panel that was cut.
 pub data Split {
   cut: CutId,
@@ -134,23 +152,23 @@ spec fn is_half(whole: Panel, cut: Cut, side: Side, panel: Panel) -> Bool {
 // pushed.
 pub fn Page.slide(edit self, id: CutId, through: Point) -> List<BalloonId> fails Refusal {
   claim if fails { identical(self, old self) }
-  claim @id == old @id and @sheet == old @sheet and @panels.size == old @panels.size
-
-  // **No balloon is transferred.** Every panel keeps its place in the order, and its balloons.
-  claim every at, panel in @panels {
-    panel.id == (old @panels)[at].id and are_the_same((old @panels)[at].balloons, panel.balloons)
-  }
-
+  claim @id == old @id and @sheet == old @sheet
+  claim keeps_its_balloons(old self, self)
   claim if succeeds {
-    every at, panel in @panels {
-      panel.borders == (old @panels)[at].borders.map(border => slid(border, id, through))
+    every k, panel in @panels {
+      panel.borders == (old @panels)[k].borders.map(border => slid(border, id, through))
     }
   }
 
   if not @panels.any(panel => panel.is_bounded_by(id)) { fail :unknown_cut }
 
   var panels = List<Panel>(), moved = List<BalloonId>()
-  for panel in @panels {
+  for at, panel in @panels {
+    invariant panels.size == at
+    invariant every k in 0..at {
+      is_slid(@panels[k], panels[k], id, through) and panels[k].fits(@sheet)
+    }
+
     borders = panel.borders.map(border => slid(border, id, through))
     if borders == panel.borders {
       panels.push(panel)
@@ -163,8 +181,16 @@ pub fn Page.slide(edit self, id: CutId, through: Point) -> List<BalloonId> fails
     panels.push(resized)
   }
 
+  proof sliding_keeps_order(self, panels, id, through)
   @panels = panels
   moved
+}
+
+// Every panel has the same place in the reading order, and the same balloons.
+pub spec fn keeps_its_balloons(before: Page, after: Page) -> Bool {
+  after.panels.size == before.panels.size and every at, panel in after.panels {
+    panel.id == before.panels[at].id and are_the_same(before.panels[at].balloons, panel.balloons)
+  }
 }
 
 fn slid(border: Border, id: CutId, through: Point) -> Border {
@@ -255,6 +281,7 @@ fn without_cut(borders: [Border], id: CutId, earlier: Panel) -> List<Border> {
 
 pub fn Page.add_balloon(edit self, panel: PanelId, oval: Oval) -> BalloonId fails Refusal {
   claim if fails { identical(self, old self) }
+  claim @id == old @id
 
   at = @position(panel)
   id = BalloonId { page: @id, number: @next_number }
@@ -265,6 +292,7 @@ pub fn Page.add_balloon(edit self, panel: PanelId, oval: Oval) -> BalloonId fail
 
 pub fn Page.place_balloon(edit self, id: BalloonId, oval: Oval) fails Refusal {
   claim if fails { identical(self, old self) }
+  claim @id == old @id
 
   at = @owner(id)
   @set_balloons(at, @panels[at].balloons.map(balloon => if balloon.id == id {
@@ -276,6 +304,7 @@ pub fn Page.place_balloon(edit self, id: BalloonId, oval: Oval) fails Refusal {
 
 pub fn Page.remove_balloon(edit self, id: BalloonId) fails Refusal {
   claim if fails { identical(self, old self) }
+  claim @id == old @id
 
   at = @owner(id)
   @set_balloons(at, @panels[at].balloons.filter(balloon => balloon.id != id))

@@ -78,3 +78,43 @@ proof fn rejoining_keeps_order(page: Page, after: [Panel], at: Int, cut: Cut) {
     prove crosses_forward(x, y) or (is_after(y.borders, cut.id) and crosses_forward(x, before[at]))
   }
 }
+
+spec fn is_slid(before: Panel, after: Panel, id: CutId, through: Point) -> Bool {
+  after.id == before.id
+    and are_the_same(before.balloons, after.balloons)
+    and after.borders == before.borders.map(border => slid(border, id, through))
+}
+
+proof fn sliding_keeps_order(page: Page, after: [Panel], id: CutId, through: Point) {
+  require after.size == page.panels.size
+  require every k in 0..after.size { is_slid(page.panels[k], after[k], id, through) }
+  claim are_in_order(after)
+
+  prove every i in 0..after.size {
+    every j in 0..after.size {
+      are_related_alike(page.panels[i], page.panels[j], after[i], after[j])
+    }
+  } by {
+    sliding_keeps_sides(page.panels[i], page.panels[j], after[i], after[j], id, through)
+  }
+}
+
+spec fn are_related_alike(x: Panel, y: Panel, new_x: Panel, new_y: Panel) -> Bool {
+  (not are_divided(x, y) or are_divided(new_x, new_y))
+    and (crosses_forward(x, y) or not crosses_forward(new_x, new_y))
+}
+
+proof fn sliding_keeps_sides(
+  x: Panel,
+  y: Panel,
+  new_x: Panel,
+  new_y: Panel,
+  id: CutId,
+  through: Point,
+) {
+  require is_slid(x, new_x, id, through), is_slid(y, new_y, id, through)
+  claim are_related_alike(x, y, new_x, new_y)
+
+  prove every border in x.borders { new_x.borders.has(slid(border, id, through)) }
+  prove every border in y.borders { new_y.borders.has(slid(border, id, through)) }
+}
