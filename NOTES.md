@@ -3,6 +3,7 @@
 ## Open questions
 - **Which side of a "/" cut is read first?** Its upper side is its left side, so "upper or right" names both. For now, a cut that's at most 45° from level is read upper side first, and a steeper one right side first.
 - **What happens to a balloon that a cut slides over?** The spec only says that it keeps its panel. Left where it was, it would look like part of the next panel, so for now it's pushed back into its own, and the caller is told.
+- **Should a book be saved by the library?** The spec doesn't ask for it, so it isn't. The same calls always give the same ids and outlines, so a program can save its edits and make them again.
 
 ## Rules that must always hold
 1. Panels never overlap, and there's always a gutter between them.
@@ -11,3 +12,16 @@
 4. Sliding a cut never transfers a balloon to another panel.
 5. No cut or rejoin loses a balloon, and a balloon's centre is always inside its panel.
 6. I'm warned of every balloon near the binding, and of every two-page picture whose pages don't face each other, and of nothing else.
+
+## Other rules
+- A panel counts as squeezed away when it has no room for a circle as wide as the format's `smallest_panel`. A cut that misses its panel is refused in the same way.
+- A cut that's at most 45° from level gets the row gutter, and a steeper one the column gutter. The gutter is centred on the line, and measured at right angles to it.
+- The half of a cut panel that's read first keeps its id, and so does the first of two rejoined panels. No id is used twice.
+- Two panels that share a border but aren't read one after the other can't be rejoined, since that could reorder the panels between them. Rejoin those first.
+- A balloon counts as the box around it. It may stick out of its panel, but its centre may not.
+- A balloon stays put while its centre is in its panel. Otherwise it moves the shortest way that brings all of it inside, to within a unit. If it's too large for that, its middle half, quarter and so on is brought inside. Sliding the cut back doesn't bring it back.
+- A balloon whose centre is exactly on a new cut goes to the side that's read first.
+- A panel's balloons stay in the order they were added, and a rejoin puts the earlier panel's first.
+- The book is bound on the right. A balloon that only touches the binding zone isn't warned of.
+- Inserting a page moves nothing on the other pages, even those that change sides.
+- A two-page picture names its right page and its left page. It may be added while they don't face, and is then warned of. It doesn't change the reading order, which goes page by page.
