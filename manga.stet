@@ -230,10 +230,6 @@ export fn Book.warnings(self) -> Warnings {
 
   var near_binding = List<BalloonId>(), facing = Set<Picture>()
   for at, each_page in @pages {
-    invariant every id: BalloonId {
-      near_binding.has(id) == any done in 0..at { @has_in_zone(done, id) }
-    }
-
     invariant every picture: Picture {
       facing.has(picture) == any done in 1..at {
         @pages[done - 1].id == picture.right

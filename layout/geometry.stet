@@ -156,10 +156,7 @@ pub fn Rectangle.clipped(self, bounds: [HalfPlane]) -> Shape? {
   }
 
   var shape = @shape()
-  for at, bound in bounds {
-    invariant every side in @bounds() { shape.is_within(side) }
-    invariant every done in bounds[..at] { shape.is_within(done) }
-
+  for bound in bounds {
     if not shape.is_within(bound) { shape = try shape.clipped(bound) }
   }
 

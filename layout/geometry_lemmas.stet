@@ -50,8 +50,6 @@ proof fn depths_along_a_line(line: HalfPlane, bound: HalfPlane, other: HalfPlane
   claim determinant(line, bound) * other.depth(corner)
       + determinant(other, line) * bound.depth(corner)
     == volume(line, bound, other) * corner.w
-
-  multiply_both_sides(line.depth(corner), 0, determinant(bound, other))
 }
 
 spec data Depths { bound: Int, other: Int, w: Int }
@@ -72,10 +70,8 @@ proof fn weighted_mean(
   require inside.other >= 0, outside.other >= 0
   claim between.other >= 0
 
+  // The depth of the point between them is total / weight, and neither of those is negative.
   weight = outside.w * inside.bound - inside.w * outside.bound
   total = outside.other * inside.bound - inside.other * outside.bound
-  prove weight > 0 and total >= 0
-  prove relation.0 * total == relation.2 * weight
-  prove relation.0 * (between.other * weight) == relation.0 * (total * between.w)
-  prove between.other * weight == total * between.w
+  prove weight > 0 and total >= 0 and between.other * weight == total * between.w
 }

@@ -165,6 +165,8 @@ pub fn Page.slide(edit self, id: CutId, through: Point) -> List<BalloonId> fails
   var panels = List<Panel>(), moved = List<BalloonId>()
   for at, panel in @panels {
     invariant panels.size == at
+
+    // This is what sliding_keeps_order needs of each panel.
     invariant every k in 0..at {
       is_slid(@panels[k], panels[k], id, through) and panels[k].fits(@sheet)
     }

@@ -49,8 +49,6 @@ proof fn rejoining_keeps_order(page: Page, after: [Panel], at: Int, cut: Cut) {
   before = page.panels
   prove every k in 0..before.size {
     if is_after(before[k].borders, cut.id) { at < k }
-  } by {
-    prove crosses_forward(before[at], before[k])
   }
 
   prove every j in 0..after.size {
@@ -64,7 +62,6 @@ proof fn rejoining_keeps_order(page: Page, after: [Panel], at: Int, cut: Cut) {
       // panel takes over.
       prove crosses_forward(x, before[at + 1])
       prove are_divided(x, before[at])
-      prove not is_after(before[at].borders, cut.id)
     }
   }
 
@@ -74,7 +71,6 @@ proof fn rejoining_keeps_order(page: Page, after: [Panel], at: Int, cut: Cut) {
     }
   } by {
     (x, y) = (before[old_place(i, at)], before[old_place(j, at)])
-    prove is_regrown(page, at, cut.id, i, after[i]) and is_regrown(page, at, cut.id, j, after[j])
     prove crosses_forward(x, y) or (is_after(y.borders, cut.id) and crosses_forward(x, before[at]))
   }
 }
@@ -114,7 +110,4 @@ proof fn sliding_keeps_sides(
 ) {
   require is_slid(x, new_x, id, through), is_slid(y, new_y, id, through)
   claim are_related_alike(x, y, new_x, new_y)
-
-  prove every border in x.borders { new_x.borders.has(slid(border, id, through)) }
-  prove every border in y.borders { new_y.borders.has(slid(border, id, through)) }
 }
