@@ -12,6 +12,7 @@ import ./layout/balloon
 import ./layout/geometry { Coordinate, Length, Rectangle, Shape }
 import ./layout/ids
 import ./layout/page { Page }
+import ./layout/panel { Panel }
 import ./layout/refusal
 import ./layout/sheet { PanelSize, Sheet }
 
@@ -109,11 +110,25 @@ export fn Book.insert_page(edit self, position: Int) -> PageId fails Refusal {
 
 // Lists the pages in reading order.
 export fn Book.list_pages(self) -> List<PagePlace> {
+  claim result.size == @pages.size
+  claim every at, place in result {
+    place.id == @pages[at].id and (place.side == @first_page) == (at % 2 == 0)
+  }
+
   List.filled_by(@pages.size, at => PagePlace { id: @pages[at].id, side: @side_at(at) })
 }
 
 // Lists a page's panels in reading order.
 export fn Book.panels(self, page_id: PageId) -> List<PanelLayout> fails Refusal {
+  claim succeeds == any each_page in @pages { each_page.id == page_id }
+  claim if succeeds {
+    @position(page_id) returns at
+      and result.size == @pages[at].panels.size
+      and every k, panel in @pages[at].panels {
+        result[k].shows(panel) and identical(result[k].outline, outline(panel.shape))
+      }
+  }
+
   @pages[@position(page_id)].panels.map(panel => {
     PanelLayout {
       id: panel.id,
@@ -121,6 +136,12 @@ export fn Book.panels(self, page_id: PageId) -> List<PanelLayout> fails Refusal 
       balloons: panel.balloons.map(Balloon.from),
     }
   })
+}
+
+spec fn PanelLayout.shows(self, panel: Panel) -> Bool {
+  @id == panel.id and @balloons.size == panel.balloons.size and every at, stored in panel.balloons {
+    @balloons[at].id == stored.id and @balloons[at].oval.equals(stored.oval)
+  }
 }
 
 // Lists a page's gutters. The nth is that of the cut that parts the nth panel from the next.
@@ -143,7 +164,20 @@ export fn Book.reading_order(self) -> List<PanelId> {
     every i in 0..j { result[i] != result[j] }
   }
 
+  // **Page by page, and the upper or right side of each cut first.**
+  claim every j in 0..result.size {
+    every i in 0..j { @is_read_before(result[i], result[j]) }
+  }
+
   @pages.flat_map(each_page => each_page.panels.map(panel => panel.id))
+}
+
+spec fn Book.is_read_before(self, earlier: PanelId, later: PanelId) -> Bool {
+  any at, each_page in @pages {
+    each_page.id == later.page
+      and (each_page.is_read_before(earlier, later)
+        or any before in 0..at { @pages[before].id == earlier.page })
+  }
 }
 
 // Cuts a panel in two along the whole line through two points, which may be anywhere on that line.
@@ -300,6 +334,8 @@ fn Point.checked(self) -> geometry.Point fails Refusal {
   }
 }
 
+spec fn Point.equals(self, stored: geometry.Point) -> Bool { @x == stored.x and @y == stored.y }
+
 fn Point.from(point: geometry.Point) -> Point { Point { x: point.x, y: point.y } }
 
 fn Oval.checked(self) -> balloon.Oval fails Refusal {
@@ -308,6 +344,10 @@ fn Oval.checked(self) -> balloon.Oval fails Refusal {
     width: Length.of(@width) else fail :out_of_range,
     height: Length.of(@height) else fail :out_of_range,
   }
+}
+
+spec fn Oval.equals(self, stored: balloon.Oval) -> Bool {
+  @centre.equals(stored.centre) and @width == stored.width and @height == stored.height
 }
 
 fn Balloon.from(stored: balloon.Balloon) -> Balloon {

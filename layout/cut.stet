@@ -85,3 +85,11 @@ pub proof fn sides_are_apart(cut: Cut, corner: Corner) {
   claim first.a == -second.a and first.b == -second.b
   claim first.c + second.c >= cut.gutter * geometry.normal_length(cut.a, cut.b)
 }
+
+// What's on the first side of a cut is above it, or to its right if it's steeper than 45 degrees.
+pub proof fn first_side_is_upper_or_right(cut: Cut, first: Point, second: Point) {
+  require cut.border(:first).bound().contains(first), cut.border(:second).bound().contains(second)
+  claim if cut.a.abs() <= cut.b.abs() and first.x == second.x { first.y < second.y }
+  claim if cut.a.abs() > cut.b.abs() and first.y == second.y { first.x > second.x }
+  claim cut.side_of(first) == :first and cut.side_of(second) == :second
+}

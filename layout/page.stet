@@ -58,6 +58,20 @@ spec fn crosses_forward(panel: Panel, other: Panel) -> Bool {
   }
 }
 
+// A cut runs between the two panels, and has the earlier one on its upper or right side.
+pub spec fn Page.is_read_before(self, earlier: PanelId, later: PanelId) -> Bool {
+  any one in @panels {
+    any other in @panels {
+      one.id == earlier and other.id == later and are_divided(one, other)
+    }
+  }
+}
+
+// The cuts allow just one order.
+pub proof fn order_is_never_both_ways(page: Page, one: PanelId, other: PanelId) {
+  claim not (page.is_read_before(one, other) and page.is_read_before(other, one))
+}
+
 // No two panels overlap: there's a cut that has every corner of the one that's read earlier on its
 // upper or right side, and every corner of the other across its gutter.
 pub proof fn panels_never_overlap(page: Page, i: Int, j: Int) {
