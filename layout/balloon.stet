@@ -45,3 +45,15 @@ pub spec fn Balloon.is_moved_from(self, other: Balloon) -> Bool {
 pub spec fn are_the_same(before: [Balloon], after: [Balloon]) -> Bool {
   after.size == before.size and every at in 0..after.size { after[at].is_moved_from(before[at]) }
 }
+
+pub spec fn have_distinct_ids(balloons: [Balloon]) -> Bool {
+  every j in 0..balloons.size {
+    every i in 0..j { balloons[i].id != balloons[j].id }
+  }
+}
+
+pub spec fn share_no_id(balloons: [Balloon], others: [Balloon]) -> Bool {
+  every balloon in balloons {
+    every other in others { balloon.id != other.id }
+  }
+}

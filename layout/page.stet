@@ -1,6 +1,6 @@
 part page_lemmas
 
-import ./balloon { Balloon, Oval, are_the_same }
+import ./balloon { Balloon, Oval, are_the_same, have_distinct_ids, share_no_id }
 import ./cut { Border, Cut, Side }
 import ./geometry { Point, Shape }
 import ./ids { BalloonId, CutId, PageId, PanelId }
@@ -30,6 +30,18 @@ pub type Page {
       and panel.id.number < @next_number
       and every border in panel.borders { border.cut.id.number < @next_number }
   }
+  // **Every balloon once.**
+  claim have_distinct_balloons(@panels)
+  claim every panel in @panels {
+    every balloon in panel.balloons { balloon.id.page == @id and balloon.id.number < @next_number }
+  }
+
+// No balloon's id is in two panels, or twice in one.
+spec fn have_distinct_balloons(panels: [Panel]) -> Bool {
+  every panel in panels { have_distinct_ids(panel.balloons) } and every j in 0..panels.size {
+    every i in 0..j { share_no_id(panels[i].balloons, panels[j].balloons) }
+  }
+}
 
 // Any two panels are on opposite sides of some cut, and whatever is on the first side of a cut is
 // read before whatever is on its second.
@@ -139,6 +151,7 @@ pub fn Page.cut(edit self, id: PanelId, from: Point, to: Point) -> Split fails R
   second = half(whole, cut, :second, new_id, @sheet) else fail :would_squeeze(id)
   moved = first.moved_balloons(whole.balloons) + second.moved_balloons(whole.balloons)
 
+  proof halves_share_out_balloons(whole, cut, first, second)
   @panels[at] = first
   @panels.insert(at + 1, second)
   @next_number += 1
@@ -256,6 +269,7 @@ pub fn Page.rejoin(edit self, one: PanelId, other: PanelId) -> PanelId fails Ref
   }
 
   proof rejoining_keeps_order(self, panels, at, divider.cut)
+  proof rejoining_keeps_balloons_distinct(self, panels, at)
   joined = earlier.id
   @panels = panels
   joined
@@ -298,47 +312,117 @@ fn without_cut(borders: [Border], id: CutId, earlier: Panel) -> List<Border> {
 pub fn Page.add_balloon(edit self, panel: PanelId, oval: Oval) -> BalloonId fails Refusal {
   claim if fails { identical(self, old self) }
   claim @id == old @id
+  claim if succeeds {
+    is_balloon_added(old self, self, panel, Balloon { id: result, oval })
+  }
 
   at = @position(panel)
   id = BalloonId { page: @id, number: @next_number }
-  @set_balloons(at, @panels[at].balloons + [Balloon { id, oval }])
+  balloons = @panels[at].balloons + [Balloon { id, oval }]
+  @panels[at] = @panels[at].with_balloons(balloons, @sheet) else fail :outside_panel
   @next_number += 1
   id
+}
+
+// The balloon has an id that's new to the page, and comes after the panel's others.
+pub spec fn is_balloon_added(before: Page, after: Page, id: PanelId, added: Balloon) -> Bool {
+  not before.has_balloon(added.id) and any at, panel in before.panels {
+    panel.id == id and are_balloons_set(before, after, at, panel.balloons + [added])
+  }
 }
 
 pub fn Page.place_balloon(edit self, id: BalloonId, oval: Oval) fails Refusal {
   claim if fails { identical(self, old self) }
   claim @id == old @id
+  claim if succeeds { is_balloon_placed(old self, self, Balloon { id, oval }) }
 
-  at = @owner(id)
-  @set_balloons(at, @panels[at].balloons.map(balloon => if balloon.id == id {
-    Balloon { id, oval }
-  } else {
-    balloon
-  }))
+  (at, k) = @find_balloon(id)
+  var balloons = @panels[at].balloons
+  balloons[k].oval = oval
+  @set_balloons(at, balloons)
+}
+
+// The balloon keeps its panel, and its place among that panel's others.
+pub spec fn is_balloon_placed(before: Page, after: Page, placed: Balloon) -> Bool {
+  any at, panel in before.panels {
+    any k, balloon in panel.balloons {
+      balloon.id == placed.id
+        and are_balloons_set(before, after, at, panel.balloons.with_item_at(k, placed))
+    }
+  }
 }
 
 pub fn Page.remove_balloon(edit self, id: BalloonId) fails Refusal {
   claim if fails { identical(self, old self) }
   claim @id == old @id
+  claim succeeds == (old self).has_balloon(id)
+  claim if succeeds { is_balloon_removed(old self, self, id) }
 
-  at = @owner(id)
-  @set_balloons(at, @panels[at].balloons.filter(balloon => balloon.id != id))
+  (at, k) = @find_balloon(id)
+  var balloons = @panels[at].balloons
+  _ = balloons.remove(k)
+  @set_balloons(at, balloons)
+}
+
+// The balloon is gone from the page, and it's the only one that is.
+pub spec fn is_balloon_removed(before: Page, after: Page, id: BalloonId) -> Bool {
+  not after.has_balloon(id) and any at, panel in before.panels {
+    any k, balloon in panel.balloons {
+      balloon.id == id and are_balloons_set(before, after, at, panel.balloons.without(k))
+    }
+  }
+}
+
+pub spec fn Page.has_balloon(self, id: BalloonId) -> Bool {
+  any panel in @panels {
+    any balloon in panel.balloons { balloon.id == id }
+  }
+}
+
+// One panel has these balloons now, and nothing else about any panel has changed.
+spec fn are_balloons_set(before: Page, after: Page, at: Int, balloons: [Balloon]) -> Bool {
+  after.panels.size == before.panels.size and every k, panel in after.panels {
+    panel.id == before.panels[k].id
+      and panel.borders == before.panels[k].borders
+      and panel.shape == before.panels[k].shape
+      and if k == at {
+        panel.balloons == balloons
+      } else {
+        panel.balloons == before.panels[k].balloons
+      }
+  }
 }
 
 fn Page.set_balloons(edit self, at: Size, take balloons: List<Balloon>) fails Refusal {
   require at < @panels.size
-  claim if fails { identical(self, old self) }
+  proved require have_distinct_ids(balloons)
+  proved require every balloon in balloons {
+    any own in @panels[at].balloons { own.id == balloon.id }
+  }
+
+  claim if fails {
+    identical(self, old self)
+  } else {
+    are_balloons_set(old self, self, at, balloons)
+  }
 
   @panels[at] = @panels[at].with_balloons(balloons, @sheet) else fail :outside_panel
 }
 
-// Returns the position of the panel that a balloon belongs to.
-fn Page.owner(self, id: BalloonId) -> Size fails Refusal {
-  claim if succeeds { result < @panels.size }
+// Returns the position of the panel that a balloon belongs to, and the balloon's place in it.
+fn Page.find_balloon(self, id: BalloonId) -> (Size, Size) fails Refusal {
+  claim succeeds == @has_balloon(id)
+  claim if succeeds {
+    result.0 < @panels.size and result.1 < @panels[result.0].balloons.size
+  }
 
-  @panels.find_where(panel => panel.balloons.any(balloon => balloon.id == id))
-    else fail :unknown_balloon
+  claim if succeeds { @panels[result.0].balloons[result.1].id == id }
+
+  for at, panel in @panels {
+    if panel.balloons.find_where(balloon => balloon.id == id) is some(k) { return (at, k) }
+  }
+
+  fail :unknown_balloon
 }
 
 // Returns each cut and the shape of its gutter. There's one between each panel and the next.

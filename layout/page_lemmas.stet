@@ -111,3 +111,36 @@ proof fn sliding_keeps_sides(
   require is_slid(x, new_x, id, through), is_slid(y, new_y, id, through)
   claim are_related_alike(x, y, new_x, new_y)
 }
+
+spec fn are_among(balloons: [Balloon], others: [Balloon]) -> Bool {
+  every balloon in balloons {
+    any other in others { other.id == balloon.id }
+  }
+}
+
+proof fn halves_share_out_balloons(whole: Panel, cut: Cut, first: Panel, second: Panel) {
+  require have_distinct_ids(whole.balloons)
+  require is_half(whole, cut, :first, first), is_half(whole, cut, :second, second)
+  claim have_distinct_ids(first.balloons) and have_distinct_ids(second.balloons)
+  claim are_among(first.balloons, whole.balloons) and are_among(second.balloons, whole.balloons)
+  claim share_no_id(first.balloons, second.balloons)
+}
+
+proof fn rejoining_keeps_balloons_distinct(page: Page, after: [Panel], at: Int) {
+  require are_joined(page.panels, after, at)
+  claim have_distinct_balloons(after)
+
+  before = page.panels
+  gathered = before[at].balloons + before[at + 1].balloons
+  prove have_distinct_ids(gathered)
+  prove every k in 0..after.size {
+    if k != at {
+      are_among(after[k].balloons, before[old_place(k, at)].balloons)
+    }
+  }
+
+  prove are_among(after[at].balloons, gathered)
+  prove every k in 0..after.size {
+    if k != at { share_no_id(gathered, before[old_place(k, at)].balloons) }
+  }
+}
