@@ -85,13 +85,69 @@ pub type Book {
   claim every j in 0..@pages.size {
     @pages[j].id.number <= @pages.size and every i in 0..j { @pages[i].id != @pages[j].id }
   }
+  claim every each_page in @pages { each_page.sheet == @sheet }
+  claim every j in 0..@pictures.size {
+    every i in 0..j { @pictures[i] != @pictures[j] }
+  }
+
+// **Every balloon once.** No id is in two places, anywhere in the book.
+pub proof fn balloons_have_one_place(
+  book: Book,
+  one: BalloonPlace,
+  other: BalloonPlace,
+  id: BalloonId,
+) {
+  require book.has_balloon_at(one, id), book.has_balloon_at(other, id)
+  claim one == other
+}
+
+pub spec data BalloonPlace { page: Int, panel: Int, balloon: Int }
+
+spec fn Book.has_balloon_at(self, place: BalloonPlace, id: BalloonId) -> Bool {
+  @pages.get(place.page) is some(its_page)
+    and its_page.panels.get(place.panel) is some(its_panel)
+    and its_panel.balloons.get(place.balloon) is some(stored)
+    and stored.id == id
+}
+
+// The format, the pictures, the order of the pages and every other page are as they were.
+spec fn changes_only(id: PageId, before: Book, after: Book) -> Bool {
+  has_same_format(before, after)
+    and after.pictures == before.pictures
+    and after.pages.size == before.pages.size
+    and every at, was in before.pages {
+      after.pages[at].id == was.id and (was.id == id or after.pages[at] == was)
+    }
+}
+
+spec fn has_same_format(before: Book, after: Book) -> Bool {
+  after.sheet == before.sheet and after.first_page == before.first_page
+}
 
 // Says in English why a call was refused.
 export fn explain(reason: Refusal) -> Text { "{reason}" }
 
 // Starts a book that has no pages.
 export fn Book.new(format: Format) -> Book fails Refusal {
+  claim if succeeds {
+    result.has_format(format) and result.pages.is_empty() and result.pictures.is_empty()
+  }
+
   Book { sheet: format.sheet() else fail :bad_format, first_page: format.first_page }
+}
+
+spec fn Book.has_format(self, format: Format) -> Bool {
+  Rectangle { left, top, right, bottom } = @sheet.frame
+  format == Format {
+    width: @sheet.width,
+    height: format.height,
+    frame: Frame { left, top, right, bottom },
+    row_gutter: @sheet.row_gutter,
+    column_gutter: @sheet.column_gutter,
+    smallest_panel: @sheet.smallest_panel,
+    binding_zone: @sheet.binding_zone,
+    first_page: @first_page,
+  }
 }
 
 // Inserts a page that has one panel, after `position` other pages.
@@ -99,8 +155,12 @@ export fn Book.insert_page(edit self, position: Int) -> PageId fails Refusal {
   claim fails == not 0 <= position <= old @pages.size
   claim if fails { identical(self, old self) }
   claim if succeeds {
-    @pages[position].id == result and @pages.without(position) == old @pages
+    @pages[position].id == result
+      and @pages[position].is_blank()
+      and @pages.without(position) == old @pages
   }
+
+  claim has_same_format(old self, self) and @pictures == old @pictures
 
   if not 0 <= position <= @pages.size { fail :out_of_range }
   id = PageId { number: @pages.size + 1 }
@@ -120,7 +180,7 @@ export fn Book.list_pages(self) -> List<PagePlace> {
 
 // Lists a page's panels in reading order.
 export fn Book.panels(self, page_id: PageId) -> List<PanelLayout> fails Refusal {
-  claim succeeds == any each_page in @pages { each_page.id == page_id }
+  claim succeeds == @has_page(page_id)
   claim if succeeds {
     @position(page_id) returns at
       and result.size == @pages[at].panels.size
@@ -184,6 +244,12 @@ spec fn Book.is_read_before(self, earlier: PanelId, later: PanelId) -> Bool {
 // Each balloon goes to the side that its centre is on.
 export fn Book.cut(edit self, panel: PanelId, from: Point, to: Point) -> Split fails Refusal {
   claim if fails { identical(self, old self) }
+  claim changes_only(panel.page, old self, self)
+  claim if succeeds {
+    @position(panel.page) returns at
+      and result.first == panel
+      and page.is_cut((old @pages)[at], @pages[at], from.checked(), to.checked(), result)
+  }
 
   @pages[@position(panel.page)].cut(panel, from.checked(), to.checked())
 }
@@ -193,6 +259,11 @@ export fn Book.cut(edit self, panel: PanelId, from: Point, to: Point) -> Split f
 // result lists those.
 export fn Book.slide(edit self, cut: CutId, through: Point) -> List<BalloonId> fails Refusal {
   claim if fails { identical(self, old self) }
+  claim changes_only(cut.page, old self, self)
+  claim if succeeds {
+    @position(cut.page) returns at
+      and page.is_cut_slid((old @pages)[at], @pages[at], cut, through.checked())
+  }
 
   // **No balloon is transferred,** on this page or any other.
   claim @pages.size == old @pages.size
@@ -205,6 +276,11 @@ export fn Book.slide(edit self, cut: CutId, through: Point) -> List<BalloonId> f
 // themselves. Returns the id of the one that was read first, which the joined panel keeps.
 export fn Book.rejoin(edit self, one: PanelId, other: PanelId) -> PanelId fails Refusal {
   claim if fails { identical(self, old self) }
+  claim changes_only(one.page, old self, self)
+  claim if succeeds {
+    @position(one.page) returns at
+      and page.is_rejoined((old @pages)[at], @pages[at], one, other, result)
+  }
 
   at = @position(one.page)
   if @position(other.page) != at { fail :not_consecutive }
@@ -215,6 +291,15 @@ export fn Book.rejoin(edit self, one: PanelId, other: PanelId) -> PanelId fails 
 // out.
 export fn Book.add_balloon(edit self, panel: PanelId, oval: Oval) -> BalloonId fails Refusal {
   claim if fails { identical(self, old self) }
+  claim changes_only(panel.page, old self, self)
+  claim if succeeds {
+    @position(panel.page) returns at
+      and page.is_balloon_added((old @pages)[at], @pages[at], panel, result, oval.checked())
+  }
+
+  claim succeeds
+    == (oval.checked() returns stored
+      and any each_page in old @pages { each_page.can_add_balloon(panel, stored.centre) })
 
   @pages[@position(panel.page)].add_balloon(panel, oval.checked())
 }
@@ -222,12 +307,27 @@ export fn Book.add_balloon(edit self, panel: PanelId, oval: Oval) -> BalloonId f
 // Moves or resizes a balloon within its panel.
 export fn Book.place_balloon(edit self, id: BalloonId, oval: Oval) fails Refusal {
   claim if fails { identical(self, old self) }
+  claim changes_only(id.page, old self, self)
+  claim if succeeds {
+    @position(id.page) returns at
+      and page.is_balloon_placed((old @pages)[at], @pages[at], id, oval.checked())
+  }
+
+  claim succeeds
+    == (oval.checked() returns stored
+      and any each_page in old @pages { each_page.can_place_balloon(id, stored.centre) })
 
   @pages[@position(id.page)].place_balloon(id, oval.checked())
 }
 
 export fn Book.remove_balloon(edit self, id: BalloonId) fails Refusal {
   claim if fails { identical(self, old self) }
+  claim changes_only(id.page, old self, self)
+  claim if succeeds {
+    @position(id.page) returns at and page.is_balloon_removed((old @pages)[at], @pages[at], id)
+  }
+
+  claim succeeds == any each_page in old @pages { each_page.has_balloon(id) }
 
   @pages[@position(id.page)].remove_balloon(id)
 }
@@ -235,6 +335,10 @@ export fn Book.remove_balloon(edit self, id: BalloonId) fails Refusal {
 // Records that a picture runs across two pages, whether or not they face each other yet.
 export fn Book.add_picture(edit self, picture: Picture) fails Refusal {
   claim if fails { identical(self, old self) } else { @pictures.has(picture) }
+  claim has_same_format(old self, self) and @pages == old @pages
+  claim @pictures == old @pictures or @pictures == old @pictures + [picture]
+  claim succeeds
+    == (picture.right != picture.left and @has_page(picture.right) and @has_page(picture.left))
 
   if @position(picture.right) == @position(picture.left) { fail :same_page }
   if not @pictures.has(picture) { @pictures.push(picture) }
@@ -242,6 +346,12 @@ export fn Book.add_picture(edit self, picture: Picture) fails Refusal {
 
 export fn Book.remove_picture(edit self, picture: Picture) fails Refusal {
   claim if fails { identical(self, old self) }
+  claim has_same_format(old self, self) and @pages == old @pages
+  claim every other: Picture {
+    @pictures.has(other) == (other != picture and (old @pictures).has(other))
+  }
+
+  claim succeeds == (old @pictures).has(picture)
 
   _ = @pictures.remove(@pictures.find(picture) else fail :unknown_picture)
 }
@@ -315,6 +425,10 @@ spec fn Book.has_in_zone(self, at: Int, id: BalloonId) -> Bool {
   }
 }
 
+spec fn Book.has_page(self, id: PageId) -> Bool {
+  any each_page in @pages { each_page.id == id }
+}
+
 fn Book.position(self, id: PageId) -> Size fails Refusal {
   claim if succeeds { result < @pages.size and @pages[result].id == id }
 
@@ -328,6 +442,9 @@ fn Book.side_at(self, position: Size) -> PageSide {
 }
 
 fn Point.checked(self) -> geometry.Point fails Refusal {
+  claim succeeds == (@x.abs() <= max_coordinate and @y.abs() <= max_coordinate)
+  claim if succeeds { @equals(result) }
+
   geometry.Point {
     x: Coordinate.of(@x) else fail :out_of_range,
     y: Coordinate.of(@y) else fail :out_of_range,
@@ -339,6 +456,12 @@ spec fn Point.equals(self, stored: geometry.Point) -> Bool { @x == stored.x and 
 fn Point.from(point: geometry.Point) -> Point { Point { x: point.x, y: point.y } }
 
 fn Oval.checked(self) -> balloon.Oval fails Refusal {
+  claim succeeds
+    == (@centre.checked() returns _
+      and 1 <= @width <= max_coordinate
+      and 1 <= @height <= max_coordinate)
+  claim if succeeds { @equals(result) }
+
   balloon.Oval {
     centre: @centre.checked(),
     width: Length.of(@width) else fail :out_of_range,

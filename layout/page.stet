@@ -113,34 +113,22 @@ pub data Split {
 
 // A new page has one panel, which fills the frame.
 pub fn Page.new(id: PageId, sheet: Sheet) -> Page {
-  claim result.id == id and result.sheet == sheet and result.panels.size == 1
+  claim result.id == id and result.sheet == sheet and result.is_blank()
 
   panel = Panel.new(PanelId { page: id, number: 1 }, [], [], sheet)
     else panic("a book's frame has room for a panel")
   Page { id, sheet, panels: [panel], next_number: 2 }
 }
 
+pub spec fn Page.is_blank(self) -> Bool {
+  @panels.size == 1 and @panels[0].borders.is_empty() and @panels[0].balloons.is_empty()
+}
+
 pub fn Page.cut(edit self, id: PanelId, from: Point, to: Point) -> Split fails Refusal {
   claim if fails { identical(self, old self) }
   claim @id == old @id and @sheet == old @sheet
-
-  // The two halves take the panel's place, and no other panel changes.
   claim if succeeds {
-    (old self).position(id) returns at
-      and @panels.size == old @panels.size + 1
-      and @panels[at].id == id
-      and result.first == id
-      and @panels[at + 1].id == result.second
-      and @panels[..at] == (old @panels)[..at]
-      and @panels[at + 2..] == (old @panels)[at + 1..]
-  }
-
-  // **No balloon is lost.** Each goes to the half on its side of the line.
-  claim if succeeds {
-    (old self).position(id) returns at
-      and Cut.new(result.cut, from, to, @sheet) is some(cut)
-      and is_half((old @panels)[at], cut, :first, @panels[at])
-      and is_half((old @panels)[at], cut, :second, @panels[at + 1])
+    result.first == id and is_cut(old self, self, from, to, result)
   }
 
   at = @position(id)
@@ -156,6 +144,22 @@ pub fn Page.cut(edit self, id: PanelId, from: Point, to: Point) -> Split fails R
   @panels.insert(at + 1, second)
   @next_number += 1
   Split { cut: cut.id, first: id, second: new_id, moved }
+}
+
+// The two halves take the panel's place, and no other panel changes. **No balloon is lost:** each
+// goes to the half on its side of the line.
+pub spec fn is_cut(before: Page, after: Page, from: Point, to: Point, split: Split) -> Bool {
+  after.panels.size == before.panels.size + 1
+    and Cut.new(split.cut, from, to, before.sheet) is some(cut)
+    and any at, whole in before.panels {
+      whole.id == split.first
+        and after.panels[at].id == split.first
+        and after.panels[at + 1].id == split.second
+        and is_half(whole, cut, :first, after.panels[at])
+        and is_half(whole, cut, :second, after.panels[at + 1])
+        and after.panels[..at] == before.panels[..at]
+        and after.panels[at + 2..] == before.panels[at + 1..]
+    }
 }
 
 fn half(whole: Panel, cut: Cut, side: Side, id: PanelId, sheet: Sheet) -> Panel? {
@@ -181,11 +185,7 @@ pub fn Page.slide(edit self, id: CutId, through: Point) -> List<BalloonId> fails
   claim if fails { identical(self, old self) }
   claim @id == old @id and @sheet == old @sheet
   claim keeps_its_balloons(old self, self)
-  claim if succeeds {
-    every k, panel in @panels {
-      panel.borders == (old @panels)[k].borders.map(border => slid(border, id, through))
-    }
-  }
+  claim if succeeds { is_cut_slid(old self, self, id, through) }
 
   if not @panels.any(panel => panel.is_bounded_by(id)) { fail :unknown_cut }
 
@@ -222,6 +222,13 @@ pub spec fn keeps_its_balloons(before: Page, after: Page) -> Bool {
   }
 }
 
+// That cut runs through the point now, and no other cut has moved.
+pub spec fn is_cut_slid(before: Page, after: Page, id: CutId, through: Point) -> Bool {
+  after.panels.size == before.panels.size and every k, panel in after.panels {
+    panel.borders == before.panels[k].borders.map(border => slid(border, id, through))
+  }
+}
+
 fn slid(border: Border, id: CutId, through: Point) -> Border {
   if border.cut.id == id { border.cut.moved_to(through).border(border.side) } else { border }
 }
@@ -231,14 +238,7 @@ fn slid(border: Border, id: CutId, through: Point) -> Border {
 pub fn Page.rejoin(edit self, one: PanelId, other: PanelId) -> PanelId fails Refusal {
   claim if fails { identical(self, old self) }
   claim @id == old @id and @sheet == old @sheet
-
-  // The joined panel takes the place of the two, and every other panel keeps its place and outline.
-  claim if succeeds {
-    (old self).position(one) returns i
-      and (old self).position(other) returns j
-      and are_joined(old @panels, @panels, min(i, j))
-      and result == @panels[min(i, j)].id
-  }
+  claim if succeeds { is_rejoined(old self, self, one, other, result) }
 
   (i, j) = (@position(one), @position(other))
   if (i - j).abs() != 1 { fail :not_consecutive }
@@ -273,6 +273,23 @@ pub fn Page.rejoin(edit self, one: PanelId, other: PanelId) -> PanelId fails Ref
   joined = earlier.id
   @panels = panels
   joined
+}
+
+// The joined panel takes the place of the two, and has the balloons of both. Every other panel
+// keeps its place, its outline and its balloons.
+pub spec fn is_rejoined(
+  before: Page,
+  after: Page,
+  one: PanelId,
+  other: PanelId,
+  joined: PanelId,
+) -> Bool {
+  any at in 0..before.panels.size - 1 {
+    before.panels[at].id == joined
+      and (joined == one or joined == other)
+      and before.panels[at + 1].id == (if joined == one { other } else { one })
+      and are_joined(before.panels, after.panels, at)
+  }
 }
 
 spec fn are_joined(before: [Panel], after: [Panel], at: Int) -> Bool {
@@ -311,10 +328,9 @@ fn without_cut(borders: [Border], id: CutId, earlier: Panel) -> List<Border> {
 
 pub fn Page.add_balloon(edit self, panel: PanelId, oval: Oval) -> BalloonId fails Refusal {
   claim if fails { identical(self, old self) }
-  claim @id == old @id
-  claim if succeeds {
-    is_balloon_added(old self, self, panel, Balloon { id: result, oval })
-  }
+  claim @id == old @id and @sheet == old @sheet
+  claim succeeds == (old self).can_add_balloon(panel, oval.centre)
+  claim if succeeds { is_balloon_added(old self, self, panel, result, oval) }
 
   at = @position(panel)
   id = BalloonId { page: @id, number: @next_number }
@@ -324,17 +340,29 @@ pub fn Page.add_balloon(edit self, panel: PanelId, oval: Oval) -> BalloonId fail
   id
 }
 
+pub spec fn Page.can_add_balloon(self, id: PanelId, centre: Point) -> Bool {
+  any panel in @panels { panel.id == id and panel.contains(centre, @sheet) }
+}
+
 // The balloon has an id that's new to the page, and comes after the panel's others.
-pub spec fn is_balloon_added(before: Page, after: Page, id: PanelId, added: Balloon) -> Bool {
-  not before.has_balloon(added.id) and any at, panel in before.panels {
-    panel.id == id and are_balloons_set(before, after, at, panel.balloons + [added])
+pub spec fn is_balloon_added(
+  before: Page,
+  after: Page,
+  owner: PanelId,
+  id: BalloonId,
+  oval: Oval,
+) -> Bool {
+  not before.has_balloon(id) and any at, panel in before.panels {
+    panel.id == owner
+      and are_balloons_set(before, after, at, panel.balloons + [Balloon { id, oval }])
   }
 }
 
 pub fn Page.place_balloon(edit self, id: BalloonId, oval: Oval) fails Refusal {
   claim if fails { identical(self, old self) }
-  claim @id == old @id
-  claim if succeeds { is_balloon_placed(old self, self, Balloon { id, oval }) }
+  claim @id == old @id and @sheet == old @sheet
+  claim succeeds == (old self).can_place_balloon(id, oval.centre)
+  claim if succeeds { is_balloon_placed(old self, self, id, oval) }
 
   (at, k) = @find_balloon(id)
   var balloons = @panels[at].balloons
@@ -342,19 +370,28 @@ pub fn Page.place_balloon(edit self, id: BalloonId, oval: Oval) fails Refusal {
   @set_balloons(at, balloons)
 }
 
+pub spec fn Page.can_place_balloon(self, id: BalloonId, centre: Point) -> Bool {
+  any panel in @panels {
+    panel.contains(centre, @sheet) and any balloon in panel.balloons { balloon.id == id }
+  }
+}
+
 // The balloon keeps its panel, and its place among that panel's others.
-pub spec fn is_balloon_placed(before: Page, after: Page, placed: Balloon) -> Bool {
+pub spec fn is_balloon_placed(before: Page, after: Page, id: BalloonId, oval: Oval) -> Bool {
   any at, panel in before.panels {
     any k, balloon in panel.balloons {
-      balloon.id == placed.id
-        and are_balloons_set(before, after, at, panel.balloons.with_item_at(k, placed))
+      balloon.id == id
+        and are_balloons_set(before, after, at, panel.balloons.with_item_at(k, Balloon {
+          id,
+          oval,
+        }))
     }
   }
 }
 
 pub fn Page.remove_balloon(edit self, id: BalloonId) fails Refusal {
   claim if fails { identical(self, old self) }
-  claim @id == old @id
+  claim @id == old @id and @sheet == old @sheet
   claim succeeds == (old self).has_balloon(id)
   claim if succeeds { is_balloon_removed(old self, self, id) }
 
@@ -405,6 +442,9 @@ fn Page.set_balloons(edit self, at: Size, take balloons: List<Balloon>) fails Re
   } else {
     are_balloons_set(old self, self, at, balloons)
   }
+
+  claim succeeds
+    == every balloon in balloons { (old @panels)[at].contains(balloon.oval.centre, @sheet) }
 
   @panels[at] = @panels[at].with_balloons(balloons, @sheet) else fail :outside_panel
 }

@@ -1,6 +1,6 @@
 import ./balloon { Balloon, are_the_same }
 import ./cut { Border }
-import ./geometry { Bound, Corner, Shape }
+import ./geometry { Bound, Corner, Point, Shape }
 import ./ids { BalloonId, CutId, PanelId }
 import ./sheet { Sheet }
 
@@ -30,6 +30,11 @@ pub spec fn Panel.fits(self, sheet: Sheet) -> Bool {
     }
 }
 
+pub spec fn Panel.contains(self, point: Point, sheet: Sheet) -> Bool {
+  every bound in sheet.frame.bounds() { bound.contains(point) }
+    and every border in @borders { border.bound().contains(point) }
+}
+
 // Returns the panel that the borders leave of the frame, or none if they squeeze it away. Any of
 // the balloons that they leave outside are pushed in.
 pub fn Panel.new(
@@ -54,6 +59,7 @@ pub fn Panel.new(
 
 // Returns this panel with other balloons, or none if one of their centres is outside it.
 pub fn Panel.with_balloons(self, take balloons: List<Balloon>, sheet: Sheet) -> Panel? {
+  claim (result is not none) == every balloon in balloons { @contains(balloon.oval.centre, sheet) }
   claim if result is some(panel) { panel == Panel { ..self, balloons } }
   claim if result is some(panel) and @fits(sheet) { panel.fits(sheet) }
 
@@ -77,6 +83,9 @@ pub fn Panel.covers(self, other: Panel) -> Bool {
 fn all_bounds(borders: [Border], sheet: Sheet) -> List<Bound> {
   claim every bound in sheet.frame.bounds() { result.has(bound) }
   claim every border in borders { result.has(border.bound()) }
+  claim every bound in result {
+    sheet.frame.bounds().has(bound) or any border in borders { border.bound() == bound }
+  }
 
   var bounds = borders.map(border => border.bound())
   bounds.extend(sheet.frame.bounds())
