@@ -1,6 +1,9 @@
-// Compares random edits with a plain model: a tree of cuts, laid out afresh in floating point.
+// Compares random edits with a plain model: each page is a tree of cuts, laid out afresh in
+// floating point.
 
-import manga { BalloonId, Book, CutId, Format, Frame, Oval, PageId, PanelId, Point, Vertex }
+import manga {
+  BalloonId, Book, CutId, Format, Frame, Oval, PageId, PageSide, PanelId, Picture, Point, Vertex,
+}
 import random
 import ./helpers { at, format }
 
@@ -134,7 +137,6 @@ fn area(outline: [Vertex]) -> F64 { sides(outline).sum(((p, q)) => p.x * q.y - q
 fn expect_agreement(book: Book, page: PageId, tree: Tree, paper: Format) {
   (panels, gutters, model) = (book.panels(page), book.gutters(page), tree.laid_out(paper))
   expect panels.map(panel => panel.id) == model.map(leaf => leaf.id)
-  expect book.reading_order() == model.map(leaf => leaf.id)
   expect gutters.map(gutter => (gutter.cut, gutter.through))
     == tree.cuts().map(cut => (cut.id, cut.through))
 
@@ -174,7 +176,25 @@ fn distance_to(side: (Vertex, Vertex), v: Vertex) -> F64 {
   ((p.x + along * dx - v.x).powi(2) + (p.y + along * dy - v.y).powi(2)).sqrt()
 }
 
-type Run { paper: Format, book: Book, page: PageId, tree: Tree, rng: random.Rng }
+data Page { id: PageId, tree: Tree }
+
+type Run {
+  paper: Format,
+  book: Book,
+  rng: random.Rng,
+  pages: List<Page> = [],
+  // The position of the page that's being edited.
+  open: Int = 0,
+  ovals: Map<BalloonId, Oval> = Map(),
+  pictures: List<Picture> = [],
+  // These ids are no longer in use, and never will be again.
+  gone_panels: List<PanelId> = [],
+  gone_cuts: List<CutId> = [],
+  gone_balloons: List<BalloonId> = [],
+}
+
+fn Run.page(self) -> PageId { @pages[@open].id }
+fn Run.tree(self) -> Tree { @pages[@open].tree }
 
 // Half of the points are on a coarse grid, so that cuts are often level, or meet at a corner.
 fn Run.point(edit self) -> Point {
@@ -186,12 +206,23 @@ fn Run.point(edit self) -> Point {
 }
 
 fn Run.leaf(edit self) -> Leaf {
-  all = @tree.laid_out(@paper)
+  all = @tree().laid_out(@paper)
   all[@rng.below(all.size)]
 }
 
-fn Run.balloons(self) -> List<manga.Balloon> {
-  @book.panels(@page).flat_map(panel => panel.balloons)
+fn Run.oval(edit self) -> Oval {
+  Oval {
+    centre: @point(),
+    width: 1 + @rng.below(@paper.width / 3),
+    height: 1 + @rng.below(@paper.height / 3),
+  }
+}
+
+fn Run.insert_page(edit self) {
+  @open = @rng.below(@pages.size + 1)
+  id = @book.insert_page(@open)
+  expect @pages.all(page => page.id != id)
+  @pages.insert(@open, Page { id, tree: :leaf(@book.panels(id)[0].id, []) })
 }
 
 fn Run.cut(edit self) {
@@ -199,87 +230,180 @@ fn Run.cut(edit self) {
   to = [at(end.x, from.y), at(from.x, end.y), end, end][@rng.below(4)]
   if from == to { return }
 
-  cut = new_cut(CutId { page: @page, number: 0 }, from, to, @paper)
-  before = @balloons()
+  cut = new_cut(CutId { page: @page(), number: 0 }, from, to, @paper)
   split = @book.cut(leaf.id, from, to) catch :would_squeeze(_) {
     half = Tree.leaf(leaf.id, [])
-    expect not has_room(@tree.replacing(leaf.id, :split(cut, half, half)), @paper, tolerance)
+    expect not has_room(@tree().replacing(leaf.id, :split(cut, half, half)), @paper, tolerance)
     return
   }
 
-  expect not @tree.has(split.second) and @tree.cuts().all(other => other.id != split.cut)
-  upper = before.filter(balloon => {
-    cut.side(1.0).distance(vertex(balloon.oval.centre)) + cut.gutter / 2.0 > -1e-8
+  expect not @tree().has(split.second) and @tree().cuts().all(other => other.id != split.cut)
+  expect not @gone_panels.has(split.second) and not @gone_cuts.has(split.cut)
+  upper = leaf.balloons.filter(id => {
+    cut.side(1.0).distance(vertex(@ovals[id].centre)) + cut.gutter / 2.0 > -1e-8
   })
 
-  first = Tree.leaf(leaf.id, leaf.balloons.filter(id => upper.any(balloon => balloon.id == id)))
-  second =
-    Tree.leaf(split.second, leaf.balloons.filter(id => upper.all(balloon => balloon.id != id)))
-  @tree = @tree.replacing(leaf.id, :split(Cut { ..cut, id: split.cut }, first, second))
-  @expect_moved(before, split.moved)
+  first = Tree.leaf(leaf.id, upper)
+  second = Tree.leaf(split.second, leaf.balloons.filter(id => not upper.has(id)))
+  @pages[@open].tree =
+    @tree().replacing(leaf.id, :split(Cut { ..cut, id: split.cut }, first, second))
+  @expect_moved(split.moved)
 }
 
 fn Run.slide(edit self) {
-  cuts = @tree.cuts()
+  cuts = @tree().cuts()
   if cuts.is_empty() { return }
-  (id, through, before) = (cuts[@rng.below(cuts.size)].id, @point(), @balloons())
+  (id, through) = (cuts[@rng.below(cuts.size)].id, @point())
   moved = @book.slide(id, through) catch :would_squeeze(_) {
-    expect not has_room(@tree.slid(id, through), @paper, tolerance)
+    expect not has_room(@tree().slid(id, through), @paper, tolerance)
     return
   }
 
-  @tree = @tree.slid(id, through)
-  @expect_moved(before, moved)
+  @pages[@open].tree = @tree().slid(id, through)
+  @expect_moved(moved)
 }
 
-// Just the balloons that were reported have moved, and each of them had to.
-fn Run.expect_moved(self, before: [manga.Balloon], moved: [BalloonId]) {
-  expect @balloons().filter(balloon => not before.has(balloon)).map(balloon => balloon.id) == moved
-  for leaf in @tree.laid_out(@paper) {
-    for balloon in before.filter(
-      old_one => moved.has(old_one.id) and leaf.balloons.has(old_one.id)
-    ) {
-      expect not is_inside(vertex(balloon.oval.centre), leaf.lines, tolerance)
+// Each balloon that was reported has moved, and had to. The model learns where those are now, so
+// any other that moved will disagree with it.
+fn Run.expect_moved(edit self, moved: [BalloonId]) {
+  now = @book.panels(@page()).flat_map(panel => panel.balloons)
+  expect now.filter(balloon => balloon.oval != @ovals[balloon.id]).map(balloon => balloon.id)
+    == moved
+  for leaf in @tree().laid_out(@paper) {
+    for balloon in now.filter(other => moved.has(other.id) and leaf.balloons.has(other.id)) {
+      expect not is_inside(vertex(@ovals[balloon.id].centre), leaf.lines, tolerance)
+      @ovals[balloon.id] = balloon.oval
     }
   }
 }
 
 fn Run.rejoin(edit self) {
-  (all, gutters, before) = (@tree.laid_out(@paper), @book.gutters(@page), @balloons())
+  (all, gutters) = (@tree().laid_out(@paper), @book.gutters(@page()))
   if gutters.is_empty() { return }
   i = @rng.below(gutters.size)
 
   _ = @book.rejoin(all[i].id, all[i + 1].id) catch :no_whole_border {
     // The only good reasons are that one of the two doesn't reach the cut, or that another gutter
     // runs into it.
-    (cut, panels) = (@tree.cuts()[i], @book.panels(@page))
-    inner = @tree.cuts_inside(cut.id).map(other => other.id)
+    (cut, panels) = (@tree().cuts()[i], @book.panels(@page()))
+    inner = @tree().cuts_inside(cut.id).map(other => other.id)
     expect not cut.is_reached_by(panels[i].outline)
       or not cut.is_reached_by(panels[i + 1].outline)
       or gutters.any(gutter => inner.has(gutter.cut) and cut.is_reached_by(gutter.outline))
     return
   }
 
-  @tree = @tree.joined(all[i], all[i + 1])
-  @expect_moved(before, [])
+  @gone_cuts.push(gutters[i].cut)
+  @gone_panels.push(all[i + 1].id)
+  @pages[@open].tree = @tree().joined(all[i], all[i + 1])
 }
 
 fn Run.add_balloon(edit self) {
-  (leaf, centre) = (@leaf(), @point())
-  oval = Oval {
-    centre,
-    width: 1 + @rng.below(@paper.width / 3),
-    height: 1 + @rng.below(@paper.height / 3),
-  }
-
-  before = @balloons()
+  (leaf, oval) = (@leaf(), @oval())
   id = @book.add_balloon(leaf.id, oval) catch :outside_panel {
-    expect not is_inside(vertex(centre), leaf.lines, tolerance)
+    expect not is_inside(vertex(oval.centre), leaf.lines, tolerance)
     return
   }
 
-  expect before.all(balloon => balloon.id != id)
-  @tree = @tree.replacing(leaf.id, :leaf(leaf.id, leaf.balloons + [id]))
+  expect not @ovals.has(id) and not @gone_balloons.has(id)
+  @ovals[id] = oval
+  @pages[@open].tree = @tree().replacing(leaf.id, :leaf(leaf.id, leaf.balloons + [id]))
+}
+
+fn Run.place_balloon(edit self) {
+  (leaf, oval) = (@leaf(), @oval())
+  id = @rng.choice(leaf.balloons) else return
+  @book.place_balloon(id, oval) catch :outside_panel {
+    expect not is_inside(vertex(oval.centre), leaf.lines, tolerance)
+    return
+  }
+
+  @ovals[id] = oval
+}
+
+fn Run.remove_balloon(edit self) {
+  leaf = @leaf()
+  id = @rng.choice(leaf.balloons) else return
+  @book.remove_balloon(id)
+  _ = @ovals.swap_remove(id)
+  @gone_balloons.push(id)
+  others = leaf.balloons.filter(other => other != id)
+  @pages[@open].tree = @tree().replacing(leaf.id, :leaf(leaf.id, others))
+}
+
+// Half of the pictures are on consecutive pages, so that some of them face each other.
+fn Run.picture(edit self) -> Picture {
+  left = if @rng.below(2) == 0 { (@open + 1) % @pages.size } else { @rng.below(@pages.size) }
+  Picture { right: @page(), left: @pages[left].id }
+}
+
+fn Run.add_picture(edit self) {
+  picture = @picture()
+  if picture.right == picture.left {
+    expect @book.add_picture(picture) fails :same_page
+  } else {
+    @book.add_picture(picture)
+    @pictures.push_unique(picture)
+  }
+}
+
+fn Run.remove_picture(edit self) {
+  picture = @picture()
+  if @pictures.has(picture) {
+    @book.remove_picture(picture)
+    @pictures.retain(other => other != picture)
+  } else {
+    expect @book.remove_picture(picture) fails :unknown_picture
+  }
+}
+
+fn Run.use_gone_ids(edit self) {
+  (leaf, oval) = (@leaf(), @oval())
+  if @rng.choice(@gone_panels) is some(id) {
+    expect @book.cut(id, at(-1, -1), oval.centre) fails :unknown_panel
+    expect @book.add_balloon(id, oval) fails :unknown_panel
+    if id.page == @page() { expect @book.rejoin(leaf.id, id) fails :unknown_panel }
+  }
+
+  if @rng.choice(@gone_cuts) is some(id) { expect @book.slide(id, oval.centre) fails :unknown_cut }
+  if @rng.choice(@gone_balloons) is some(id) {
+    expect @book.place_balloon(id, oval) fails :unknown_balloon
+    expect @book.remove_balloon(id) fails :unknown_balloon
+  }
+}
+
+// Leafs through the model, and compares what concerns the whole book.
+fn Run.expect_book_agreement(self) {
+  var places = List<(PageId, PageSide)>(), facing = List<Picture>()
+  var order = List<PanelId>(), near_binding = List<BalloonId>()
+  var side = @paper.first_page
+  for i, page in @pages {
+    places.push((page.id, side))
+    if side == :right and @pages.get(i + 1) is some(next) {
+      facing.push(Picture { right: page.id, left: next.id })
+    }
+
+    model = leaves(page.tree, [])
+    order.append(model.map(leaf => leaf.id))
+    balloons = model.flat_map(leaf => leaf.balloons)
+    expect @book.panels(page.id).flat_map(panel => panel.balloons)
+      == balloons.map(id => manga.Balloon { id, oval: @ovals[id] })
+
+    spine = if side == :right { 0 } else { @paper.width }
+    near_binding.append(balloons.filter(id => {
+      F64((@ovals[id].centre.x - spine).abs()) - F64(@ovals[id].width) / 2.0
+        < F64(@paper.binding_zone)
+    }))
+
+    side = if side == :right { :left } else { :right }
+  }
+
+  expect @book.list_pages().map(place => (place.id, place.side)) == places
+  expect @book.reading_order() == order
+  expect @book.warnings() == manga.Warnings {
+    near_binding,
+    split_pictures: @pictures.filter(picture => not facing.has(picture)),
+  }
 }
 
 const tiny = Format {
@@ -307,10 +431,8 @@ const largest = Format {
 test "random edits agree with the model" {
   set_time_limit(120s)
   paper = each(format, tiny, largest)
-  var book = Book.new(paper)
-  page = book.insert_page(0)
-  tree = Tree.leaf(book.panels(page)[0].id, [])
-  var run = Run { paper, book, page, tree, rng: random.new(each(0..60)) }
+  var run = Run { paper, book: Book.new(paper), rng: random.new(each(0..60)) }
+  run.insert_page()
 
   for _ in 0..150 {
     match run.rng.below(10) {
@@ -320,7 +442,35 @@ test "random edits agree with the model" {
       else => run.add_balloon()
     }
 
-    expect has_room(run.tree, paper, -tolerance)
-    expect_agreement(run.book, page, run.tree, paper)
+    expect has_room(run.tree(), paper, -tolerance)
+    expect_agreement(run.book, run.page(), run.tree(), paper)
+    run.expect_book_agreement()
+  }
+}
+
+test "every kind of call, all over a growing book, agrees with the model" {
+  set_time_limit(120s)
+  paper = Format { ..each(format, tiny, largest), first_page: each(PageSide.all) }
+  var run = Run { paper, book: Book.new(paper), rng: random.new(each(0..12)) }
+  run.insert_page()
+
+  for _ in 0..300 {
+    run.open = run.rng.below(run.pages.size)
+    match run.rng.below(60) {
+      0 => run.insert_page()
+      1..=10 => run.cut()
+      11..=22 => run.slide()
+      23..=26 => run.rejoin()
+      27..=41 => run.add_balloon()
+      42..=49 => run.place_balloon()
+      50..=52 => run.remove_balloon()
+      53..=55 => run.add_picture()
+      56..=57 => run.remove_picture()
+      else => run.use_gone_ids()
+    }
+
+    expect has_room(run.tree(), paper, -tolerance)
+    for page in run.pages { expect_agreement(run.book, page.id, page.tree, paper) }
+    run.expect_book_agreement()
   }
 }
