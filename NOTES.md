@@ -19,7 +19,7 @@
 - The half of a cut panel that's read first keeps its id, and so does the first of two rejoined panels. No id is used twice.
 - Two panels that share a border but aren't read one after the other can't be rejoined, since that could reorder the panels between them. Rejoin those first.
 - A balloon counts as the box around it. It may stick out of its panel, but its centre may not.
-- A balloon stays put while its centre is in its panel. Otherwise it moves the shortest way that brings all of it inside, to within a unit. If it's too large for that, its middle half, quarter and so on is brought inside. Sliding the cut back doesn't bring it back.
+- A balloon stays put while its centre is in its panel. Otherwise it moves the shortest way that brings all of it inside: no whole-number position that holds it is nearer, so it may not leave a slanted cut at quite a right angle. If it's too large for that, its middle half, quarter and so on is brought inside. Sliding the cut back doesn't bring it back.
 - A balloon whose centre is exactly on a new cut goes to the side that's read first.
 - A panel's balloons stay in the order they were added, and a rejoin puts the earlier panel's first.
 - The book is bound on the right. A balloon that only touches the binding zone isn't warned of.

@@ -1,5 +1,6 @@
 import ./geometry { Bound, Length, Point, Rectangle }
 import ./ids { BalloonId }
+import ./nearest { nearest_point }
 
 // A balloon counts as the whole box around it, whatever shape it's drawn in.
 pub data Oval { centre: Point, width: Length, height: Length }
@@ -13,20 +14,22 @@ pub fn Balloon.is_within(self, bounds: [Bound]) -> Bool {
 // shortest way that brings all of it inside, or if it's too large for that, its middle part.
 pub fn Balloon.kept_within(self, bounds: [Bound], frame: Rectangle) -> Balloon {
   claim result.is_within(bounds) and result.is_moved_from(self)
-  claim if @is_within(bounds) { result == self }
+  claim result.is_settled(self, bounds, frame)
 
   if @is_within(bounds) { return self }
 
   var width: Extent = @oval.width, height: Extent = @oval.height
   loop {
+    invariant every centre: Point {
+      if is_landing(centre, @oval.centre, width, height, bounds, frame) {
+        is_landing(centre, @oval.centre, @oval.width, @oval.height, bounds, frame)
+      }
+    }
+
     decreases width + height
 
-    // The extra unit leaves room to round the centre to whole numbers.
-    insets = bounds.map(bound => bound.inset_for_box(width + 1, height + 1))
-    if frame.clipped(insets) is some(room) {
-      moved = Balloon { id: @id, oval: Oval { ..@oval, centre: room.nearest_to(@oval.centre) } }
-      if not moved.is_within(bounds) { panic("rounding leaves a balloon's centre in its panel") }
-      return moved
+    if nearest_place(@oval.centre, width, height, bounds, frame) is some(centre) {
+      return Balloon { id: @id, oval: Oval { ..@oval, centre } }
     }
 
     if width + height == 0 { panic("the smallest panel has room for a point") }
@@ -35,6 +38,64 @@ pub fn Balloon.kept_within(self, bounds: [Bound], frame: Rectangle) -> Balloon {
 }
 
 type Extent = Int where 0 <= it <= geometry.max_coordinate
+
+// Returns the nearest centre at which a box is within the bounds.
+fn nearest_place(
+  start: Point,
+  width: Extent,
+  height: Extent,
+  bounds: [Bound],
+  frame: Rectangle,
+) -> Point? {
+  claim if result is some(centre) {
+    fits(centre, width, height, bounds, frame)
+      and is_landing(centre, start, width, height, bounds, frame)
+  } else {
+    every centre: Point { not fits(centre, width, height, bounds, frame) }
+  }
+
+  insets = bounds.map(bound => bound.inset_for_box(width, height))
+  prove every centre: Point {
+    fits(centre, width, height, bounds, frame) == nearest.is_in_region(centre, frame, insets)
+  }
+
+  nearest_point(frame, insets, start)
+}
+
+// The balloon stayed put if it could, and otherwise landed where it should.
+pub spec fn Balloon.is_settled(self, before: Balloon, bounds: [Bound], frame: Rectangle) -> Bool {
+  if before.is_within(bounds) { return self == before }
+  is_landing(@oval.centre, before.oval.centre, before.oval.width, before.oval.height, bounds, frame)
+}
+
+// No place where the box fits is nearer to the start. If it fits nowhere, that goes for its middle
+// half instead.
+spec fn is_landing(
+  centre: Point,
+  start: Point,
+  width: Extent,
+  height: Extent,
+  bounds: [Bound],
+  frame: Rectangle,
+) -> Bool {
+  decreases width + height
+
+  if fits(centre, width, height, bounds, frame) {
+    return every other: Point {
+      if fits(other, width, height, bounds, frame) {
+        centre.squared_distance(start) <= other.squared_distance(start)
+      }
+    }
+  }
+
+  width + height > 0
+    and every other: Point { not fits(other, width, height, bounds, frame) }
+    and is_landing(centre, start, width / 2, height / 2, bounds, frame)
+}
+
+spec fn fits(centre: Point, width: Int, height: Int, bounds: [Bound], frame: Rectangle) -> Bool {
+  frame.contains(centre) and every bound in bounds { bound.contains_box(centre, width, height) }
+}
 
 // It's the same balloon, though perhaps not in the same place.
 pub spec fn Balloon.is_moved_from(self, other: Balloon) -> Bool {

@@ -74,9 +74,19 @@ pub fn Bound.inset_for_circle(self, diameter: Length) -> HalfPlane {
 
 // Returns where the centre of an upright box can be, if the box is to stay within the bound.
 pub fn Bound.inset_for_box(self, width: Size, height: Size) -> HalfPlane {
-  require width <= 2 * max_coordinate, height <= 2 * max_coordinate
+  require width <= max_coordinate, height <= max_coordinate
+  claim every centre: Point {
+    result.contains(centre) == @contains_box(centre, width, height)
+  }
 
   HalfPlane { a: @a, b: @b, c: @c + (@a.abs() * width + @b.abs() * height).ceil_div(2) }
+}
+
+// All four of the box's corners are inside. Everything is doubled, since a size may be odd.
+pub spec fn HalfPlane.contains_box(self, centre: Point, width: Int, height: Int) -> Bool {
+  (left, right) = (@a * (2 * centre.x - width), @a * (2 * centre.x + width))
+  (top, bottom) = (@b * (2 * centre.y - height), @b * (2 * centre.y + height))
+  min(left, right) + min(top, bottom) >= 2 * @c
 }
 
 pub fn Edge.is_within(self, bound: HalfPlane) -> Bool {
@@ -87,33 +97,12 @@ spec fn Edge.is_on_its_line(self) -> Bool { @line.depth(@from) == 0 and @line.de
 
 pub fn Shape.is_within(self, bound: HalfPlane) -> Bool { @edges.all(edge => edge.is_within(bound)) }
 
-// Returns the point of the outline that's nearest to `point`, rounded to whole numbers.
-pub fn Shape.nearest_to(self, point: Point) -> Point {
-  feet = @edges
-    .filter_map(edge => edge.line.foot_from(point))
-    .filter(foot => @edges.all(edge => edge.line.depth(foot) >= 0))
-  candidates = (feet + @edges.map(edge => edge.from)).map(corner => corner.rounded())
-  candidates.min_by(candidate => candidate.squared_distance(point))
-    else panic("a shape has corners")
-}
-
-// Returns the point of the line that's nearest to `point`, or none if there's no line.
-fn HalfPlane.foot_from(self, point: Point) -> Corner? {
-  w = try Denominator.of(@a * @a + @b * @b)
-  shortfall = i128(@c - @a * point.x - @b * point.y)
-  Corner { x: i128(w) * point.x + shortfall * @a, y: i128(w) * point.y + shortfall * @b, w }
-}
-
-fn Corner.rounded(self) -> Point {
-  Point { x: nearest_coordinate(@x, @w), y: nearest_coordinate(@y, @w) }
-}
-
-fn nearest_coordinate(numerator: Numerator, w: Denominator) -> Coordinate {
-  Coordinate.of((2 * numerator + w).floor_div(2 * w)) else panic("a shape lies within its frame")
-}
-
-fn Point.squared_distance(self, other: Point) -> Int {
+pub fn Point.squared_distance(self, other: Point) -> Int {
   (@x - other.x) * (@x - other.x) + (@y - other.y) * (@y - other.y)
+}
+
+pub spec fn Rectangle.contains(self, point: Point) -> Bool {
+  @left <= point.x <= @right and @top <= point.y <= @bottom
 }
 
 // Returns the half-planes of the top, right, bottom and left sides.

@@ -87,3 +87,25 @@ test "a balloon that's too large for its panel still has its centre there" {
   _ = book.slide(split.cut, at(0, 160))
   expect ovals(book, panel) == [Oval { ..huge, centre: at(500, 135) }]
 }
+
+test "a balloon that only just fits its panel is brought all the way inside" {
+  var (book, panel) = new_book()
+  split = cut_row(edit book, panel, 900)
+  snug = Oval { centre: at(500, 800), width: 100, height: each(199, 200) }
+  _ = book.add_balloon(panel, snug)
+
+  // That leaves the panel from y = 100 to 300.
+  _ = book.slide(split.cut, at(0, 310))
+  expect ovals(book, panel) == [Oval { ..snug, centre: at(500, 200) }]
+}
+
+test "a balloon is pushed no further into a narrow wedge than it has to be" {
+  var (book, panel) = new_book()
+  split = book.cut(panel, at(0, 600), at(630, 440))
+  small = Oval { centre: at(890, 110), width: 20, height: 20 }
+  _ = book.add_balloon(panel, small)
+
+  // The wedge's tip is at x = 759.4 now, and it's 20 high at x = 680.6.
+  _ = book.slide(split.cut, at(800, 100))
+  expect ovals(book, panel) == [Oval { ..small, centre: at(670, 110) }]
+}

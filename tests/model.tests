@@ -263,8 +263,8 @@ fn Run.slide(edit self) {
   @expect_moved(moved)
 }
 
-// Each balloon that was reported has moved, and had to. The model learns where those are now, so
-// any other that moved will disagree with it.
+// Each balloon that was reported had to move, and landed well. The model learns where those are
+// now, so any other that moved will disagree with it.
 fn Run.expect_moved(edit self, moved: [BalloonId]) {
   now = @book.panels(@page()).flat_map(panel => panel.balloons)
   expect now.filter(balloon => balloon.oval != @ovals[balloon.id]).map(balloon => balloon.id)
@@ -272,10 +272,54 @@ fn Run.expect_moved(edit self, moved: [BalloonId]) {
   for leaf in @tree().laid_out(@paper) {
     for balloon in now.filter(other => moved.has(other.id) and leaf.balloons.has(other.id)) {
       expect not is_inside(vertex(@ovals[balloon.id].centre), leaf.lines, tolerance)
-      @ovals[balloon.id] = balloon.oval
+      expect_landing(@ovals[balloon.id], balloon.oval.centre, leaf.lines, @paper)
+      @ovals[balloon.id].centre = balloon.oval.centre
     }
   }
 }
+
+// Looks along each row for a nearer place that holds as much of the balloon, or any that holds
+// more. On the largest page, it only tries the rows near the landing, and a sample of the rest.
+fn expect_landing(before: Oval, landing: Point, lines: [Line], paper: Format) {
+  var rows = List<Int>()
+  for y in 0..=paper.height by max(1, paper.height / 1000) { rows.push(y) }
+  for y in landing.y - 30..=landing.y + 30 { rows.push(y) }
+
+  var part_inside = before
+  loop {
+    places = rows.filter_map(y => nearest_in_row(part_inside, y, lines))
+    if lines.all(line => line.distance(vertex(landing)) >= line.reach(part_inside) - 1e-6) {
+      expect places.all(place => distance(place, before.centre) >= distance(landing, before.centre))
+      return
+    }
+
+    expect places.is_empty() and part_inside.width + part_inside.height > 0
+    part_inside.width /= 2
+    part_inside.height /= 2
+  }
+}
+
+// Returns the nearest place in a row where the balloon surely fits. Only a slanted gutter is
+// rounded.
+fn nearest_in_row(oval: Oval, y: Int, lines: [Line]) -> Point? {
+  var low = -F64.infinity(), high = F64.infinity()
+  for line in lines {
+    doubt = if line.x * line.y == 0.0 { -1e-6 } else { tolerance }
+    missing = line.reach(oval) + doubt - line.distance(vertex(at(0, y)))
+    if line.x > 0.0 { low = max(low, (missing / line.x).ceil()) }
+    if line.x < 0.0 { high = min(high, (missing / line.x).floor()) }
+    if low > high or (line.x == 0.0 and missing > 0.0) { return none }
+  }
+
+  at(try F64(oval.centre.x).clamp(low, high).to_int(), y)
+}
+
+// Returns how far a balloon's box reaches from its centre toward the line.
+fn Line.reach(self, oval: Oval) -> F64 {
+  (@x.abs() * F64(oval.width) + @y.abs() * F64(oval.height)) / 2.0
+}
+
+fn distance(p: Point, q: Point) -> F64 { F64((p.x - q.x).pow(2) + (p.y - q.y).pow(2)).sqrt() }
 
 fn Run.rejoin(edit self) {
   (all, gutters) = (@tree().laid_out(@paper), @book.gutters(@page()))

@@ -149,6 +149,22 @@ void deeply_nested_cuts_on_the_largest_page() {
   EXPECT(book.panels(page).size() == 500);
 }
 
+// This is the longest search for a place: the balloon misses fitting by a hair in every row.
+void a_balloon_in_a_sliver_across_the_largest_page() {
+  auto format = square_pages(manga_max_coordinate);
+  format.row_gutter = 1;
+  manga::Book book(format);
+  auto page = book.insert_page(0);
+  auto upper = book.cut(first_panel(book, page), {0, 0}, {1000, 1000});
+  auto lower = book.cut(upper.second, {0, 1000}, {1000, 2000});
+  auto balloon = book.add_balloon(lower.first, {{500000, 500901}, 50, 50});
+
+  // The panel has 1 <= y - x <= 99, so the balloon's middle half stops at y - x = 74.
+  EXPECT(book.slide(lower.cut, {0, 100}) == std::vector{balloon});
+  auto centre = book.panels(page).at(1).balloons.at(0).oval.centre;
+  EXPECT(centre.y - centre.x == 74 && std::abs(centre.x + centre.y - 1000901) == 1);
+}
+
 }  // namespace
 
 int main() {
@@ -157,4 +173,5 @@ int main() {
   warnings_follow_the_pages();
   a_long_book();
   deeply_nested_cuts_on_the_largest_page();
+  a_balloon_in_a_sliver_across_the_largest_page();
 }
