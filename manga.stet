@@ -508,6 +508,5 @@ fn outline(shape: Shape) -> List<Vertex> {
 
 // Divides in two steps, so that a corner on a whole number comes out exactly.
 fn quotient(numerator: i128, denominator: geometry.Denominator) -> F64 {
-  whole = Int.of(numerator / denominator) else panic("a shape lies within its frame")
-  F64(whole) + F64(Int(numerator % denominator)) / F64(denominator)
+  F64(numerator / denominator) + F64(Int(numerator % denominator)) / F64(denominator)
 }

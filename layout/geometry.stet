@@ -38,7 +38,22 @@ pub data Edge { line: HalfPlane, from: Corner, to: Corner }
 // A convex polygon that has some area. Its edges run clockwise.
 pub type Shape { pub readonly edges: List<Edge> }
   claim not @edges.is_empty()
-  claim every edge in @edges { edge.is_on_its_line() }
+  claim any edge in @edges { edge.advance() > 0 }
+  claim every edge in @edges { edge.runs_along_its_line() }
+  claim every edge in @edges { are_within(@edges, edge.line) }
+  claim is_closed(@edges)
+
+spec fn are_within(edges: [Edge], bound: HalfPlane) -> Bool {
+  every edge in edges { edge.is_within(bound) }
+}
+
+spec fn is_closed(edges: [Edge]) -> Bool {
+  edges.size > 0 and edges[edges.size - 1].to == edges[0].from and is_joined(edges)
+}
+
+spec fn is_joined(edges: [Edge]) -> Bool {
+  every at in 1..edges.size { edges[at - 1].to == edges[at].from }
+}
 
 pub fn Point.corner(self) -> Corner { Corner { x: @x, y: @y, w: 1 } }
 
@@ -91,6 +106,15 @@ pub spec fn HalfPlane.contains_box(self, centre: Point, width: Int, height: Int)
 
 pub fn Edge.is_within(self, bound: HalfPlane) -> Bool {
   bound.depth(@from) >= 0 and bound.depth(@to) >= 0
+}
+
+// This is positive if the edge runs clockwise, and 0 if it has no length.
+spec fn Edge.advance(self) -> Int {
+  (@line.b * @to.x - @line.a * @to.y) * @from.w - (@line.b * @from.x - @line.a * @from.y) * @to.w
+}
+
+spec fn Edge.runs_along_its_line(self) -> Bool {
+  (@line.a != 0 or @line.b != 0) and @is_on_its_line() and @advance() >= 0
 }
 
 spec fn Edge.is_on_its_line(self) -> Bool { @line.depth(@from) == 0 and @line.depth(@to) == 0 }
@@ -153,47 +177,99 @@ pub fn Rectangle.clipped(self, bounds: [HalfPlane]) -> Shape? {
 }
 
 fn Shape.clipped(self, bound: HalfPlane) -> Shape? {
-  claim if result is some(shape) { shape.is_within(bound) }
+  proved require not @is_within(bound)
+  claim (result is none) == every edge in @edges { not edge.enters(bound) }
   claim if result is some(shape) {
-    every other: HalfPlane {
-      if @is_within(other) { shape.is_within(other) }
-    }
+    every edge in shape.edges { edge.remains_of(self, bound) }
   }
 
-  kept = @edges.filter_map(edge => edge.clipped(bound))
+  kept = @edges_within(bound)
   if kept.is_empty() { return none }
-  prove every edge in kept { edge.is_on_its_line() and edge.is_within(bound) }
-  prove every other: HalfPlane {
-    if @is_within(other) {
-      every edge in kept { edge.is_within(other) }
-    }
-  }
 
   var edges = List<Edge>()
   for at, edge in kept {
-    invariant edges.size >= at
-    invariant every done in edges { done.is_on_its_line() and done.is_within(bound) }
-    invariant every other: HalfPlane {
-      if @is_within(other) {
-        every done in edges { done.is_within(other) }
-      }
+    invariant every done in edges { done.remains_of(self, bound) }
+    invariant every k in 0..at { edges.has(kept[k]) }
+    invariant is_joined(edges)
+    invariant (at == 0) == edges.is_empty()
+    invariant if at > 0 {
+      edges[0].from == kept[0].from
+        and edges[edges.size - 1].to == kept[if at == kept.size { 0 } else { at }].from
     }
 
     edges.push(edge)
 
     // Where the outline left the half-plane and came back, a new edge closes the gap.
-    next = kept[(at + 1) % kept.size]
-    if edge.to != next.from and bound.depth(edge.to) == 0 and bound.depth(next.from) == 0 {
-      edges.push(Edge { line: bound, from: edge.to, to: next.from })
+    next = kept[if at + 1 == kept.size { 0 } else { at + 1 }]
+    if edge.to != next.from {
+      closing = Edge { line: bound, from: edge.to, to: next.from }
+      proof closing_edge_fits(self, bound, edge, next, closing)
+      edges.push(closing)
     }
   }
 
+  proof remains_are_convex(self, bound, edges)
   Shape { edges }
 }
 
+// The edge can be part of what a bound leaves of a shape.
+spec fn Edge.remains_of(self, shape: Shape, bound: HalfPlane) -> Bool {
+  @runs_along_its_line()
+    and @is_within(bound)
+    and (@line == bound or any edge in shape.edges { edge.line == @line })
+    and every other: HalfPlane {
+      if shape.is_within(other) { @is_within(other) }
+    }
+}
+
+// Returns the parts of the outline that are within the bound, in order.
+fn Shape.edges_within(self, bound: HalfPlane) -> List<Edge> {
+  proved require not @is_within(bound)
+  claim result.is_empty() == every edge in @edges { not edge.enters(bound) }
+  claim every edge in result { edge.enters(bound) and edge.remains_of(self, bound) }
+  claim every at in 1..result.size { are_linked(result[at - 1].to, result[at].from, bound) }
+  claim result.is_empty() or are_linked(result[result.size - 1].to, result[0].from, bound)
+  claim result.is_empty() or any edge in result { edge.advance() > 0 }
+
+  var kept = List<Edge>()
+  for at, edge in @edges {
+    invariant kept.is_empty() == every k in 0..at { not @edges[k].enters(bound) }
+    invariant every done in kept { done.enters(bound) and done.remains_of(self, bound) }
+    invariant every k in 1..kept.size { are_linked(kept[k - 1].to, kept[k].from, bound) }
+    invariant kept.is_empty() or are_linked(@edges[0].from, kept[0].from, bound)
+    invariant kept.is_empty() or are_linked(kept[kept.size - 1].to, @edges[at - 1].to, bound)
+    invariant kept.is_empty() or any done in kept { done.advance() > 0 } or every k in 0..at {
+      bound.depth(@edges[k].from) > 0 and bound.depth(@edges[k].to) > 0
+    }
+
+    if edge.clipped(bound) is some(inside) { kept.push(inside) }
+  }
+
+  kept
+}
+
+spec fn Edge.enters(self, bound: HalfPlane) -> Bool {
+  bound.depth(@from) > 0 or bound.depth(@to) > 0
+}
+
+// The outline has no gap between the two corners, except where it's outside the bound.
+spec fn are_linked(end: Corner, start: Corner, bound: HalfPlane) -> Bool {
+  end == start or (bound.depth(end) <= 0 and bound.depth(start) <= 0)
+}
+
 fn Edge.clipped(self, bound: HalfPlane) -> Edge? {
-  proved require @is_on_its_line()
-  claim if result is some(edge) { edge.is_on_its_line() and edge.is_within(bound) }
+  proved require @runs_along_its_line()
+  claim (result is not none) == @enters(bound)
+  claim if result is some(edge) {
+    edge.line == @line
+      and edge.runs_along_its_line()
+      and edge.is_within(bound)
+      and edge.enters(bound)
+      and are_linked(@from, edge.from, bound)
+      and are_linked(edge.to, @to, bound)
+      and (edge.advance() > 0 or (bound.depth(@from) > 0 and bound.depth(@to) > 0))
+  }
+
   claim if result is some(edge) {
     every other: HalfPlane {
       if @is_within(other) { edge.is_within(other) }
@@ -202,6 +278,7 @@ fn Edge.clipped(self, bound: HalfPlane) -> Edge? {
 
   (start, end) = (bound.depth(@from), bound.depth(@to))
   if start <= 0 and end <= 0 { return none }
+  proof depth_follows_advance(self, bound)
   if start >= 0 and end >= 0 { return self }
 
   corner = crossing(@line, bound)
@@ -211,17 +288,17 @@ fn Edge.clipped(self, bound: HalfPlane) -> Edge? {
     crossing_is_between_the_ends(self, bound, corner, other)
   }
 
-  if start < 0 { Edge { ..self, from: corner } } else { Edge { ..self, to: corner } }
+  inside = if start < 0 { Edge { ..self, from: corner } } else { Edge { ..self, to: corner } }
+  proof depth_follows_advance(inside, bound)
+  inside
 }
 
 fn crossing(first: HalfPlane, second: HalfPlane) -> Corner {
+  proved require determinant(first, second) != 0
   claim first.depth(result) == 0 and second.depth(result) == 0
-  claim determinant(first, second) != 0
 
   x = i128(first.c) * second.b - i128(second.c) * first.b
   y = i128(second.c) * first.a - i128(first.c) * second.a
   w = first.a * second.b - second.a * first.b
-  if w == 0 { panic("an edge that crosses a line isn't parallel to it") }
-
   if w > 0 { Corner { x, y, w } } else { Corner { x: -x, y: -y, w: -w } }
 }

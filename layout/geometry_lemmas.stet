@@ -75,3 +75,54 @@ proof fn weighted_mean(
   total = outside.other * inside.bound - inside.other * outside.bound
   prove weight > 0 and total >= 0 and between.other * weight == total * between.w
 }
+
+// Along an edge, the depth in a half-plane changes by its advance times a fixed rate.
+proof fn depth_follows_advance(edge: Edge, bound: HalfPlane) {
+  spec start = bound.depth(edge.from)
+  spec end = bound.depth(edge.to)
+  spec rate = determinant(bound, edge.line)
+
+  require edge.is_on_its_line(), edge.line.a != 0 or edge.line.b != 0
+
+  claim if start <= 0 < end {
+    (rate > 0 and edge.advance() > 0) or (rate < 0 and edge.advance() < 0)
+  }
+
+  claim if end <= 0 < start {
+    (rate < 0 and edge.advance() > 0) or (rate > 0 and edge.advance() < 0)
+  }
+
+  claim if start == 0 and end == 0 { rate == 0 or edge.advance() == 0 }
+
+  square = edge.line.a * edge.line.a + edge.line.b * edge.line.b
+  change = end * edge.from.w - start * edge.to.w
+  prove square > 0
+  prove square * change == rate * edge.advance()
+  prove if start <= 0 < end { change > 0 }
+  prove if end <= 0 < start { change < 0 }
+}
+
+// The new edge runs clockwise, because its end is within the line of the edge before it.
+proof fn closing_edge_fits(
+  shape: Shape,
+  bound: HalfPlane,
+  before: Edge,
+  after: Edge,
+  closing: Edge,
+) {
+  require before.remains_of(shape, bound), after.remains_of(shape, bound), before.enters(bound)
+  require before.to != after.from, are_linked(before.to, after.from, bound)
+  require closing == Edge { line: bound, from: before.to, to: after.from }
+  claim closing.remains_of(shape, bound)
+
+  depth_follows_advance(before, bound)
+  prove shape.is_within(before.line)
+  depth_follows_advance(closing, before.line)
+}
+
+proof fn remains_are_convex(shape: Shape, bound: HalfPlane, edges: [Edge]) {
+  require every edge in edges { edge.remains_of(shape, bound) }
+  claim every edge in edges { are_within(edges, edge.line) } by {
+    prove edge.line == bound or shape.is_within(edge.line)
+  }
+}
