@@ -251,6 +251,12 @@ export fn Book.cut(edit self, panel: PanelId, from: Point, to: Point) -> Split f
       and page.is_cut((old @pages)[at], @pages[at], from.checked(), to.checked(), result)
   }
 
+  claim if from.checked() returns start
+      and to.checked() returns end
+      and any each_page in old @pages { each_page.can_cut(panel, start, end) } {
+    succeeds
+  }
+
   @pages[@position(panel.page)].cut(panel, from.checked(), to.checked())
 }
 
@@ -268,6 +274,12 @@ export fn Book.slide(edit self, cut: CutId, through: Point) -> List<BalloonId> f
   // **No balloon is transferred,** on this page or any other.
   claim @pages.size == old @pages.size
   claim every at in 0..@pages.size { page.keeps_its_balloons((old @pages)[at], @pages[at]) }
+
+  claim if through.checked() returns point
+      and (old self).position(cut.page) returns at
+      and (old @pages)[at].can_slide(cut, point) {
+    succeeds
+  }
 
   @pages[@position(cut.page)].slide(cut, through.checked())
 }

@@ -33,6 +33,9 @@ pub type Denominator = Int where 1 <= it <= 1 << 50
 // The point (x / w, y / w).
 pub data Corner { x: Numerator, y: Numerator, w: Denominator }
 
+// The same for proofs, where the numbers have no limit.
+pub spec data Spot { x: Int, y: Int, w: Int }
+
 pub data Edge { line: HalfPlane, from: Corner, to: Corner }
 
 // A convex polygon that has some area. Its edges run clockwise.
@@ -62,6 +65,13 @@ pub fn HalfPlane.depth(self, corner: Corner) -> i128 {
   corner.x * @a + corner.y * @b - i128(corner.w) * @c
 }
 
+pub spec fn Corner.spot(self) -> Spot { Spot { x: @x, y: @y, w: @w } }
+
+pub spec fn HalfPlane.depth_at(self, spot: Spot) -> Int { spot.x * @a + spot.y * @b - spot.w * @c }
+
+// The spot is inside, and not on the line.
+pub spec fn HalfPlane.surrounds(self, spot: Spot) -> Bool { spot.w > 0 and @depth_at(spot) > 0 }
+
 pub fn HalfPlane.contains(self, point: Point) -> Bool { @a * point.x + @b * point.y >= @c }
 
 // Returns the length of (a, b), rounded up.
@@ -84,7 +94,15 @@ pub fn half_of(width: Length, a: Coefficient, b: Coefficient) -> Int {
 // Returns where the centre of a circle can be, if the circle is to stay within the bound. It gives
 // way by 1, since a circle that only just fits would otherwise leave its centre no area.
 pub fn Bound.inset_for_circle(self, diameter: Length) -> HalfPlane {
+  claim every centre: Spot {
+    if @holds_circle(centre, diameter) { result.surrounds(centre) }
+  }
+
   HalfPlane { a: @a, b: @b, c: @c + half_of(diameter, @a, @b) - 1 }
+}
+
+pub spec fn HalfPlane.holds_circle(self, centre: Spot, diameter: Length) -> Bool {
+  @surrounds(centre) and 2 * @depth_at(centre) >= centre.w * diameter * normal_length(@a, @b)
 }
 
 // Returns where the centre of an upright box can be, if the box is to stay within the bound.
@@ -121,12 +139,20 @@ spec fn Edge.is_on_its_line(self) -> Bool { @line.depth(@from) == 0 and @line.de
 
 pub fn Shape.is_within(self, bound: HalfPlane) -> Bool { @edges.all(edge => edge.is_within(bound)) }
 
+pub spec fn Shape.surrounds(self, spot: Spot) -> Bool {
+  every edge in @edges { edge.line.surrounds(spot) }
+}
+
 pub fn Point.squared_distance(self, other: Point) -> Int {
   (@x - other.x) * (@x - other.x) + (@y - other.y) * (@y - other.y)
 }
 
 pub spec fn Rectangle.contains(self, point: Point) -> Bool {
   @left <= point.x <= @right and @top <= point.y <= @bottom
+}
+
+pub spec fn Rectangle.surrounds(self, spot: Spot) -> Bool {
+  every bound in @bounds() { bound.surrounds(spot) }
 }
 
 // Returns the half-planes of the top, right, bottom and left sides.
@@ -141,6 +167,9 @@ pub fn Rectangle.bounds(self) -> [Bound; 4] {
 
 fn Rectangle.shape(self) -> Shape {
   claim every bound in @bounds() { result.is_within(bound) }
+  claim every spot: Spot {
+    if @surrounds(spot) { result.surrounds(spot) }
+  }
 
   lines = @bounds()
   top_left = Point { x: @left, y: @top }.corner()
@@ -168,8 +197,21 @@ pub fn Rectangle.clipped(self, bounds: [HalfPlane]) -> Shape? {
     every bound in bounds { shape.is_within(bound) }
   }
 
+  // Nothing is clipped off that shouldn't be.
+  claim every spot: Spot {
+    if @surrounds(spot) and every bound in bounds { bound.surrounds(spot) } {
+      result is some(shape) and shape.surrounds(spot)
+    }
+  }
+
   var shape = @shape()
   for bound in bounds {
+    invariant every spot: Spot {
+      if @surrounds(spot) and every other in bounds { other.surrounds(spot) } {
+        shape.surrounds(spot)
+      }
+    }
+
     if not shape.is_within(bound) { shape = try shape.clipped(bound) }
   }
 
@@ -178,7 +220,14 @@ pub fn Rectangle.clipped(self, bounds: [HalfPlane]) -> Shape? {
 
 fn Shape.clipped(self, bound: HalfPlane) -> Shape? {
   proved require not @is_within(bound)
-  claim (result is none) == every edge in @edges { not edge.enters(bound) }
+  claim every spot: Spot {
+    if @surrounds(spot) and bound.surrounds(spot) {
+      result is some(shape) and shape.surrounds(spot)
+    }
+  } by {
+    outline_goes_around(self, spot, bound)
+  }
+
   claim if result is some(shape) {
     every edge in shape.edges { edge.remains_of(self, bound) }
   }

@@ -94,7 +94,7 @@ proof fn depth_follows_advance(edge: Edge, bound: HalfPlane) {
 
   claim if start == 0 and end == 0 { rate == 0 or edge.advance() == 0 }
 
-  square = edge.line.a * edge.line.a + edge.line.b * edge.line.b
+  square = squared_normal(edge.line)
   change = end * edge.from.w - start * edge.to.w
   prove square > 0
   prove square * change == rate * edge.advance()
@@ -125,4 +125,130 @@ proof fn remains_are_convex(shape: Shape, bound: HalfPlane, edges: [Edge]) {
   claim every edge in edges { are_within(edges, edge.line) } by {
     prove edge.line == bound or shape.is_within(edge.line)
   }
+}
+
+// An outline can't stay outside a half-plane that surrounds one of its spots. Seen from that spot,
+// it would then always move the same way along the half-plane's line, and so never close.
+proof fn outline_goes_around(shape: Shape, spot: Spot, bound: HalfPlane) {
+  require shape.surrounds(spot), bound.surrounds(spot)
+  claim any edge in shape.edges { edge.enters(bound) }
+
+  if every edge in shape.edges { not edge.enters(bound) } {
+    prove every edge in shape.edges { sweeps_on(edge, spot, bound) } by {
+      edge_sweeps_on(edge, spot, bound)
+    }
+
+    path_sweeps_on(shape.edges, shape.edges.size - 1, spot, bound)
+  }
+}
+
+// The direction from a spot to a corner: how far it is along a line, and how far out across it.
+spec data Bearing { along: Int, out: Int }
+
+spec fn bearing(corner: Corner, spot: Spot, line: HalfPlane) -> Bearing {
+  opaque
+
+  bearing_of(direction(spot, corner), line)
+}
+
+spec fn direction(from: Spot, to: Corner) -> (Int, Int) {
+  (to.x * from.w - from.x * to.w, to.y * from.w - from.y * to.w)
+}
+
+spec fn bearing_of(way: (Int, Int), line: HalfPlane) -> Bearing {
+  (x, y) = way
+  Bearing { along: line.b * x - line.a * y, out: -(line.a * x + line.b * y) }
+}
+
+// This is positive for a clockwise turn.
+spec fn turn(from: Bearing, to: Bearing) -> Int { to.along * from.out - from.along * to.out }
+
+spec fn sweeps_on(edge: Edge, spot: Spot, line: HalfPlane) -> Bool {
+  (from, to) = (bearing(edge.from, spot, line), bearing(edge.to, spot, line))
+  from.out > 0
+    and to.out > 0
+    and turn(from, to) >= 0
+    and (edge.advance() <= 0 or turn(from, to) > 0)
+}
+
+proof fn edge_sweeps_on(edge: Edge, spot: Spot, bound: HalfPlane) {
+  require edge.runs_along_its_line(), not edge.enters(bound)
+  require edge.line.surrounds(spot), bound.surrounds(spot)
+  claim sweeps_on(edge, spot, bound)
+
+  (from, to) = (bearing(edge.from, spot, bound), bearing(edge.to, spot, bound))
+  (own_from, own_to) = (bearing(edge.from, spot, edge.line), bearing(edge.to, spot, edge.line))
+  bearing_is_outward(edge.from, spot, bound)
+  bearing_is_outward(edge.to, spot, bound)
+  turn_follows_advance(edge, spot)
+  turn_is_alike_for_any_line(direction(spot, edge.from), direction(spot, edge.to), edge.line, bound)
+  signs_agree(spot.w * edge.line.depth_at(spot), edge.advance(), 1, turn(own_from, own_to))
+  signs_agree(
+    squared_normal(bound),
+    turn(own_from, own_to),
+    squared_normal(edge.line),
+    turn(from, to),
+  )
+}
+
+spec fn squared_normal(line: HalfPlane) -> Int {
+  claim (result > 0) == (line.a != 0 or line.b != 0)
+
+  line.a * line.a + line.b * line.b
+}
+
+proof fn bearing_is_outward(corner: Corner, spot: Spot, line: HalfPlane) {
+  require line.surrounds(spot), line.depth(corner) <= 0
+  claim bearing(corner, spot, line).out
+    == corner.w * line.depth_at(spot) - spot.w * line.depth(corner)
+  claim bearing(corner, spot, line).out > 0 and squared_normal(line) > 0
+}
+
+proof fn turn_follows_advance(edge: Edge, spot: Spot) {
+  require edge.is_on_its_line(), edge.line.surrounds(spot)
+  claim turn(bearing(edge.from, spot, edge.line), bearing(edge.to, spot, edge.line))
+    == spot.w * edge.line.depth_at(spot) * edge.advance()
+
+  bearing_is_outward(edge.from, spot, edge.line)
+  bearing_is_outward(edge.to, spot, edge.line)
+}
+
+proof fn turn_is_alike_for_any_line(
+  from: (Int, Int),
+  to: (Int, Int),
+  one: HalfPlane,
+  other: HalfPlane,
+) {
+  claim squared_normal(other) * turn(bearing_of(from, one), bearing_of(to, one))
+    == squared_normal(one) * turn(bearing_of(from, other), bearing_of(to, other))
+}
+
+proof fn signs_agree(p: Int, x: Int, q: Int, y: Int) {
+  require p > 0, q > 0, p * x == q * y
+  claim (x > 0) == (y > 0) and (x < 0) == (y < 0)
+}
+
+proof fn path_sweeps_on(edges: [Edge], last: Int, spot: Spot, line: HalfPlane) {
+  require 0 <= last < edges.size, is_joined(edges)
+  require every edge in edges { sweeps_on(edge, spot, line) }
+
+  spec start = bearing(edges[0].from, spot, line)
+  spec end = bearing(edges[last].to, spot, line)
+  claim turn(start, end) >= 0
+  claim every at in 0..=last { edges[at].advance() <= 0 or turn(start, end) > 0 }
+
+  if last > 0 {
+    path_sweeps_on(edges, last - 1, spot, line)
+    turns_add_up(start, bearing(edges[last].from, spot, line), end)
+  }
+}
+
+proof fn turns_add_up(start: Bearing, middle: Bearing, end: Bearing) {
+  require start.out > 0, middle.out > 0, end.out > 0
+  require turn(start, middle) >= 0, turn(middle, end) >= 0
+  claim turn(start, end) >= 0
+  claim if turn(start, middle) > 0 or turn(middle, end) > 0 { turn(start, end) > 0 }
+
+  prove turn(start, end) * middle.out
+    == turn(start, middle) * end.out + turn(middle, end) * start.out
 }

@@ -4,7 +4,7 @@ import ./balloon { Balloon, Oval, are_the_same, have_distinct_ids, share_no_id }
 import ./cut { Border, Cut, Side }
 import ./geometry { Point, Shape }
 import ./ids { BalloonId, CutId, PageId, PanelId }
-import ./panel { Panel }
+import ./panel { Panel, leave_room }
 import ./refusal { Refusal }
 import ./sheet { Sheet }
 
@@ -127,6 +127,7 @@ pub spec fn Page.is_blank(self) -> Bool {
 pub fn Page.cut(edit self, id: PanelId, from: Point, to: Point) -> Split fails Refusal {
   claim if fails { identical(self, old self) }
   claim @id == old @id and @sheet == old @sheet
+  claim if (old self).can_cut(id, from, to) { succeeds }
   claim if succeeds {
     result.first == id and is_cut(old self, self, from, to, result)
   }
@@ -144,6 +145,16 @@ pub fn Page.cut(edit self, id: PanelId, from: Point, to: Point) -> Split fails R
   @panels.insert(at + 1, second)
   @next_number += 1
   Split { cut: cut.id, first: id, second: new_id, moved }
+}
+
+// Both halves would have room.
+pub spec fn Page.can_cut(self, id: PanelId, from: Point, to: Point) -> Bool {
+  Cut.new(CutId { page: @id, number: @next_number }, from, to, @sheet) is some(cut)
+    and any whole in @panels {
+      whole.id == id
+        and leave_room(whole.borders + [cut.border(:first)], @sheet)
+        and leave_room(whole.borders + [cut.border(:second)], @sheet)
+    }
 }
 
 // The two halves take the panel's place, and no other panel changes. **No balloon is lost:** each
@@ -165,6 +176,8 @@ pub spec fn is_cut(before: Page, after: Page, from: Point, to: Point, split: Spl
 fn half(whole: Panel, cut: Cut, side: Side, id: PanelId, sheet: Sheet) -> Panel? {
   claim if result is some(panel) {
     panel.id == id and panel.fits(sheet) and is_half(whole, cut, side, panel)
+  } else {
+    not leave_room(whole.borders + [cut.border(side)], sheet)
   }
 
   balloons = whole.balloons.filter(balloon => cut.side_of(balloon.oval.centre) == side)
@@ -185,6 +198,7 @@ pub fn Page.slide(edit self, id: CutId, through: Point) -> List<BalloonId> fails
   claim if fails { identical(self, old self) }
   claim @id == old @id and @sheet == old @sheet
   claim keeps_its_balloons(old self, self)
+  claim if (old self).can_slide(id, through) { succeeds }
   claim if succeeds { is_cut_slid(old self, self, id, through) }
 
   if not @panels.any(panel => panel.is_bounded_by(id)) { fail :unknown_cut }
@@ -219,6 +233,13 @@ pub fn Page.slide(edit self, id: CutId, through: Point) -> List<BalloonId> fails
 pub spec fn keeps_its_balloons(before: Page, after: Page) -> Bool {
   after.panels.size == before.panels.size and every at, panel in after.panels {
     panel.id == before.panels[at].id and are_the_same(before.panels[at].balloons, panel.balloons)
+  }
+}
+
+// The page has that cut, and every panel would have room.
+pub spec fn Page.can_slide(self, id: CutId, through: Point) -> Bool {
+  any panel in @panels { panel.is_bounded_by(id) } and every panel in @panels {
+    leave_room(panel.borders.map(border => slid(border, id, through)), @sheet)
   }
 }
 

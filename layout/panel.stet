@@ -1,6 +1,6 @@
 import ./balloon { Balloon, are_the_same }
 import ./cut { Border }
-import ./geometry { Bound, Corner, Point, Shape }
+import ./geometry { Bound, Corner, Point, Shape, Spot }
 import ./ids { BalloonId, CutId, PanelId }
 import ./sheet { Sheet }
 
@@ -18,16 +18,39 @@ pub type Panel {
     every border in @borders { border.bound().contains(balloon.oval.centre) }
   }
 
-// The panel and its balloons' centres are inside the frame, and it hasn't been squeezed away.
+// The panel and its balloons' centres are inside the frame, it fills its room, and it hasn't been
+// squeezed away.
 pub spec fn Panel.fits(self, sheet: Sheet) -> Bool {
-  every bound in sheet.frame.bounds() {
-    @shape.is_within(bound)
-      and bound.inset_for_circle(sheet.smallest_panel).depth(@core) >= 0
-      and every balloon in @balloons { bound.contains(balloon.oval.centre) }
-  }
+  fills(@shape, @borders, sheet)
+    and every bound in sheet.frame.bounds() {
+      @shape.is_within(bound)
+        and bound.inset_for_circle(sheet.smallest_panel).depth(@core) >= 0
+        and every balloon in @balloons { bound.contains(balloon.oval.centre) }
+    }
     and every border in @borders {
       border.bound().inset_for_circle(sheet.smallest_panel).depth(@core) >= 0
     }
+}
+
+// The shape takes up all that the borders leave of the frame.
+spec fn fills(shape: Shape, borders: [Border], sheet: Sheet) -> Bool {
+  opaque
+
+  every spot: Spot {
+    if sheet.frame.surrounds(spot) and every border in borders { border.bound().surrounds(spot) } {
+      shape.surrounds(spot)
+    }
+  }
+}
+
+// The borders leave room for a circle that's as wide as the smallest panel.
+pub spec fn leave_room(borders: [Border], sheet: Sheet) -> Bool {
+  any centre: Spot { leave_room_at(centre, borders, sheet) }
+}
+
+pub spec fn leave_room_at(centre: Spot, borders: [Border], sheet: Sheet) -> Bool {
+  every bound in sheet.frame.bounds() { bound.holds_circle(centre, sheet.smallest_panel) }
+    and every border in borders { border.bound().holds_circle(centre, sheet.smallest_panel) }
 }
 
 pub spec fn Panel.contains(self, point: Point, sheet: Sheet) -> Bool {
@@ -50,11 +73,31 @@ pub fn Panel.new(
       and are_the_same(balloons, panel.balloons)
   }
 
+  claim if leave_room(borders, sheet) { result is not none }
+
   bounds = all_bounds(borders, sheet)
-  room = try sheet.frame.clipped(bounds.map(bound => bound.inset_for_circle(sheet.smallest_panel)))
+  core = try find_core(bounds, sheet)
   shape = try sheet.frame.clipped(borders.map(border => border.bound()))
   kept = balloons.map(balloon => balloon.kept_within(bounds, sheet.frame))
-  Panel { id, borders, shape, balloons: kept, core: room.edges[0].from }
+  Panel { id, borders, shape, balloons: kept, core }
+}
+
+fn find_core(bounds: [Bound], sheet: Sheet) -> Corner? {
+  claim if result is some(core) {
+    every bound in bounds {
+      bound.inset_for_circle(sheet.smallest_panel).depth(core) >= 0
+    }
+  }
+
+  claim every centre: Spot {
+    if sheet.frame.surrounds(centre)
+        and every bound in bounds { bound.holds_circle(centre, sheet.smallest_panel) } {
+      result is not none
+    }
+  }
+
+  room = try sheet.frame.clipped(bounds.map(bound => bound.inset_for_circle(sheet.smallest_panel)))
+  room.edges[0].from
 }
 
 // Returns this panel with other balloons, or none if one of their centres is outside it.
