@@ -12,11 +12,12 @@
 4. Sliding a cut never transfers a balloon to another panel.
 5. No cut or rejoin loses a balloon, and a balloon's centre is always inside its panel.
 6. I'm warned of every balloon near the binding, and of every two-page picture whose pages don't face each other, and of nothing else.
+7. No call ends the drawing program or hangs it, unless memory runs out.
 
 ## Other rules
 - A panel counts as squeezed away when it has no room for a circle as wide as the format's `smallest_panel`. A cut that misses its panel is refused in the same way.
 - A cut that's at most 45° from level gets the row gutter, and a steeper one the column gutter. The gutter is centred on the line, and measured at right angles to it.
-- The half of a cut panel that's read first keeps its id, and so does the first of two rejoined panels. No id is used twice.
+- The half of a cut panel that's read first keeps its id, and so does the first of two rejoined panels. No id is used twice, so a page that has given out all 2^63 of its own refuses more cuts and balloons as `out_of_range`.
 - Two panels that share a border but aren't read one after the other can't be rejoined, since that could reorder the panels between them. Rejoin those first.
 - A balloon counts as the box around it. It may stick out of its panel, but its centre may not.
 - A balloon stays put while its centre is in its panel. Otherwise it moves the shortest way that brings all of it inside: no whole-number position that holds it is nearer, so it may not leave a slanted cut at quite a right angle. If it's too large for that, its middle half, quarter and so on is brought inside. Sliding the cut back doesn't bring it back.

@@ -6,9 +6,11 @@
 pub module
 
 // A panic would cost the drawing program its book.
-must only panic explicitly
+must not panic
+must terminate
 
 import ./layout/balloon
+import ./layout/cut { Cut }
 import ./layout/geometry { Coordinate, Length, Rectangle, Shape }
 import ./layout/ids
 import ./layout/page { Page }
@@ -206,6 +208,19 @@ spec fn PanelLayout.shows(self, panel: Panel) -> Bool {
 
 // Lists a page's gutters. The nth is that of the cut that parts the nth panel from the next.
 export fn Book.gutters(self, page_id: PageId) -> List<Gutter> fails Refusal {
+  claim succeeds == @has_page(page_id)
+  claim if succeeds {
+    @position(page_id) returns at
+      and result.size == @pages[at].panels.size - 1
+      and every k, gutter in result {
+        any cut: Cut {
+          @pages[at].is_parted_by(cut, k)
+            and gutter.cut == cut.id
+            and gutter.through.equals(cut.through)
+        }
+      }
+  }
+
   @pages[@position(page_id)].gutters().map(((cut, shape)) => {
     Gutter { cut: cut.id, through: Point.from(cut.through), outline: outline(shape) }
   })

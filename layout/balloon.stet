@@ -13,6 +13,7 @@ pub fn Balloon.is_within(self, bounds: [Bound]) -> Bool {
 // Returns the balloon as it is if its centre is within the bounds. Otherwise it's moved the
 // shortest way that brings all of it inside, or if it's too large for that, its middle part.
 pub fn Balloon.kept_within(self, bounds: [Bound], frame: Rectangle) -> Balloon {
+  proved require has_a_point(bounds, frame)
   claim result.is_within(bounds) and result.is_moved_from(self)
   claim result.is_settled(self, bounds, frame)
 
@@ -32,12 +33,15 @@ pub fn Balloon.kept_within(self, bounds: [Bound], frame: Rectangle) -> Balloon {
       return Balloon { id: @id, oval: Oval { ..@oval, centre } }
     }
 
-    if width + height == 0 { panic("the smallest panel has room for a point") }
     (width, height) = (width / 2, height / 2)
   }
 }
 
 type Extent = Int where 0 <= it <= geometry.max_coordinate
+
+pub spec fn has_a_point(bounds: [Bound], frame: Rectangle) -> Bool {
+  any point: Point { fits(point, 0, 0, bounds, frame) }
+}
 
 // Returns the nearest centre at which a box is within the bounds.
 fn nearest_place(

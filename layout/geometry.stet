@@ -47,7 +47,9 @@ pub type Shape { pub readonly edges: List<Edge> }
   claim is_closed(@edges)
 
 spec fn are_within(edges: [Edge], bound: HalfPlane) -> Bool {
-  every edge in edges { edge.is_within(bound) }
+  every edge in edges {
+    bound.depth_at(edge.from.spot()) >= 0 and bound.depth_at(edge.to.spot()) >= 0
+  }
 }
 
 spec fn is_closed(edges: [Edge]) -> Bool {
@@ -135,7 +137,9 @@ spec fn Edge.runs_along_its_line(self) -> Bool {
   (@line.a != 0 or @line.b != 0) and @is_on_its_line() and @advance() >= 0
 }
 
-spec fn Edge.is_on_its_line(self) -> Bool { @line.depth(@from) == 0 and @line.depth(@to) == 0 }
+spec fn Edge.is_on_its_line(self) -> Bool {
+  @line.depth_at(@from.spot()) == 0 and @line.depth_at(@to.spot()) == 0
+}
 
 pub fn Shape.is_within(self, bound: HalfPlane) -> Bool { @edges.all(edge => edge.is_within(bound)) }
 

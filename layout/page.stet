@@ -4,7 +4,7 @@ import ./balloon { Balloon, Oval, are_the_same, have_distinct_ids, share_no_id }
 import ./cut { Border, Cut, Side }
 import ./geometry { Point, Shape }
 import ./ids { BalloonId, CutId, PageId, PanelId }
-import ./panel { Panel, leave_room }
+import ./panel { Panel, frame_has_room, leave_room }
 import ./refusal { Refusal }
 import ./sheet { Sheet }
 
@@ -17,6 +17,7 @@ pub type Page {
   // Every id on this page has a lower number.
   next_number: Int,
 }
+  claim not @panels.is_empty()
   // **No overlap, and reading order.**
   claim are_in_order(@panels)
   // **Every panel once.**
@@ -92,6 +93,8 @@ pub proof fn panels_never_overlap(page: Page, i: Int, j: Int) {
     page.panels[i].shape.is_within(border.cut.border(:first).bound())
       and page.panels[j].shape.is_within(border.cut.border(:second).bound())
   }
+
+  divided_panels_are_apart(page.panels[i], page.panels[j])
 }
 
 // No balloon's centre is ever in another panel than its own.
@@ -100,6 +103,8 @@ pub proof fn balloons_never_stray(page: Page, own: Int, other: Int) {
   claim every balloon in page.panels[own].balloons {
     any border in page.panels[other].borders { not border.bound().contains(balloon.oval.centre) }
   }
+
+  divided_panels_are_apart(page.panels[min(own, other)], page.panels[max(own, other)])
 }
 
 // What a cut made. `first` is read first, and has the id of the panel that was cut.
@@ -115,8 +120,8 @@ pub data Split {
 pub fn Page.new(id: PageId, sheet: Sheet) -> Page {
   claim result.id == id and result.sheet == sheet and result.is_blank()
 
-  panel = Panel.new(PanelId { page: id, number: 1 }, [], [], sheet)
-    else panic("a book's frame has room for a panel")
+  proof frame_has_room(sheet)
+  panel = Panel.new(PanelId { page: id, number: 1 }, [], [], sheet) else never
   Page { id, sheet, panels: [panel], next_number: 2 }
 }
 
@@ -132,10 +137,10 @@ pub fn Page.cut(edit self, id: PanelId, from: Point, to: Point) -> Split fails R
     result.first == id and is_cut(old self, self, from, to, result)
   }
 
-  at = @position(id)
+  (at, number) = (@position(id), @unused_number())
   whole = @panels[at]
-  cut = Cut.new(CutId { page: @id, number: @next_number }, from, to, @sheet) else fail :no_line
-  new_id = PanelId { page: @id, number: @next_number }
+  cut = Cut.new(CutId { page: @id, number }, from, to, @sheet) else fail :no_line
+  new_id = PanelId { page: @id, number }
   first = half(whole, cut, :first, id, @sheet) else fail :would_squeeze(id)
   second = half(whole, cut, :second, new_id, @sheet) else fail :would_squeeze(id)
   moved = first.moved_balloons(whole.balloons) + second.moved_balloons(whole.balloons)
@@ -149,7 +154,8 @@ pub fn Page.cut(edit self, id: PanelId, from: Point, to: Point) -> Split fails R
 
 // Both halves would have room.
 pub spec fn Page.can_cut(self, id: PanelId, from: Point, to: Point) -> Bool {
-  Cut.new(CutId { page: @id, number: @next_number }, from, to, @sheet) is some(cut)
+  @has_ids_left()
+    and Cut.new(CutId { page: @id, number: @next_number }, from, to, @sheet) is some(cut)
     and any whole in @panels {
       whole.id == id
         and leave_room(whole.borders + [cut.border(:first)], @sheet)
@@ -265,17 +271,16 @@ pub fn Page.rejoin(edit self, one: PanelId, other: PanelId) -> PanelId fails Ref
   if (i - j).abs() != 1 { fail :not_consecutive }
   at = min(i, j)
   (earlier, later) = (@panels[at], @panels[at + 1])
-  divider = earlier.borders.last_where(border => divides(border, later))
-    else panic("any two panels are on opposite sides of a cut")
+  divider = cut_between(earlier, later)
   gathered = earlier.balloons + later.balloons
 
   var panels = List<Panel>()
   for place in 0..@panels.size - 1 {
     invariant panels.size == place
-    invariant every k in 0..place { is_regrown(self, at, divider.cut.id, k, panels[k]) }
+    invariant every k in 0..place { is_regrown(self, at, divider.id, k, panels[k]) }
 
     panel = @panels[if place < at { place } else { place + 1 }]
-    borders = without_cut(panel.borders, divider.cut.id, earlier)
+    borders = without_cut(panel.borders, divider.id, earlier)
     id = if place == at { earlier.id } else { panel.id }
     balloons = if place == at { gathered } else { panel.balloons }
     grown = Panel.new(id, borders, balloons, @sheet) else fail :no_whole_border
@@ -289,7 +294,7 @@ pub fn Page.rejoin(edit self, one: PanelId, other: PanelId) -> PanelId fails Ref
     panels.push(grown)
   }
 
-  proof rejoining_keeps_order(self, panels, at, divider.cut)
+  proof rejoining_keeps_order(self, panels, at, divider)
   proof rejoining_keeps_balloons_distinct(self, panels, at)
   joined = earlier.id
   @panels = panels
@@ -331,6 +336,14 @@ spec fn is_unchanged(before: Panel, after: Panel) -> Bool {
     and are_the_same(before.balloons, after.balloons)
 }
 
+fn cut_between(earlier: Panel, later: Panel) -> Cut {
+  proved require are_divided(earlier, later)
+  claim earlier.borders.has(result.border(:first)) and later.borders.has(result.border(:second))
+
+  divider = earlier.borders.last_where(border => divides(border, later)) else never
+  divider.cut
+}
+
 fn divides(border: Border, later: Panel) -> Bool {
   border.side == :first and later.borders.has(border.cut.border(:second))
 }
@@ -354,7 +367,7 @@ pub fn Page.add_balloon(edit self, panel: PanelId, oval: Oval) -> BalloonId fail
   claim if succeeds { is_balloon_added(old self, self, panel, result, oval) }
 
   at = @position(panel)
-  id = BalloonId { page: @id, number: @next_number }
+  id = BalloonId { page: @id, number: @unused_number() }
   balloons = @panels[at].balloons + [Balloon { id, oval }]
   @panels[at] = @panels[at].with_balloons(balloons, @sheet) else fail :outside_panel
   @next_number += 1
@@ -362,7 +375,7 @@ pub fn Page.add_balloon(edit self, panel: PanelId, oval: Oval) -> BalloonId fail
 }
 
 pub spec fn Page.can_add_balloon(self, id: PanelId, centre: Point) -> Bool {
-  any panel in @panels { panel.id == id and panel.contains(centre, @sheet) }
+  @has_ids_left() and any panel in @panels { panel.id == id and panel.contains(centre, @sheet) }
 }
 
 // The balloon has an id that's new to the page, and comes after the panel's others.
@@ -488,14 +501,28 @@ fn Page.find_balloon(self, id: BalloonId) -> (Size, Size) fails Refusal {
 
 // Returns each cut and the shape of its gutter. There's one between each panel and the next.
 pub fn Page.gutters(self) -> List<(Cut, Shape)> {
-  // Only the last panel is on the first side of no cut.
-  @panels.filter_map(panel => {
-    depth = try panel.borders.find_last_where(border => border.side == :first)
-    cut = panel.borders[depth].cut
-    var bounds = cut.gutter_bounds()
-    for border in panel.borders[..depth] { bounds.push(border.bound()) }
-    (cut, @sheet.frame.clipped(bounds) else panic("a gutter lies between two panels"))
+  claim result.size == @panels.size - 1
+  claim every at in 0..result.size { @is_parted_by(result[at].0, at) }
+
+  List.filled_by(@panels.size - 1, at => {
+    (earlier, later) = (@panels[at], @panels[at + 1])
+    cut = cut_between(earlier, later)
+    (cut, earlier.gutter_before(later, cut, @sheet))
   })
+}
+
+// The cut runs between the panel at this position and the next.
+pub spec fn Page.is_parted_by(self, cut: Cut, at: Int) -> Bool {
+  0 <= at < @panels.size - 1
+    and @panels[at].borders.has(cut.border(:first))
+    and @panels[at + 1].borders.has(cut.border(:second))
+}
+
+fn Page.has_ids_left(self) -> Bool { @next_number < Int.max_value() }
+
+fn Page.unused_number(self) -> Int fails Refusal {
+  if not @has_ids_left() { fail :out_of_range }
+  @next_number
 }
 
 fn Page.position(self, id: PanelId) -> Size fails Refusal {

@@ -133,14 +133,52 @@ proof fn rejoining_keeps_balloons_distinct(page: Page, after: [Panel], at: Int) 
   before = page.panels
   gathered = before[at].balloons + before[at + 1].balloons
   prove have_distinct_ids(gathered)
-  prove every k in 0..after.size {
-    if k != at {
-      are_among(after[k].balloons, before[old_place(k, at)].balloons)
-    }
+  prove every k in 0..after.size { have_distinct_ids(after[k].balloons) } by {
+    prove k == at or are_the_same(before[old_place(k, at)].balloons, after[k].balloons)
   }
 
-  prove are_among(after[at].balloons, gathered)
-  prove every k in 0..after.size {
-    if k != at { share_no_id(gathered, before[old_place(k, at)].balloons) }
+  prove every j in 0..after.size {
+    every i in 0..j { share_no_id(after[i].balloons, after[j].balloons) }
+  } by {
+    one = if i == at { gathered } else { before[old_place(i, at)].balloons }
+    other = if j == at { gathered } else { before[old_place(j, at)].balloons }
+    moving_keeps_ids_apart(one, other, after[i].balloons, after[j].balloons)
+  }
+}
+
+proof fn moving_keeps_ids_apart(
+  one: [Balloon],
+  other: [Balloon],
+  new_one: [Balloon],
+  new_other: [Balloon],
+) {
+  require are_the_same(one, new_one), are_the_same(other, new_other), share_no_id(one, other)
+  claim share_no_id(new_one, new_other)
+}
+
+proof fn divided_panels_are_apart(earlier: Panel, later: Panel) {
+  require are_divided(earlier, later)
+  claim any border in earlier.borders {
+    earlier.shape.is_within(border.cut.border(:first).bound())
+      and later.shape.is_within(border.cut.border(:second).bound())
+  }
+
+  claim shuts_out(earlier, later.balloons) and shuts_out(later, earlier.balloons)
+
+  if earlier.borders.first_where(border => divides(border, later)) is some(divider) {
+    prove divider == divider.cut.border(:first)
+    prove every balloon in later.balloons { not divider.bound().contains(balloon.oval.centre) } by {
+      prove divider.cut.border(:second).bound().contains(balloon.oval.centre)
+    }
+
+    prove every balloon in earlier.balloons {
+      not divider.cut.border(:second).bound().contains(balloon.oval.centre)
+    }
+  }
+}
+
+spec fn shuts_out(panel: Panel, balloons: [Balloon]) -> Bool {
+  any border in panel.borders {
+    every balloon in balloons { not border.bound().contains(balloon.oval.centre) }
   }
 }

@@ -1,5 +1,7 @@
+part panel_lemmas
+
 import ./balloon { Balloon, are_the_same }
-import ./cut { Border }
+import ./cut { Border, Cut, Side, sides_are_apart }
 import ./geometry { Bound, Corner, Point, Shape, Spot }
 import ./ids { BalloonId, CutId, PanelId }
 import ./sheet { Sheet }
@@ -78,6 +80,7 @@ pub fn Panel.new(
   bounds = all_bounds(borders, sheet)
   core = try find_core(bounds, sheet)
   shape = try sheet.frame.clipped(borders.map(border => border.bound()))
+  proof core_rounds_to_a_point(core, bounds, sheet)
   kept = balloons.map(balloon => balloon.kept_within(bounds, sheet.frame))
   Panel { id, borders, shape, balloons: kept, core }
 }
@@ -121,6 +124,26 @@ pub fn Panel.is_bounded_by(self, id: CutId) -> Bool { @borders.any(border => bor
 // Says whether every corner of the other panel is within this one's borders.
 pub fn Panel.covers(self, other: Panel) -> Bool {
   @borders.all(border => other.shape.is_within(border.bound()))
+}
+
+// Returns the gutter of the cut between this panel and a later one. It runs as far as the borders
+// that they share.
+pub fn Panel.gutter_before(self, later: Panel, cut: Cut, sheet: Sheet) -> Shape {
+  proved require @fits(sheet) and @borders.has(cut.border(:first))
+  proved require later.fits(sheet) and later.borders.has(cut.border(:second))
+
+  spec middle = crossing_of(cut, @core, later.core)
+  proof gutter_has_a_middle(self, later, cut, sheet)
+
+  var bounds = cut.gutter_bounds()
+  for depth, border in @borders {
+    invariant every bound in bounds { bound.surrounds(middle) }
+
+    if later.borders.get(depth) != border { break }
+    bounds.push(border.bound())
+  }
+
+  sheet.frame.clipped(bounds) else never
 }
 
 fn all_bounds(borders: [Border], sheet: Sheet) -> List<Bound> {

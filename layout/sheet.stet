@@ -11,4 +11,4 @@ pub data Sheet {
   column_gutter: Length,
   smallest_panel: PanelSize,
   binding_zone: Coordinate,
-}
+} where smallest_panel <= min(frame.right - frame.left, frame.bottom - frame.top)
