@@ -84,7 +84,14 @@ struct Refused : std::runtime_error {
 // Several threads may call a Book's const methods at once, but an edit needs it to itself.
 class Book {
  public:
-  explicit Book(const Format &format) : book_(checked(manga_Book_new(&format)).ok) {}
+  explicit Book(const Format &format) {
+    // A side is just a byte in C, and the library would abort on one that's neither.
+    if (format.first_page != manga_PageSide_left && format.first_page != manga_PageSide_right) {
+      throw Refused({manga_Refusal_bad_format, {}});
+    }
+    book_ = checked(manga_Book_new(&format)).ok;
+  }
+
   Book(const Book &) = delete;
   Book &operator=(const Book &) = delete;
   ~Book() { manga_drop_Book(&book_); }

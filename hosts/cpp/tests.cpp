@@ -67,6 +67,9 @@ void cut_slide_and_rejoin() {
 
 void refusals_leave_the_book_usable() {
   EXPECT_REFUSED(manga::Book(manga::Format{}), bad_format);
+  auto no_side = square_pages(1000);
+  no_side.first_page = 2;
+  EXPECT_REFUSED(manga::Book{no_side}, bad_format);
 
   manga::Book book(square_pages(1000));
   auto page = book.insert_page(0);
