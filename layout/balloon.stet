@@ -12,7 +12,7 @@ pub fn Balloon.is_within(self, bounds: [Bound]) -> Bool {
 
 // Returns the balloon as it is if its centre is within the bounds. Otherwise it's moved the
 // shortest way that brings all of it inside, or if it's too large for that, its middle part.
-pub fn Balloon.kept_within(self, bounds: [Bound], frame: Rectangle) -> Balloon {
+fn Balloon.kept_within(self, bounds: [Bound], frame: Rectangle) -> Balloon {
   proved require has_a_point(bounds, frame)
   claim result.is_within(bounds) and result.is_moved_from(self)
   claim result.is_settled(self, bounds, frame)
@@ -66,9 +66,31 @@ fn nearest_place(
   nearest_point(frame, insets, start)
 }
 
+pub fn all_kept_within(balloons: [Balloon], bounds: [Bound], frame: Rectangle) -> List<Balloon> {
+  proved require has_a_point(bounds, frame)
+  claim are_the_same(balloons, result) and are_settled(balloons, result, bounds, frame)
+  claim every kept in result {
+    every bound in bounds { bound.contains(kept.oval.centre) }
+  }
+
+  balloons.map(balloon => balloon.kept_within(bounds, frame))
+}
+
+pub spec fn are_settled(
+  before: [Balloon],
+  after: [Balloon],
+  bounds: [Bound],
+  frame: Rectangle,
+) -> Bool {
+  opaque
+
+  after.size == before.size
+    and every at in 0..after.size { after[at].is_settled(before[at], bounds, frame) }
+}
+
 // The balloon stayed put if it could, and otherwise landed where it should.
-pub spec fn Balloon.is_settled(self, before: Balloon, bounds: [Bound], frame: Rectangle) -> Bool {
-  if before.is_within(bounds) { return self == before }
+spec fn Balloon.is_settled(self, before: Balloon, bounds: [Bound], frame: Rectangle) -> Bool {
+  if every bound in bounds { bound.contains(before.oval.centre) } { return self == before }
   is_landing(@oval.centre, before.oval.centre, before.oval.width, before.oval.height, bounds, frame)
 }
 

@@ -4,7 +4,7 @@ import ./balloon { Balloon, Oval, are_the_same, have_distinct_ids, share_no_id }
 import ./cut { Border, Cut, Side }
 import ./geometry { Point, Shape }
 import ./ids { BalloonId, CutId, PageId, PanelId }
-import ./panel { Panel, frame_has_room, leave_room }
+import ./panel { Panel, frame_has_room, leave_room, own_balloons_are_settled }
 import ./refusal { Refusal }
 import ./sheet { Sheet }
 
@@ -174,6 +174,8 @@ pub spec fn is_cut(before: Page, after: Page, from: Point, to: Point, split: Spl
         and after.panels[at + 1].id == split.second
         and is_half(whole, cut, :first, after.panels[at])
         and is_half(whole, cut, :second, after.panels[at + 1])
+        and after.panels[at].has_settled(balloons_on(:first, cut, whole), before.sheet)
+        and after.panels[at + 1].has_settled(balloons_on(:second, cut, whole), before.sheet)
         and after.panels[..at] == before.panels[..at]
         and after.panels[at + 2..] == before.panels[at + 1..]
     }
@@ -181,7 +183,10 @@ pub spec fn is_cut(before: Page, after: Page, from: Point, to: Point, split: Spl
 
 fn half(whole: Panel, cut: Cut, side: Side, id: PanelId, sheet: Sheet) -> Panel? {
   claim if result is some(panel) {
-    panel.id == id and panel.fits(sheet) and is_half(whole, cut, side, panel)
+    panel.id == id
+      and panel.fits(sheet)
+      and is_half(whole, cut, side, panel)
+      and panel.has_settled(balloons_on(side, cut, whole), sheet)
   } else {
     not leave_room(whole.borders + [cut.border(side)], sheet)
   }
@@ -192,10 +197,11 @@ fn half(whole: Panel, cut: Cut, side: Side, id: PanelId, sheet: Sheet) -> Panel?
 
 spec fn is_half(whole: Panel, cut: Cut, side: Side, panel: Panel) -> Bool {
   panel.borders == whole.borders + [cut.border(side)]
-    and are_the_same(
-      whole.balloons.filter(balloon => cut.side_of(balloon.oval.centre) == side),
-      panel.balloons,
-    )
+    and are_the_same(balloons_on(side, cut, whole), panel.balloons)
+}
+
+spec fn balloons_on(side: Side, cut: Cut, whole: Panel) -> [Balloon] {
+  whole.balloons.filter(balloon => cut.side_of(balloon.oval.centre) == side)
 }
 
 // Moves a cut, without turning it, so that it runs through a point. Returns the balloons that it
@@ -212,6 +218,7 @@ pub fn Page.slide(edit self, id: CutId, through: Point) -> List<BalloonId> fails
   var panels = List<Panel>(), moved = List<BalloonId>()
   for at, panel in @panels {
     invariant panels.size == at
+    invariant every k in 0..at { panels[k].has_settled(@panels[k].balloons, @sheet) }
 
     // This is what sliding_keeps_order needs of each panel.
     invariant every k in 0..at {
@@ -220,6 +227,7 @@ pub fn Page.slide(edit self, id: CutId, through: Point) -> List<BalloonId> fails
 
     borders = panel.borders.map(border => slid(border, id, through))
     if borders == panel.borders {
+      proof own_balloons_are_settled(panel, @sheet)
       panels.push(panel)
       continue
     }
@@ -249,10 +257,12 @@ pub spec fn Page.can_slide(self, id: CutId, through: Point) -> Bool {
   }
 }
 
-// That cut runs through the point now, and no other cut has moved.
+// That cut runs through the point now, no other cut has moved, and balloons moved only as they had
+// to.
 pub spec fn is_cut_slid(before: Page, after: Page, id: CutId, through: Point) -> Bool {
   after.panels.size == before.panels.size and every k, panel in after.panels {
     panel.borders == before.panels[k].borders.map(border => slid(border, id, through))
+      and panel.has_settled(before.panels[k].balloons, before.sheet)
   }
 }
 

@@ -60,6 +60,16 @@ pub spec fn Panel.contains(self, point: Point, sheet: Sheet) -> Bool {
     and every border in @borders { border.bound().contains(point) }
 }
 
+// Each balloon stayed put if its centre is in this panel, and otherwise moved the shortest way in.
+pub spec fn Panel.has_settled(self, before: [Balloon], sheet: Sheet) -> Bool {
+  balloon.are_settled(
+    before,
+    @balloons,
+    @borders.map(border => border.bound()) + sheet.frame.bounds(),
+    sheet.frame,
+  )
+}
+
 // Returns the panel that the borders leave of the frame, or none if they squeeze it away. Any of
 // the balloons that they leave outside are pushed in.
 pub fn Panel.new(
@@ -73,6 +83,7 @@ pub fn Panel.new(
       and panel.borders == borders
       and panel.fits(sheet)
       and are_the_same(balloons, panel.balloons)
+      and panel.has_settled(balloons, sheet)
   }
 
   claim if leave_room(borders, sheet) { result is not none }
@@ -81,7 +92,7 @@ pub fn Panel.new(
   core = try find_core(bounds, sheet)
   shape = try sheet.frame.clipped(borders.map(border => border.bound()))
   proof core_rounds_to_a_point(core, bounds, sheet)
-  kept = balloons.map(balloon => balloon.kept_within(bounds, sheet.frame))
+  kept = balloon.all_kept_within(balloons, bounds, sheet.frame)
   Panel { id, borders, shape, balloons: kept, core }
 }
 
@@ -147,6 +158,7 @@ pub fn Panel.gutter_before(self, later: Panel, cut: Cut, sheet: Sheet) -> Shape 
 }
 
 fn all_bounds(borders: [Border], sheet: Sheet) -> List<Bound> {
+  claim result == borders.map(border => border.bound()) + sheet.frame.bounds()
   claim every bound in sheet.frame.bounds() { result.has(bound) }
   claim every border in borders { result.has(border.bound()) }
   claim every bound in result {

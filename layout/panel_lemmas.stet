@@ -139,3 +139,8 @@ proof fn crossing_is_in_the_gutter(cut: Cut, from: Corner, to: Corner, sheet: Sh
   prove first.c + second.c > 0
   prove first.depth_at(middle) + second.depth_at(middle) < 0
 }
+
+pub proof fn own_balloons_are_settled(panel: Panel, sheet: Sheet) {
+  require panel.fits(sheet)
+  claim panel.has_settled(panel.balloons, sheet)
+}
