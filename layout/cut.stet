@@ -52,7 +52,12 @@ pub fn Cut.new(id: CutId, from: Point, to: Point, sheet: Sheet) -> Cut? {
   }
 }
 
-pub fn Cut.moved_to(self, through: Point) -> Cut { Cut { ..self, through } }
+pub fn Cut.moved_to(self, through: Point) -> Cut {
+  claim result.through == through
+    and (result.id, result.a, result.b, result.gutter) == (@id, @a, @b, @gutter)
+
+  Cut { ..self, through }
+}
 
 // A point on the line itself counts as being on the first side.
 pub fn Cut.side_of(self, point: Point) -> Side {
@@ -63,6 +68,15 @@ pub fn Cut.border(self, side: Side) -> Border { Border { cut: self, side } }
 
 // Returns what's left for the panels on this side, once half of the gutter is taken from it.
 pub fn Border.bound(self) -> Bound {
+  // It's parallel to the cut, and half a gutter away from it.
+  claim result.a * @cut.b == result.b * @cut.a
+    and result.a.abs() == @cut.a.abs()
+    and result.b.abs() == @cut.b.abs()
+  claim 0
+    <= -2 * result.depth(@cut.through.corner())
+      - @cut.gutter * geometry.normal_length(@cut.a, @cut.b)
+    <= 1
+
   (a, b) = if @side == :first { (@cut.a, @cut.b) } else { (-@cut.a, -@cut.b) }
   margin = geometry.half_of(@cut.gutter, @cut.a, @cut.b)
   HalfPlane { a, b, c: a * @cut.through.x + b * @cut.through.y + margin }

@@ -64,6 +64,8 @@ pub fn Point.corner(self) -> Corner { Corner { x: @x, y: @y, w: 1 } }
 
 // This is positive inside the half-plane, 0 on its line and negative outside.
 pub fn HalfPlane.depth(self, corner: Corner) -> i128 {
+  claim result == @depth_at(corner.spot())
+
   corner.x * @a + corner.y * @b - i128(corner.w) * @c
 }
 
@@ -96,6 +98,9 @@ pub fn half_of(width: Length, a: Coefficient, b: Coefficient) -> Int {
 // Returns where the centre of a circle can be, if the circle is to stay within the bound. It gives
 // way by 1, since a circle that only just fits would otherwise leave its centre no area.
 pub fn Bound.inset_for_circle(self, diameter: Length) -> HalfPlane {
+  claim result.a == @a
+    and result.b == @b
+    and 2 * (result.c + 1 - @c) >= diameter * normal_length(@a, @b)
   claim every centre: Spot {
     if @holds_circle(centre, diameter) { result.surrounds(centre) }
   }
@@ -141,7 +146,11 @@ spec fn Edge.is_on_its_line(self) -> Bool {
   @line.depth_at(@from.spot()) == 0 and @line.depth_at(@to.spot()) == 0
 }
 
-pub fn Shape.is_within(self, bound: HalfPlane) -> Bool { @edges.all(edge => edge.is_within(bound)) }
+pub fn Shape.is_within(self, bound: HalfPlane) -> Bool {
+  claim result == are_within(@edges, bound)
+
+  @edges.all(edge => edge.is_within(bound))
+}
 
 pub spec fn Shape.surrounds(self, spot: Spot) -> Bool {
   every edge in @edges { edge.line.surrounds(spot) }
@@ -161,6 +170,10 @@ pub spec fn Rectangle.surrounds(self, spot: Spot) -> Bool {
 
 // Returns the half-planes of the top, right, bottom and left sides.
 pub fn Rectangle.bounds(self) -> [Bound; 4] {
+  claim every point: Point {
+    @contains(point) == every bound in result { bound.contains(point) }
+  }
+
   [
     HalfPlane { a: 0, b: normal_scale, c: @top * normal_scale },
     HalfPlane { a: -normal_scale, b: 0, c: -@right * normal_scale },
