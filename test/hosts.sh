@@ -5,7 +5,7 @@ set -eu
 stet build --lib c manga.stet -o dist/c
 
 compile() {
-  c++ -std=c++17 -O1 -Wall -Wextra -Werror -Idist/c "hosts/cpp/$1.cpp" dist/c/libmanga.a -o "dist/$1"
+  c++ -std=c++17 -O1 -pthread -Wall -Wextra -Werror -Idist/c "hosts/cpp/$1.cpp" dist/c/libmanga.a -o "dist/$1"
 }
 
 compile tests

@@ -18,6 +18,7 @@ type Tree = leaf(PanelId, List<BalloonId>) | split(Cut, Tree, Tree)
 data Leaf { id: PanelId, balloons: List<BalloonId>, lines: List<Line> }
 
 fn Line.distance(self, v: Vertex) -> F64 { @x * v.x + @y * v.y - @offset }
+fn Line.flipped(self) -> Line { Line { x: -@x, y: -@y, offset: -@offset } }
 fn vertex(point: Point) -> Vertex { Vertex { x: F64(point.x), y: F64(point.y) } }
 
 fn new_cut(id: CutId, from: Point, to: Point, paper: Format) -> Cut {
@@ -47,14 +48,24 @@ fn leaves(tree: Tree, lines: [Line]) -> List<Leaf> {
   }
 }
 
-fn Tree.laid_out(self, paper: Format) -> List<Leaf> {
-  frame = paper.frame
-  leaves(self, [
+// Returns the lines around each cut's gutter.
+fn strips(tree: Tree, lines: [Line]) -> List<List<Line>> {
+  :split(cut, first, second) = tree else return []
+  (upper, lower) = (cut.side(1.0), cut.side(-1.0))
+  strips(first, lines + [upper])
+    + [lines + [upper.flipped(), lower.flipped()]]
+    + strips(second, lines + [lower])
+}
+
+fn Tree.laid_out(self, paper: Format) -> List<Leaf> { leaves(self, frame_lines(paper.frame)) }
+
+fn frame_lines(frame: Frame) -> List<Line> {
+  [
     Line { x: 1.0, y: 0.0, offset: F64(frame.left) },
     Line { x: -1.0, y: 0.0, offset: -F64(frame.right) },
     Line { x: 0.0, y: 1.0, offset: F64(frame.top) },
     Line { x: 0.0, y: -1.0, offset: -F64(frame.bottom) },
-  ])
+  ]
 }
 
 fn Tree.has(self, id: PanelId) -> Bool { leaves(self, []).any(leaf => leaf.id == id) }
@@ -142,8 +153,7 @@ fn expect_agreement(book: Book, page: PageId, tree: Tree, paper: Format) {
 
   for i, panel in panels {
     lines = lines_of(panel.outline)
-    expect panel.outline.all(v => is_inside(v, model[i].lines, -tolerance))
-    expect corners(model[i].lines, 0.0).all(v => is_inside(v, lines, -tolerance))
+    expect_outline(panel.outline, model[i].lines)
     expect panel.balloons.map(balloon => balloon.id) == model[i].balloons
     expect panel.balloons.all(balloon => is_inside(vertex(balloon.oval.centre), lines, -tolerance))
 
@@ -153,8 +163,16 @@ fn expect_agreement(book: Book, page: PageId, tree: Tree, paper: Format) {
   }
 
   frame = paper.frame
+  for i, strip in strips(tree, frame_lines(frame)) { expect_outline(gutters[i].outline, strip) }
+
   covered = panels.sum(panel => area(panel.outline)) + gutters.sum(gutter => area(gutter.outline))
   expect (covered - F64((frame.right - frame.left) * (frame.bottom - frame.top))).abs() < 0.1
+}
+
+fn expect_outline(outline: [Vertex], lines: [Line]) {
+  own_lines = lines_of(outline)
+  expect outline.all(v => is_inside(v, lines, -tolerance))
+  expect corners(lines, 0.0).all(v => is_inside(v, own_lines, -tolerance))
 }
 
 // Returns the distance between two outlines, which is negative if they overlap.

@@ -2,6 +2,7 @@
 #include <cmath>
 #include <cstdio>
 #include <cstdlib>
+#include <thread>
 
 #include "manga.hpp"
 
@@ -108,6 +109,26 @@ void warnings_follow_the_pages() {
   EXPECT_REFUSED(book.remove_balloon(balloon), unknown_balloon);
 }
 
+void several_threads_read_at_once() {
+  manga::Book book(square_pages(1000));
+  auto page = book.insert_page(0);
+  auto split = book.cut(first_panel(book, page), {0, 400}, {1000, 600});
+  auto balloon = book.add_balloon(split.first, {{900, 200}, 100, 100});
+
+  std::vector<std::thread> readers;
+  for (int count = 0; count < 4; count++) {
+    readers.emplace_back([&] {
+      for (int round = 0; round < 10000; round++) {
+        EXPECT(book.reading_order() == (std::vector{split.first, split.second}));
+        EXPECT(book.panels(page).at(0).balloons.at(0).id == balloon);
+        EXPECT(book.gutters(page).at(0).cut == split.cut);
+        EXPECT(book.warnings().near_binding == std::vector{balloon});
+      }
+    });
+  }
+  for (auto &reader : readers) reader.join();
+}
+
 void a_long_book() {
   manga::Book book(square_pages(1000));
   for (int count = 0; count < 5000; count++) {
@@ -174,6 +195,7 @@ int main() {
   cut_slide_and_rejoin();
   refusals_leave_the_book_usable();
   warnings_follow_the_pages();
+  several_threads_read_at_once();
   a_long_book();
   deeply_nested_cuts_on_the_largest_page();
   a_balloon_in_a_sliver_across_the_largest_page();
