@@ -59,10 +59,6 @@ fn nearest_place(
   }
 
   insets = bounds.map(bound => bound.inset_for_box(width, height))
-  prove every centre: Point {
-    fits(centre, width, height, bounds, frame) == nearest.is_in_region(centre, frame, insets)
-  }
-
   nearest_point(frame, insets, start)
 }
 

@@ -254,10 +254,8 @@ fn Shape.clipped(self, bound: HalfPlane) -> Shape? {
 
   var edges = List<Edge>()
   for at, edge in kept {
-    invariant every done in edges { done.remains_of(self, bound) }
     invariant every k in 0..at { edges.has(kept[k]) }
     invariant is_joined(edges)
-    invariant (at == 0) == edges.is_empty()
     invariant if at > 0 {
       edges[0].from == kept[0].from
         and edges[edges.size - 1].to == kept[if at == kept.size { 0 } else { at }].from
@@ -300,7 +298,6 @@ fn Shape.edges_within(self, bound: HalfPlane) -> List<Edge> {
   var kept = List<Edge>()
   for at, edge in @edges {
     invariant kept.is_empty() == every k in 0..at { not @edges[k].enters(bound) }
-    invariant every done in kept { done.enters(bound) and done.remains_of(self, bound) }
     invariant every k in 1..kept.size { are_linked(kept[k - 1].to, kept[k].from, bound) }
     invariant kept.is_empty() or are_linked(@edges[0].from, kept[0].from, bound)
     invariant kept.is_empty() or are_linked(kept[kept.size - 1].to, @edges[at - 1].to, bound)

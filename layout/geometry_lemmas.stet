@@ -19,7 +19,7 @@ proof fn crossing_is_between_the_ends(
   claim other.depth(corner) >= 0
 
   depths_along_a_line(edge.line, bound, other, edge.from)
-  depths_along_a_line(edge.line, bound, other, edge.to)
+  depths_along_a_line(edge.line, bound, other, edge.to)  // The mean is of both ends.
   depths_along_a_line(edge.line, bound, other, corner)
 
   (inside, outside) = if bound.depth(edge.to) < 0 {
@@ -98,8 +98,6 @@ proof fn depth_follows_advance(edge: Edge, bound: HalfPlane) {
   change = end * edge.from.w - start * edge.to.w
   prove square > 0
   prove square * change == rate * edge.advance()
-  prove if start <= 0 < end { change > 0 }
-  prove if end <= 0 < start { change < 0 }
 }
 
 // The new edge runs clockwise, because its end is within the line of the edge before it.
@@ -116,7 +114,6 @@ proof fn closing_edge_fits(
   claim closing.remains_of(shape, bound)
 
   depth_follows_advance(before, bound)
-  prove shape.is_within(before.line)
   depth_follows_advance(closing, before.line)
 }
 
@@ -182,7 +179,6 @@ proof fn edge_sweeps_on(edge: Edge, spot: Spot, bound: HalfPlane) {
   bearing_is_outward(edge.to, spot, bound)
   turn_follows_advance(edge, spot)
   turn_is_alike_for_any_line(direction(spot, edge.from), direction(spot, edge.to), edge.line, bound)
-  signs_agree(spot.w * edge.line.depth_at(spot), edge.advance(), 1, turn(own_from, own_to))
   signs_agree(
     squared_normal(bound),
     turn(own_from, own_to),

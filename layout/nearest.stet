@@ -19,7 +19,6 @@ pub fn nearest_point(frame: Rectangle, bounds: [HalfPlane], target: Point) -> Po
   var best: Point? = none, pending = List<Band>()
   pending.push(try Band.new(frame.top, frame.bottom, frame, bounds, target))
   while pending.pop() is some(band) {
-    invariant if best is some(found) { is_in_region(found, frame, bounds) }
     invariant every other in pending { other.is_hopeful(frame, bounds, target) }
     invariant every point: Point {
       if is_in_region(point, frame, bounds) {

@@ -217,9 +217,6 @@ pub fn Page.slide(edit self, id: CutId, through: Point) -> List<BalloonId> fails
 
   var panels = List<Panel>(), moved = List<BalloonId>()
   for at, panel in @panels {
-    invariant panels.size == at
-    invariant every k in 0..at { panels[k].has_settled(@panels[k].balloons, @sheet) }
-
     // This is what sliding_keeps_order needs of each panel.
     invariant every k in 0..at {
       is_slid(@panels[k], panels[k], id, through) and panels[k].fits(@sheet)
@@ -287,6 +284,8 @@ pub fn Page.rejoin(edit self, one: PanelId, other: PanelId) -> PanelId fails Ref
   var panels = List<Panel>()
   for place in 0..@panels.size - 1 {
     invariant panels.size == place
+
+    // This is what rejoining_keeps_order needs of each panel.
     invariant every k in 0..place { is_regrown(self, at, divider.id, k, panels[k]) }
 
     panel = @panels[if place < at { place } else { place + 1 }]

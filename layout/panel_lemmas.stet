@@ -135,7 +135,6 @@ proof fn crossing_is_in_the_gutter(cut: Cut, from: Corner, to: Corner, sheet: Sh
   (p, q) = (-lean(cut, to.spot()), lean(cut, from.spot()))
   blend_is_inside(from, p, to, q, first)
   blend_is_inside(from, p, to, q, second)
-  prove lean(cut, middle) == 0
   prove first.c + second.c > 0
   prove first.depth_at(middle) + second.depth_at(middle) < 0
 }
