@@ -59,21 +59,37 @@ hosts/cpp/demo.cpp builds the same way, and writes an SVG of two facing pages as
 Positions are whole numbers in any unit, from the page's top left corner, and at most 1,000,000 from 0. A refused call throws `manga::Refused` and changes nothing. The generated dist/c/manga.h describes each call and each field of the format, and NOTES.md has the smaller rules.
 
 ## What's proved
+**Panels**
 - Panels never overlap. Any two have all their corners on opposite sides of a cut, at least its gutter apart, and inside the frame.
-- Every panel's borders leave room for a circle as wide as `smallest_panel`, to within a millionth of a unit. A refused edit changes nothing.
-- `reading_order` lists every panel of the book once. On a page, everything on the upper or right side of a cut comes before everything on its other side.
-- After a slide, every panel has the balloons that it had before. A cut gives each balloon to the half on its side of the line, and a rejoin keeps both panels' balloons.
-- The warnings are exactly the balloons that reach into the binding zone, and the pictures whose pages don't face each other.
+- A panel's outline is closed, convex and clockwise, and fills all the room that its cuts leave.
+- Every panel's borders leave room for a circle as wide as `smallest_panel`. A cut or a slide that leaves each panel that room is accepted. Across a slanted cut, that width and the gutter's are right to a millionth of their size.
+- `reading_order` lists every panel of the book once, page by page. On a page, everything on the upper or right side of a cut comes before everything on its other side.
+- `panels` lists a page's panels in that order, each with its own balloons. `gutters` names the cut between each panel and the next, and `list_pages` gives the pages in order, on alternate sides.
 
-These are checked on every call, and it's proved that no edit skips the check:
-- A balloon's centre is inside its own panel, and so in no other.
-- A rejoin covers both panels, and leaves every other panel's outline alone.
+**Balloons**
+- A balloon's id is in just one place in the book. Its centre is inside that panel, and in no other.
+- After a slide, every panel has the balloons that it had before. A cut gives each balloon to the half on its side of the line, and a rejoin keeps both panels' balloons.
+- A cut or a slide leaves a balloon where it is if its centre is still in its panel. Otherwise it lands on the nearest whole-number position that holds all of it, or failing that its middle half, quarter and so on.
+- Adding, placing or removing a balloon does just that, and leaves all the others as they were. It's refused only for an unknown id, a number out of range, or a centre outside the panel.
+
+**The book**
+- A refused edit changes nothing. An edit to one page leaves the other pages, their order and the pictures alone. An inserted page is blank, and changes no other page or picture. Adding or removing a picture changes no page, and keeps the other pictures.
+- The warnings are exactly the balloons that reach into the binding zone, and the pictures whose pages don't face each other.
+- No call panics, overflows or loops forever. A page that has used up its 2^63 ids refuses further cuts and balloons instead.
+
+One rule is checked on every call, and it's proved that no rejoin skips the check: a rejoin is refused unless it covers both panels, and leaves every other panel's outline alone.
+
+The proofs stop at the library's C interface, and at exact corners, before they're turned into doubles. The process still aborts if memory runs out, or if a caller goes around `manga::Book` and passes a `PageSide` or a `Refusal` that's none of their cases.
 
 ## What's only tested
-Random edits are compared with a plain model, for these:
-- An outline fills all the room that its cuts leave, and the panels and gutters add up to the frame.
-- An edit is refused only when it has to be.
-- Only the balloons that had to move did, and the call lists just those.
-- The calls that list panels, gutters and the reading order give them in the page's order, with exact corners turned into doubles.
+Random calls of every kind, on books of several pages, are compared with a plain model, for these:
+- The outlines that come back as doubles are those of the panels and gutters, and add up to the frame.
+- A rejoin is refused only when it has to be, and moves no balloon.
+- A cut or a slide lists just the balloons that it moved.
+- The id of a panel, cut or balloon that's gone is never given out again.
+- The warnings come in order.
 
-Example tests cover where a pushed balloon lands, the checks on a format, the order of pages in `reading_order`, and the C++ class. The process aborts if memory runs out, or if one of the library's checks on its own geometry fails, which no test has made happen.
+Example tests cover which formats are accepted, which reason a refusal gives, and the C++ class, including several threads that read one book at once.
+
+## Speed
+A slide and reading the page back take about 15 microseconds on a B5 page of nine panels, and pushing a balloon adds a few. The search for its place is longest if it misses fitting between two parallel slanted cuts by less than a unit. That takes about 20 milliseconds on a page that's 1,000,000 units high, and less in proportion on a smaller one.
