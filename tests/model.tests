@@ -342,12 +342,12 @@ fn distance(p: Point, q: Point) -> F64 { F64((p.x - q.x).pow(2) + (p.y - q.y).po
 fn Run.rejoin(edit self) {
   (all, gutters) = (@tree().laid_out(@paper), @book.gutters(@page()))
   if gutters.is_empty() { return }
-  i = @rng.below(gutters.size)
+  (i, panels) = (@rng.below(gutters.size), @book.panels(@page()))
 
   _ = @book.rejoin(all[i].id, all[i + 1].id) catch :no_whole_border {
     // The only good reasons are that one of the two doesn't reach the cut, or that another gutter
     // runs into it.
-    (cut, panels) = (@tree().cuts()[i], @book.panels(@page()))
+    cut = @tree().cuts()[i]
     inner = @tree().cuts_inside(cut.id).map(other => other.id)
     expect not cut.is_reached_by(panels[i].outline)
       or not cut.is_reached_by(panels[i + 1].outline)
@@ -355,9 +355,22 @@ fn Run.rejoin(edit self) {
     return
   }
 
+  after = @book.panels(@page())
+  expect_joined(panels.map(panel => panel.outline), after.map(panel => panel.outline), i)
   @gone_cuts.push(gutters[i].cut)
   @gone_panels.push(all[i + 1].id)
   @pages[@open].tree = @tree().joined(all[i], all[i + 1])
+}
+
+// The model joins whatever the library agrees to, so this looks only at what a reader would see:
+// nothing is trimmed off the two panels, and no other panel changes.
+fn expect_joined(before: [List<Vertex>], after: [List<Vertex>], i: Int) {
+  expect (before[i] + before[i + 1]).all(v => is_inside(v, lines_of(after[i]), -tolerance))
+  for k, outline in after {
+    if k == i { continue }
+    was = before[if k < i { k } else { k + 1 }]
+    expect outline.size == was.size and outline.all(v => was.has(v))
+  }
 }
 
 fn Run.add_balloon(edit self) {

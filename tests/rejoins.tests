@@ -49,6 +49,17 @@ test "panels that only meet at a corner can't be joined" {
   expect book.rejoin(upper.second, lower.first) fails :no_whole_border
 }
 
+// NOTES.md asks the owner whether this should be allowed.
+test "where two cuts fan out from one point, a rejoin that would trim a corner is refused" {
+  var (book, panel) = new_book()
+  level = cut_row(edit book, panel, 700)
+  slanted = book.cut(panel, at(100, 700), at(900, 300))
+
+  // The slanted gutter would run on to y = 711.2, and the lowest panel starts at 710.
+  expect book.rejoin(slanted.second, level.second) fails :no_whole_border
+  expect book.rejoin(slanted.first, slanted.second) == panel
+}
+
 test "only panels that are read one after the other on one page can be joined" {
   var (book, panel) = new_book()
   upper = cut_row(edit book, panel, 400)
