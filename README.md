@@ -68,7 +68,7 @@ Positions are whole numbers in any unit, from the page's top left corner, and at
 
 **Balloons**
 - A balloon's id is in just one place in the book. Its centre is inside that panel, and in no other.
-- After a slide, every panel has the balloons that it had before. A cut gives each balloon to the half on its side of the line, and a rejoin keeps both panels' balloons.
+- After a slide, every panel has the balloons that it had before. A cut gives each balloon to the half on its side of the line, and a rejoin keeps both panels' balloons and moves none.
 - A cut or a slide leaves a balloon where it is if its centre is still in its panel. Otherwise it lands on the nearest whole-number position that holds all of it, or failing that its middle half, quarter and so on.
 - Adding, placing or removing a balloon does just that, and leaves all the others as they were. It's refused only for an unknown id, a number out of range, or a centre outside the panel.
 
@@ -84,7 +84,7 @@ The proofs stop at the library's C interface, and at exact corners, before they'
 ## What's only tested
 Random calls of every kind, on books of several pages, are compared with a plain model, for these:
 - The outlines that come back as doubles are those of the panels and gutters, and add up to the frame.
-- A rejoin is refused only when it has to be, and moves no balloon.
+- A rejoin is refused only when it has to be.
 - A cut or a slide lists just the balloons that it moved.
 - The id of a panel, cut or balloon that's gone is never given out again.
 - The warnings come in order.

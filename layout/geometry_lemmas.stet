@@ -124,6 +124,15 @@ proof fn remains_are_convex(shape: Shape, bound: HalfPlane, edges: [Edge]) {
   }
 }
 
+// A half-plane that holds a shape's corners holds all of it.
+pub proof fn corners_hold_the_inside(shape: Shape, spot: Spot, bound: HalfPlane) {
+  require shape.surrounds(spot), shape.is_within(bound)
+  claim bound.depth_at(spot) >= 0
+
+  beyond = HalfPlane { a: -bound.a, b: -bound.b, c: -bound.c }
+  if beyond.surrounds(spot) { outline_goes_around(shape, spot, beyond) }
+}
+
 // An outline can't stay outside a half-plane that surrounds one of its spots. Seen from that spot,
 // it would then always move the same way along the half-plane's line, and so never close.
 proof fn outline_goes_around(shape: Shape, spot: Spot, bound: HalfPlane) {

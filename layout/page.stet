@@ -4,7 +4,10 @@ import ./balloon { Balloon, Oval, are_the_same, have_distinct_ids, share_no_id }
 import ./cut { Border, Cut, Side }
 import ./geometry { Point, Shape }
 import ./ids { BalloonId, CutId, PageId, PanelId }
-import ./panel { Panel, frame_has_room, leave_room, own_balloons_are_settled }
+import ./panel {
+  Panel, balloons_inside_stay_put, covering_loses_no_point, frame_has_room, leave_room,
+  own_balloons_are_settled,
+}
 import ./refusal { Refusal }
 import ./sheet { Sheet }
 
@@ -300,6 +303,9 @@ pub fn Page.rejoin(edit self, one: PanelId, other: PanelId) -> PanelId fails Ref
       fail :no_whole_border
     }
 
+    proof covering_loses_no_point(grown, panel, @sheet)
+    proof covering_loses_no_point(grown, if place == at { earlier } else { panel }, @sheet)
+    proof balloons_inside_stay_put(grown, balloons, @sheet)
     panels.push(grown)
   }
 
@@ -311,7 +317,7 @@ pub fn Page.rejoin(edit self, one: PanelId, other: PanelId) -> PanelId fails Ref
 }
 
 // The joined panel takes the place of the two, and has the balloons of both. Every other panel
-// keeps its place, its outline and its balloons.
+// keeps its place, its outline and its balloons. No balloon moves.
 pub spec fn is_rejoined(
   before: Page,
   after: Page,
@@ -333,7 +339,7 @@ spec fn are_joined(before: [Panel], after: [Panel], at: Int) -> Bool {
     and after[at].id == before[at].id
     and after[at].covers(before[at])
     and after[at].covers(before[at + 1])
-    and are_the_same(before[at].balloons + before[at + 1].balloons, after[at].balloons)
+    and after[at].balloons == before[at].balloons + before[at + 1].balloons
     and every place in 0..at { is_unchanged(before[place], after[place]) }
     and every place in at + 1..after.size { is_unchanged(before[place + 1], after[place]) }
 }
@@ -342,7 +348,7 @@ spec fn is_unchanged(before: Panel, after: Panel) -> Bool {
   after.id == before.id
     and after.covers(before)
     and before.covers(after)
-    and are_the_same(before.balloons, after.balloons)
+    and after.balloons == before.balloons
 }
 
 fn cut_between(earlier: Panel, later: Panel) -> Cut {

@@ -33,7 +33,7 @@ spec fn is_regrown(page: Page, at: Int, id: CutId, place: Int, grown: Panel) -> 
       grown.id == earlier.id
         and grown.covers(earlier)
         and grown.covers(panel)
-        and are_the_same(earlier.balloons + panel.balloons, grown.balloons)
+        and grown.balloons == earlier.balloons + panel.balloons
     } else {
       is_unchanged(panel, grown)
     }
@@ -129,31 +129,6 @@ proof fn halves_share_out_balloons(whole: Panel, cut: Cut, first: Panel, second:
 proof fn rejoining_keeps_balloons_distinct(page: Page, after: [Panel], at: Int) {
   require are_joined(page.panels, after, at)
   claim have_distinct_balloons(after)
-
-  before = page.panels
-  gathered = before[at].balloons + before[at + 1].balloons
-  prove have_distinct_ids(gathered)
-  prove every k in 0..after.size { have_distinct_ids(after[k].balloons) } by {
-    prove k == at or are_the_same(before[old_place(k, at)].balloons, after[k].balloons)
-  }
-
-  prove every j in 0..after.size {
-    every i in 0..j { share_no_id(after[i].balloons, after[j].balloons) }
-  } by {
-    one = if i == at { gathered } else { before[old_place(i, at)].balloons }
-    other = if j == at { gathered } else { before[old_place(j, at)].balloons }
-    moving_keeps_ids_apart(one, other, after[i].balloons, after[j].balloons)
-  }
-}
-
-proof fn moving_keeps_ids_apart(
-  one: [Balloon],
-  other: [Balloon],
-  new_one: [Balloon],
-  new_other: [Balloon],
-) {
-  require are_the_same(one, new_one), are_the_same(other, new_other), share_no_id(one, other)
-  claim share_no_id(new_one, new_other)
 }
 
 proof fn divided_panels_are_apart(earlier: Panel, later: Panel) {

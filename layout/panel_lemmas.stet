@@ -143,3 +143,54 @@ pub proof fn own_balloons_are_settled(panel: Panel, sheet: Sheet) {
   require panel.fits(sheet)
   claim panel.has_settled(panel.balloons, sheet)
 }
+
+pub proof fn balloons_inside_stay_put(panel: Panel, before: [Balloon], sheet: Sheet) {
+  require panel.has_settled(before, sheet)
+  require every balloon in before { panel.contains(balloon.oval.centre, sheet) }
+  claim panel.balloons == before
+}
+
+// No point of a panel is outside one that covers it.
+pub proof fn covering_loses_no_point(outer: Panel, inner: Panel, sheet: Sheet) {
+  require inner.fits(sheet), outer.covers(inner)
+  claim every point: Point {
+    if inner.contains(point, sheet) { outer.contains(point, sheet) }
+  } by {
+    prove every border in outer.borders { border.bound().contains(point) } by {
+      corners_hold_the_point(inner, point, border.bound(), sheet)
+    }
+  }
+
+  claim every balloon in inner.balloons { outer.contains(balloon.oval.centre, sheet) }
+}
+
+// The point may be on the panel's edge. If it were outside the bound, so would be a spot that's a
+// little nearer to the core, and that one is well inside the panel.
+proof fn corners_hold_the_point(panel: Panel, point: Point, bound: Bound, sheet: Sheet) {
+  require panel.fits(sheet), panel.contains(point, sheet), panel.shape.is_within(bound)
+  claim bound.contains(point)
+
+  weight = max(bound.depth_at(panel.core.spot()), 0) + 1
+  near = blend(point.corner(), weight, panel.core, 1)
+  prove every own in sheet.frame.bounds() { own.surrounds(near) } by {
+    nudge_is_inside(point, weight, panel.core, own, sheet)
+  }
+
+  prove every border in panel.borders { border.bound().surrounds(near) } by {
+    nudge_is_inside(point, weight, panel.core, border.bound(), sheet)
+  }
+
+  prove panel.shape.surrounds(near)
+  geometry.corners_hold_the_inside(panel.shape, near, bound)
+  blend_is_inside(point.corner(), weight, panel.core, 1, bound)
+  prove bound.depth(point.corner()) >= 0
+}
+
+proof fn nudge_is_inside(point: Point, weight: Int, core: Corner, bound: Bound, sheet: Sheet) {
+  require bound.contains(point), weight > 0, bound.a != 0 or bound.b != 0
+  require bound.inset_for_circle(sheet.smallest_panel).depth(core) >= 0
+  claim bound.surrounds(blend(point.corner(), weight, core, 1))
+
+  core_is_well_inside(core, bound, sheet)
+  blend_is_inside(point.corner(), weight, core, 1, bound)
+}
