@@ -61,6 +61,11 @@ pub fn Cut.moved_to(self, through: Point) -> Cut {
 
 // A point on the line itself counts as being on the first side.
 pub fn Cut.side_of(self, point: Point) -> Side {
+  // Inside the gutter, that's the side whose edge is nearer.
+  claim (result == :first)
+    == (@border(:first).bound().depth(point.corner())
+      >= @border(:second).bound().depth(point.corner()))
+
   if @a * (point.x - @through.x) + @b * (point.y - @through.y) >= 0 { :first } else { :second }
 }
 

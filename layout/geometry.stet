@@ -76,7 +76,11 @@ pub spec fn HalfPlane.depth_at(self, spot: Spot) -> Int { spot.x * @a + spot.y *
 // The spot is inside, and not on the line.
 pub spec fn HalfPlane.surrounds(self, spot: Spot) -> Bool { spot.w > 0 and @depth_at(spot) > 0 }
 
-pub fn HalfPlane.contains(self, point: Point) -> Bool { @a * point.x + @b * point.y >= @c }
+pub fn HalfPlane.contains(self, point: Point) -> Bool {
+  claim result == (@depth_at(Spot { x: point.x, y: point.y, w: 1 }) >= 0)
+
+  @a * point.x + @b * point.y >= @c
+}
 
 // Returns the length of (a, b), rounded up.
 pub fn normal_length(a: Coefficient, b: Coefficient) -> Int {
@@ -157,6 +161,11 @@ pub spec fn Shape.surrounds(self, spot: Spot) -> Bool {
 }
 
 pub fn Point.squared_distance(self, other: Point) -> Int {
+  // The claims about where a balloon lands measure with this too.
+  spec across = other.x - @x
+  spec down = other.y - @y
+  claim result == across * across + down * down
+
   (@x - other.x) * (@x - other.x) + (@y - other.y) * (@y - other.y)
 }
 

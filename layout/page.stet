@@ -39,6 +39,8 @@ pub type Page {
   claim every panel in @panels {
     every balloon in panel.balloons { balloon.id.page == @id and balloon.id.number < @next_number }
   }
+  // Ids are used up one at a time, and never come free again.
+  claim every method { old @next_number <= @next_number <= old @next_number + 1 }
 
 // No balloon's id is in two panels, or twice in one.
 spec fn have_distinct_balloons(panels: [Panel]) -> Bool {
@@ -252,8 +254,14 @@ pub spec fn keeps_its_balloons(before: Page, after: Page) -> Bool {
 
 // The page has that cut, and every panel would have room.
 pub spec fn Page.can_slide(self, id: CutId, through: Point) -> Bool {
-  any panel in @panels { panel.is_bounded_by(id) } and every panel in @panels {
+  @has_cut(id) and every panel in @panels {
     leave_room(panel.borders.map(border => slid(border, id, through)), @sheet)
+  }
+}
+
+spec fn Page.has_cut(self, id: CutId) -> Bool {
+  any panel in @panels {
+    any border in panel.borders { border.cut.id == id }
   }
 }
 
@@ -267,6 +275,9 @@ pub spec fn is_cut_slid(before: Page, after: Page, id: CutId, through: Point) ->
 }
 
 fn slid(border: Border, id: CutId, through: Point) -> Border {
+  claim result.cut.through == if border.cut.id == id { through } else { border.cut.through }
+  claim result.side == border.side and result.cut.moved_to(border.cut.through) == border.cut
+
   if border.cut.id == id { border.cut.moved_to(through).border(border.side) } else { border }
 }
 
@@ -533,10 +544,10 @@ pub spec fn Page.is_parted_by(self, cut: Cut, at: Int) -> Bool {
     and @panels[at + 1].borders.has(cut.border(:second))
 }
 
-fn Page.has_ids_left(self) -> Bool { @next_number < Int.max_value() }
+spec fn Page.has_ids_left(self) -> Bool { @next_number < Int.max_value() }
 
 fn Page.unused_number(self) -> Int fails Refusal {
-  if not @has_ids_left() { fail :out_of_range }
+  if @next_number == Int.max_value() { fail :out_of_range }
   @next_number
 }
 
