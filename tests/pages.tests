@@ -46,6 +46,25 @@ test "a format that makes no sense is refused" {
   ) fails :bad_format
 }
 
+test "a format is accepted at each of its limits" {
+  most = manga.max_coordinate
+  var book = Book.new(
+    each(
+      Format { ..format, width: 900, height: 1300 },
+      Format { ..format, width: most, height: most },
+      Format { ..format, row_gutter: 1, column_gutter: most },
+      Format { ..format, row_gutter: most, column_gutter: 1 },
+      Format { ..format, smallest_panel: 3 },
+      Format { ..format, smallest_panel: 800 },
+      Format { ..format, binding_zone: 0 },
+      Format { ..format, binding_zone: 1000 },
+    )
+  )
+
+  _ = book.insert_page(0)
+  expect outlines(book, book.reading_order()[0]) == ["100,100 900,100 900,1300 100,1300"]
+}
+
 test "the frame may be the whole page, and just as wide as the smallest panel" {
   frame = Frame { left: 0, top: 0, right: 51, bottom: 51 }
   var book =
