@@ -180,10 +180,8 @@ proof fn corners_hold_the_point(panel: Panel, point: Point, bound: Bound, sheet:
     nudge_is_inside(point, weight, panel.core, border.bound(), sheet)
   }
 
-  prove panel.shape.surrounds(near)
   geometry.corners_hold_the_inside(panel.shape, near, bound)
   blend_is_inside(point.corner(), weight, panel.core, 1, bound)
-  prove bound.depth(point.corner()) >= 0
 }
 
 proof fn nudge_is_inside(point: Point, weight: Int, core: Corner, bound: Bound, sheet: Sheet) {
