@@ -84,7 +84,7 @@ The proofs stop at the library's C interface, and at exact corners, before they'
 ## What's only tested
 Random calls of every kind, on books of several pages, are compared with a plain model, for these:
 - The outlines that come back as doubles are those of the panels and gutters, and add up to the frame.
-- A rejoin is refused only when it has to be.
+- A rejoin of two consecutive panels is refused only if one of them doesn't reach their cut, or another gutter runs into it.
 - A cut or a slide lists just the balloons that it moved.
 - The id of a panel, cut or balloon that's gone is never given out again.
 - The warnings come in order.
@@ -92,4 +92,6 @@ Random calls of every kind, on books of several pages, are compared with a plain
 Example tests cover which formats are accepted, which reason a refusal gives, and the C++ class, including several threads that read one book at once.
 
 ## Speed
-A slide and reading the page back take about 15 microseconds on a B5 page of nine panels, and pushing a balloon adds a few. The search for its place is longest if it misses fitting between two parallel slanted cuts by less than a unit. That takes about 20 milliseconds on a page that's 1,000,000 units high, and less in proportion on a smaller one.
+A slide and reading the page back take about 15 microseconds on a B5 page of nine panels, and pushing a balloon adds a few. The search for its place is longest if it misses fitting between two parallel slanted cuts by less than a unit. On a page that's 1,000,000 units high, that takes about 25 milliseconds for each such balloon, and 3 more for each further cut that its panel is nested in. It takes less in proportion on a smaller page.
+
+An edit's time can grow with the cube of how deeply the cuts are nested. Around a panel of 125 sides, a slide or a rejoin takes about 20 milliseconds, and around one of 500 sides, a second.
