@@ -2,10 +2,7 @@
 
 ## Open questions
 - **Which side of a "/" cut is read first?** Its upper side is its left side, so "upper or right" names both. For now, a cut that's at most 45° from level is read upper side first, and a steeper one right side first. So a tier that's divided by a 45° "/" is read left panel first, and a narrow column that's crossed by a 48° one is read lower panel first. The alternative is to go by which sides of its panel a cut runs between when it's made.
-- **What happens to a balloon that a cut slides over?** The spec only says that it keeps its panel. Left where it was, it would look like part of the next panel, so for now it's pushed back into its own, and the caller is told. The push ignores other balloons, so two can land on the same spot, and one whose centre isn't passed may be left half outside. Neither gives a warning.
-- **May a rejoin trim a corner?** Where two cuts fan out from one point of the frame, their gutters overlap, and joining across one can let the other shave a sliver off a panel. For now that's refused as `no_whole_border`, even for one unit, and even if no third panel touches the cut. The alternative is to allow a change that's narrower than a gutter, and lose that much artwork.
-- **Should the drawing program survive when the library runs out of memory?** For now the process aborts, with any unsaved artwork. `manga::Book` could make its calls inside `manga_TRY` and throw `std::bad_alloc`, but a book that was being edited would then be lost, and have to be built again. A program that goes around `manga::Book` needs `manga_TRY` in the same way, to survive passing a bad `PageSide` or `Refusal`.
-- **Should a book be saved by the library?** The spec doesn't ask for it, so it isn't. The same calls always give the same ids and outlines, so a program can save its edits and make them again.
+- **How should the library save a book?** The owner wants it to, but no ticket has asked for it yet, so it doesn't. The same calls always give the same ids and outlines, so a program can save its edits and make them again.
 
 ## Rules that must always hold
 1. Panels never overlap, and there's always a gutter between them.
@@ -21,11 +18,14 @@
 - A cut that's at most 45° from level gets the row gutter, and a steeper one the column gutter. The gutter is centred on the line, and measured at right angles to it.
 - The half of a cut panel that's read first keeps its id, and so does the first of two rejoined panels. No id is used twice, so a page that has given out all 2^63 of its own refuses more cuts and balloons as `out_of_range`.
 - Two panels that share a border but aren't read one after the other can't be rejoined, since that could reorder the panels between them. Rejoin those first.
+- A rejoin that would trim a corner is refused as `no_whole_border`, however small the sliver, and even if no third panel touches the cut. That can happen where two cuts fan out from one point of the frame, so that their gutters overlap.
 - An outline may start at any of its corners, and an edit may change which, even for a panel that keeps its shape.
 - A balloon counts as the box around it. It may stick out of its panel, but its centre may not.
 - A balloon stays put while its centre is in its panel. Otherwise it moves the shortest way that brings all of it inside: no whole-number position that holds it is nearer, so it may not leave a slanted cut at quite a right angle. If it's too large for that, its middle half, quarter and so on is brought inside. Sliding the cut back doesn't bring it back.
+- A balloon that a cut slides over is pushed, and the caller is told. The push ignores other balloons, since letterers often overlap them on purpose. So two can land on the same spot, with no warning.
 - A balloon whose centre is exactly on a new cut goes to the side that's read first.
 - A panel's balloons stay in the order they were added, and a rejoin puts the earlier panel's first.
 - The book is bound on the right. A balloon that only touches the binding zone isn't warned of.
 - Inserting a page moves nothing on the other pages, even those that change sides.
 - A two-page picture names its right page and its left page. It may be added while they don't face, and is then warned of. It doesn't change the reading order, which goes page by page.
+- Running out of memory ends the process.

@@ -56,7 +56,7 @@ hosts/cpp/demo.cpp builds the same way, and writes an SVG of two facing pages as
 | `reading_order()`, `list_pages()` | List all the panels, and all the pages with their sides |
 | `warnings()` | Lists the balloons near the binding, and the pictures whose pages don't face |
 
-Positions are whole numbers in any unit, from the page's top left corner, and at most 1,000,000 from 0. A refused call throws `manga::Refused` and changes nothing. The generated dist/c/manga.h describes each call and each field of the format, and NOTES.md has the smaller rules.
+Positions are whole numbers in any unit, from the page's top left corner, and at most 1,000,000 from 0. A refused call throws `manga::Refused` and changes nothing. Running out of memory ends the process. The generated dist/c/manga.h describes each call and each field of the format, and NOTES.md has the smaller rules.
 
 ## What's proved
 **Panels**
