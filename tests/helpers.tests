@@ -12,8 +12,8 @@ pub const format = Format {
 }
 
 // Returns a book of one page, and that page's only panel.
-pub fn new_book() -> (Book, PanelId) {
-  var book = Book.new(format)
+pub fn new_book(paper: Format = format) -> (Book, PanelId) {
+  var book = Book.new(paper)
   page = book.insert_page(0)
   panel = book.panels(page)[0].id
   (book, panel)
@@ -31,13 +31,16 @@ pub fn cut_column(edit book: Book, panel: PanelId, x: Int) -> Split {
   book.cut(panel, at(x, 0), at(x, 1400))
 }
 
-// Writes the corners to the nearest unit, starting from the topmost and then leftmost.
-pub fn describe(outline: [Vertex]) -> Text {
+// Writes the corners to that many decimal places, starting from the topmost and then leftmost.
+pub fn describe(outline: [Vertex], places: Int = 0) -> Text {
   start = outline.find_min_by(vertex => (vertex.y, vertex.x)) else return ""
-  (outline[start..] + outline[..start]).map(v => "{v.x.round()},{v.y.round()}").join(" ")
+  scale = F64(10.pow(places))
+  (outline[start..] + outline[..start])
+    .map(v => "{(v.x * scale).round() / scale},{(v.y * scale).round() / scale}")
+    .join(" ")
 }
 
 // Describes the panels of the page that `panel` is on, in reading order.
-pub fn outlines(book: Book, panel: PanelId) -> List<Text> {
-  book.panels(panel.page).map(each_panel => describe(each_panel.outline))
+pub fn outlines(book: Book, panel: PanelId, places: Int = 0) -> List<Text> {
+  book.panels(panel.page).map(each_panel => describe(each_panel.outline, places))
 }
