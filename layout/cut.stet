@@ -1,4 +1,6 @@
-import ./geometry { Bound, Coefficient, Corner, HalfPlane, Length, Point, normal_scale }
+import ./geometry {
+  Bound, Coefficient, Corner, HalfPlane, Length, Point, Shape, Spot, normal_scale,
+}
 import ./ids { CutId }
 import ./sheet { Sheet }
 
@@ -50,6 +52,26 @@ pub fn Cut.new(id: CutId, from: Point, to: Point, sheet: Sheet) -> Cut? {
     through: from,
     gutter: if is_row { sheet.row_gutter } else { sheet.column_gutter },
   }
+}
+
+// If a "/" has all of the shape's top right corners on one side, that side is first. For any other
+// cut it's the upper side, or the right one if the cut is steeper than 45 degrees.
+pub spec fn Cut.has_first_side_for(self, shape: Shape) -> Bool {
+  is_on_first = every corner: Corner {
+    if shape.has_top_right(corner) { lean(self, corner.spot()) > 0 }
+  }
+
+  is_on_second = every corner: Corner {
+    if shape.has_top_right(corner) { lean(self, corner.spot()) < 0 }
+  }
+
+  if @a * @b > 0 and (is_on_first or is_on_second) { return not is_on_second }
+  if @a.abs() <= @b.abs() { @b < 0 } else { @a > 0 }
+}
+
+// This is positive on the cut's first side, and 0 on its line.
+pub spec fn lean(cut: Cut, spot: Spot) -> Int {
+  cut.border(:first).bound().depth_at(spot) - cut.border(:second).bound().depth_at(spot)
 }
 
 pub fn Cut.moved_to(self, through: Point) -> Cut {

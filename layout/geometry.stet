@@ -160,6 +160,13 @@ pub spec fn Shape.surrounds(self, spot: Spot) -> Bool {
   every edge in @edges { edge.line.surrounds(spot) }
 }
 
+// It's one of the shape's corners, and no other has a greater x minus y.
+pub spec fn Shape.has_top_right(self, corner: Corner) -> Bool {
+  any edge in @edges { edge.from == corner } and every edge in @edges {
+    (edge.from.x - edge.from.y) * corner.w <= (corner.x - corner.y) * edge.from.w
+  }
+}
+
 pub fn Point.squared_distance(self, other: Point) -> Int {
   // The claims about where a balloon lands measure with this too.
   spec across = other.x - @x

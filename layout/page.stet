@@ -177,6 +177,7 @@ pub spec fn is_cut(before: Page, after: Page, from: Point, to: Point, split: Spl
       whole.id == split.first
         and after.panels[at].id == split.first
         and after.panels[at + 1].id == split.second
+        and cut.has_first_side_for(whole.shape)
         and is_half(whole, cut, :first, after.panels[at])
         and is_half(whole, cut, :second, after.panels[at + 1])
         and after.panels[at].has_settled(balloons_on(:first, cut, whole), before.sheet)

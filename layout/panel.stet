@@ -1,7 +1,7 @@
 part panel_lemmas
 
 import ./balloon { Balloon, are_the_same }
-import ./cut { Border, Cut, Side, sides_are_apart }
+import ./cut { Border, Cut, Side, lean, sides_are_apart }
 import ./geometry { Bound, Corner, Point, Shape, Spot }
 import ./ids { BalloonId, CutId, PanelId }
 import ./sheet { Sheet }

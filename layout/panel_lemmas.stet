@@ -93,11 +93,6 @@ proof fn gutter_has_a_middle(earlier: Panel, later: Panel, cut: Cut, sheet: Shee
   }
 }
 
-// This is positive on the cut's first side, and 0 on its line.
-spec fn lean(cut: Cut, spot: Spot) -> Int {
-  cut.border(:first).bound().depth_at(spot) - cut.border(:second).bound().depth_at(spot)
-}
-
 spec fn crossing_of(cut: Cut, from: Corner, to: Corner) -> Spot {
   blend(from, -lean(cut, to.spot()), to, lean(cut, from.spot()))
 }

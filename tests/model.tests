@@ -21,16 +21,28 @@ fn Line.distance(self, v: Vertex) -> F64 { @x * v.x + @y * v.y - @offset }
 fn Line.flipped(self) -> Line { Line { x: -@x, y: -@y, offset: -@offset } }
 fn vertex(point: Point) -> Vertex { Vertex { x: F64(point.x), y: F64(point.y) } }
 
-fn new_cut(id: CutId, from: Point, to: Point, paper: Format) -> Cut {
+fn new_cut(id: CutId, panel: Leaf, from: Point, to: Point, paper: Format) -> Cut {
   (dx, dy) = (F64(to.x - from.x), F64(to.y - from.y))
   is_level = dy.abs() <= dx.abs()
   length = (dx * dx + dy * dy).sqrt()
-  scale = (if is_level { dx / dx.abs() } else { dy / dy.abs() }) / length
+  var scale = (if is_level { dx / dx.abs() } else { dy / dy.abs() }) / length
+  if dx * dy < 0.0 {
+    distances =
+      top_right(panel).map(v => (dy * (v.x - F64(from.x)) - dx * (v.y - F64(from.y))) / length)
+    if distances.all(away => away > 1e-6) { scale = 1.0 / length }
+    if distances.all(away => away < -1e-6) { scale = -1.0 / length }
+  }
+
   gutter = F64(if is_level { paper.row_gutter } else { paper.column_gutter })
   Cut { id, x: dy * scale, y: -dx * scale, through: from, gutter }
 }
 
-// The sign is 1 for the upper or right side, and -1 for the other.
+fn top_right(panel: Leaf) -> List<Vertex> {
+  all = corners(panel.lines, 0.0)
+  all.filter(v => all.all(other => other.x - other.y < v.x - v.y + 1e-6))
+}
+
+// The sign is 1 for the side that's read first, and -1 for the other.
 fn Cut.side(self, sign: F64) -> Line {
   offset = @x * F64(@through.x) + @y * F64(@through.y)
   Line { x: sign * @x, y: sign * @y, offset: sign * offset + @gutter / 2.0 }
@@ -248,7 +260,7 @@ fn Run.cut(edit self) {
   to = [at(end.x, from.y), at(from.x, end.y), end, end][@rng.below(4)]
   if from == to { return }
 
-  cut = new_cut(CutId { page: @page(), number: 0 }, from, to, @paper)
+  cut = new_cut(CutId { page: @page(), number: 0 }, leaf, from, to, @paper)
   split = @book.cut(leaf.id, from, to) catch :would_squeeze(_) {
     half = Tree.leaf(leaf.id, [])
     expect not has_room(@tree().replacing(leaf.id, :split(cut, half, half)), @paper, tolerance)
