@@ -1,7 +1,6 @@
 # Notes
 
 ## Open questions
-- **Which side of a "/" cut is read first?** Its upper side is its left side, so "upper or right" names both. For now, a cut that's at most 45° from level is read upper side first, and a steeper one right side first. So a tier that's divided by a 45° "/" is read left panel first, and a narrow column that's crossed by a 48° one is read lower panel first. The alternative is to go by which sides of its panel a cut runs between when it's made.
 - **How should the library save a book?** The owner wants it to, but no ticket has asked for it yet, so it doesn't. The same calls always give the same ids and outlines, so a program can save its edits and make them again.
 
 ## Rules that must always hold
@@ -12,12 +11,14 @@
 5. No cut or rejoin loses a balloon, and a balloon's centre is always inside its panel.
 6. I'm warned of every balloon near the binding, and of every two-page picture whose pages don't face each other, and of nothing else.
 7. No call ends the drawing program or hangs it, unless memory runs out.
+8. When I cut a panel with a "/", the half on the side of its top right corner is read first.
 
 ## Other rules
 - A panel counts as squeezed away when it has no room for a circle as wide as the format's `smallest_panel`. A cut that misses its panel is refused in the same way.
 - A cut that's at most 45° from level gets the row gutter, and a steeper one the column gutter. The gutter is centred on the line, and measured at right angles to it.
+- A panel's top right corner is compared exactly with the line of a "/", and not with its gutter. So a corner that the gutter takes away still decides which half is first.
 - The half of a cut panel that's read first keeps its id, and so does the first of two rejoined panels. No id is used twice, so a page that has given out all 2^63 of its own refuses more cuts and balloons as `out_of_range`.
-- Two panels that share a border but aren't read one after the other can't be rejoined, since that could reorder the panels between them. Rejoin those first.
+- Two panels that share a border but aren't read one after the other can't be rejoined, since that could reorder the panels between them. Rejoin those first. That includes the middle and the last of three strips between "/" cuts, if the middle one is read first.
 - A rejoin that would trim a corner is refused as `no_whole_border`, however small the sliver, and even if no third panel touches the cut. That can happen where two cuts fan out from one point of the frame, so that their gutters overlap.
 - An outline may start at any of its corners, and an edit may change which, even for a panel that keeps its shape.
 - A balloon counts as the box around it. It may stick out of its panel, but its centre may not.

@@ -58,12 +58,20 @@ hosts/cpp/demo.cpp builds the same way, and writes an SVG of two facing pages as
 
 Positions are whole numbers in any unit, from the page's top left corner, and at most 1,000,000 from 0. A refused call throws `manga::Refused` and changes nothing. Running out of memory ends the process. The generated dist/c/manga.h describes each call and each field of the format, and NOTES.md has the smaller rules.
 
+## Which half is read first
+A level cut is read upper half first, an upright one right half first, and a "\\" upper right half first.
+
+For a "/", which rises to the right, it's the half on the same side of the line as the panel's top right corner. That's the corner, of the panel's own outline just before the cut, whose x minus y is greatest. If the line runs through such a corner, or between two that tie, the upper half is first up to 45° from level, and the right half beyond.
+
+The side is settled when the cut is made, and no later slide, cut or rejoin changes it. To have it decided afresh, rejoin and cut again.
+
 ## What's proved
 **Panels**
 - Panels never overlap. Any two have all their corners on opposite sides of a cut, at least its gutter apart, and inside the frame.
 - A panel's outline is closed, convex and clockwise, and fills all the room that its cuts leave.
 - Every panel's borders leave room for a circle as wide as `smallest_panel`. A cut or a slide that leaves each panel that room is accepted. Across a slanted cut, that width and the gutter's are right to a millionth of their size.
 - `reading_order` lists every panel of the book once, page by page. On a page, everything on the upper or right side of a cut comes before everything on its other side.
+- Every new cut gets the first side that "Which half is read first" gives it, ties included.
 - `panels` lists a page's panels in that order, each with its own balloons. `gutters` names the cut between each panel and the next, and `list_pages` gives the pages in order, on alternate sides.
 
 **Balloons**

@@ -13,8 +13,8 @@ pub type Cut {
   pub readonly through: Point,
   pub readonly gutter: Length,
 }
-  // The first side is the upper one, or the right one if the cut is steeper than 45 degrees.
-  claim if @a.abs() <= @b.abs() { @b < 0 } else { @a > 0 }
+  // The first side is the upper or the right one. Only a "/" has a choice.
+  claim @b < 0 or @a > 0
   claim max(@a.abs(), @b.abs()) >= normal_scale
 
 pub type Side = first | second
@@ -22,9 +22,12 @@ pub type Side = first | second
 // Says that a panel lies on one side of a cut, though it may not reach it.
 pub data Border { cut: Cut, side: Side }
 
-// Returns the cut along the line through two points, or none if they're the same point.
-pub fn Cut.new(id: CutId, from: Point, to: Point, sheet: Sheet) -> Cut? {
+// Returns the cut of a shape along the line through two points, or none if they're the same point.
+// This settles which side is first, whatever becomes of the shape.
+pub fn Cut.new(id: CutId, shape: Shape, from: Point, to: Point, sheet: Sheet) -> Cut? {
   claim (result is none) == (from == to)
+  claim if result is some(cut) { cut.has_first_side_for(shape) }
+  claim if result is some(cut) { cut.is_rising() == ((to.x - from.x) * (to.y - from.y) < 0) }
   claim if result is some(cut) {
     cut.id == id and cut.through == from and cut.a * (to.x - from.x) + cut.b * (to.y - from.y) == 0
   }
@@ -45,17 +48,44 @@ pub fn Cut.new(id: CutId, from: Point, to: Point, sheet: Sheet) -> Cut? {
   (a, b) = (rise * scale, -run * scale)
   is_forward = if is_row { b < 0 } else { a > 0 }
 
-  Cut {
+  by_angle = Cut {
     id,
     a: if is_forward { a } else { -a },
     b: if is_forward { b } else { -b },
     through: from,
     gutter: if is_row { sheet.row_gutter } else { sheet.column_gutter },
   }
+
+  by_angle.read_from_top_right(shape)
 }
 
-// If a "/" has all of the shape's top right corners on one side, that side is first. For any other
-// cut it's the upper side, or the right one if the cut is steeper than 45 degrees.
+// Swaps the sides of a "/" that has all of the shape's top right corners on its second side.
+fn Cut.read_from_top_right(self, shape: Shape) -> Cut {
+  proved require @is_read_by_angle()
+  claim result.has_first_side_for(shape)
+  claim result == self or (@is_rising() and result == @swapped())
+
+  line = HalfPlane { a: @a, b: @b, c: @a * @through.x + @b * @through.y }
+  prove every spot: Spot { lean(self, spot) == 2 * line.depth_at(spot) }
+  prove if @is_rising() {
+    every spot: Spot { lean(@swapped(), spot) == -2 * line.depth_at(spot) }
+  }
+
+  is_backward = @is_rising() and shape.top_right_corners().all(corner => line.depth(corner) < 0)
+  if is_backward { @swapped() } else { self }
+}
+
+// It's a "/".
+fn Cut.is_rising(self) -> Bool { (@a < 0 and @b < 0) or (@a > 0 and @b > 0) }
+
+fn Cut.swapped(self) -> Cut {
+  proved require @is_rising()
+
+  Cut { ..self, a: -@a, b: -@b }
+}
+
+// If a "/" has all of the shape's top right corners on one side, that side is first. Any other cut
+// goes by its angle.
 pub spec fn Cut.has_first_side_for(self, shape: Shape) -> Bool {
   is_on_first = every corner: Corner {
     if shape.has_top_right(corner) { lean(self, corner.spot()) > 0 }
@@ -65,7 +95,15 @@ pub spec fn Cut.has_first_side_for(self, shape: Shape) -> Bool {
     if shape.has_top_right(corner) { lean(self, corner.spot()) < 0 }
   }
 
-  if @a * @b > 0 and (is_on_first or is_on_second) { return not is_on_second }
+  if @is_rising() and (is_on_first or is_on_second) {
+    not is_on_second
+  } else {
+    @is_read_by_angle()
+  }
+}
+
+// The first side is the upper one, or the right one if the cut is steeper than 45 degrees.
+spec fn Cut.is_read_by_angle(self) -> Bool {
   if @a.abs() <= @b.abs() { @b < 0 } else { @a > 0 }
 }
 
@@ -127,10 +165,31 @@ pub proof fn sides_are_apart(cut: Cut, corner: Corner) {
   claim first.c + second.c >= cut.gutter * geometry.normal_length(cut.a, cut.b)
 }
 
-// What's on the first side of a cut is above it, or to its right if it's steeper than 45 degrees.
-pub proof fn first_side_is_upper_or_right(cut: Cut, first: Point, second: Point) {
-  require cut.border(:first).bound().contains(first), cut.border(:second).bound().contains(second)
-  claim if cut.a.abs() <= cut.b.abs() and first.x == second.x { first.y < second.y }
-  claim if cut.a.abs() > cut.b.abs() and first.y == second.y { first.x > second.x }
-  claim cut.side_of(first) == :first and cut.side_of(second) == :second
+// What's on the first side of a cut is above it or to its right. Unless the cut is a "/", it's
+// never below it or to its left.
+pub proof fn first_side_is_upper_or_right(cut: Cut) {
+  spec is_upper = every first: Point {
+    every second: Point {
+      if cut.parts(first, second) and first.x == second.x { first.y < second.y }
+    }
+  }
+
+  spec is_right = every first: Point {
+    every second: Point {
+      if cut.parts(first, second) and first.y == second.y { first.x > second.x }
+    }
+  }
+
+  claim if cut.is_rising() { is_upper or is_right } else { is_upper and is_right }
+  claim every first: Point {
+    every second: Point {
+      if cut.parts(first, second) {
+        cut.side_of(first) == :first and cut.side_of(second) == :second
+      }
+    }
+  }
+}
+
+spec fn Cut.parts(self, first: Point, second: Point) -> Bool {
+  @border(:first).bound().contains(first) and @border(:second).bound().contains(second)
 }

@@ -28,7 +28,7 @@ pub data HalfPlane { a: Coefficient, b: Coefficient, c: Offset }
 pub type Bound = HalfPlane where -(1 << 45) <= it.c <= 1 << 45
 
 type Numerator = i128 where -(1 << 80) <= it <= 1 << 80
-pub type Denominator = Int where 1 <= it <= 1 << 50
+pub type Denominator = Int where 1 <= it <= 1 << 45
 
 // The point (x / w, y / w).
 pub data Corner { x: Numerator, y: Numerator, w: Denominator }
@@ -158,6 +158,26 @@ pub fn Shape.is_within(self, bound: HalfPlane) -> Bool {
 
 pub spec fn Shape.surrounds(self, spot: Spot) -> Bool {
   every edge in @edges { edge.line.surrounds(spot) }
+}
+
+// Returns the corner whose x minus y is greatest, or both ends of an edge if they tie.
+pub fn Shape.top_right_corners(self) -> List<Corner> {
+  claim any corner: Corner { @has_top_right(corner) }
+  claim every corner: Corner { result.has(corner) == @has_top_right(corner) }
+
+  var furthest = @edges[0].from
+  for at, edge in @edges {
+    invariant any own in @edges { own.from == furthest }
+    invariant every k in 0..at { not @edges[k].from.is_further_up_right(furthest) }
+
+    if edge.from.is_further_up_right(furthest) { furthest = edge.from }
+  }
+
+  @edges.map(edge => edge.from).filter(corner => not furthest.is_further_up_right(corner))
+}
+
+fn Corner.is_further_up_right(self, other: Corner) -> Bool {
+  (@x - @y) * other.w > (other.x - other.y) * @w
 }
 
 // It's one of the shape's corners, and no other has a greater x minus y.

@@ -144,7 +144,7 @@ pub fn Page.cut(edit self, id: PanelId, from: Point, to: Point) -> Split fails R
 
   (at, number) = (@position(id), @unused_number())
   whole = @panels[at]
-  cut = Cut.new(CutId { page: @id, number }, from, to, @sheet) else fail :no_line
+  cut = Cut.new(CutId { page: @id, number }, whole.shape, from, to, @sheet) else fail :no_line
   new_id = PanelId { page: @id, number }
   first = half(whole, cut, :first, id, @sheet) else fail :would_squeeze(id)
   second = half(whole, cut, :second, new_id, @sheet) else fail :would_squeeze(id)
@@ -159,32 +159,31 @@ pub fn Page.cut(edit self, id: PanelId, from: Point, to: Point) -> Split fails R
 
 // Both halves would have room.
 pub spec fn Page.can_cut(self, id: PanelId, from: Point, to: Point) -> Bool {
-  @has_ids_left()
-    and Cut.new(CutId { page: @id, number: @next_number }, from, to, @sheet) is some(cut)
-    and any whole in @panels {
-      whole.id == id
-        and leave_room(whole.borders + [cut.border(:first)], @sheet)
-        and leave_room(whole.borders + [cut.border(:second)], @sheet)
-    }
+  @has_ids_left() and any whole in @panels {
+    whole.id == id
+      and Cut.new(CutId { page: @id, number: @next_number }, whole.shape, from, to, @sheet)
+        is some(cut)
+      and leave_room(whole.borders + [cut.border(:first)], @sheet)
+      and leave_room(whole.borders + [cut.border(:second)], @sheet)
+  }
 }
 
 // The two halves take the panel's place, and no other panel changes. **No balloon is lost:** each
 // goes to the half on its side of the line.
 pub spec fn is_cut(before: Page, after: Page, from: Point, to: Point, split: Split) -> Bool {
-  after.panels.size == before.panels.size + 1
-    and Cut.new(split.cut, from, to, before.sheet) is some(cut)
-    and any at, whole in before.panels {
-      whole.id == split.first
-        and after.panels[at].id == split.first
-        and after.panels[at + 1].id == split.second
-        and cut.has_first_side_for(whole.shape)
-        and is_half(whole, cut, :first, after.panels[at])
-        and is_half(whole, cut, :second, after.panels[at + 1])
-        and after.panels[at].has_settled(balloons_on(:first, cut, whole), before.sheet)
-        and after.panels[at + 1].has_settled(balloons_on(:second, cut, whole), before.sheet)
-        and after.panels[..at] == before.panels[..at]
-        and after.panels[at + 2..] == before.panels[at + 1..]
-    }
+  after.panels.size == before.panels.size + 1 and any at, whole in before.panels {
+    whole.id == split.first
+      and after.panels[at].id == split.first
+      and after.panels[at + 1].id == split.second
+      and Cut.new(split.cut, whole.shape, from, to, before.sheet) is some(cut)
+      and cut.has_first_side_for(whole.shape)
+      and is_half(whole, cut, :first, after.panels[at])
+      and is_half(whole, cut, :second, after.panels[at + 1])
+      and after.panels[at].has_settled(balloons_on(:first, cut, whole), before.sheet)
+      and after.panels[at + 1].has_settled(balloons_on(:second, cut, whole), before.sheet)
+      and after.panels[..at] == before.panels[..at]
+      and after.panels[at + 2..] == before.panels[at + 1..]
+  }
 }
 
 fn half(whole: Panel, cut: Cut, side: Side, id: PanelId, sheet: Sheet) -> Panel? {

@@ -27,11 +27,13 @@ test "a slanted gutter is measured at right angles to its cut" {
   expect ends.map(v => v.y).sorted() == [287.5, 312.5, 887.5, 912.5]
 }
 
-test "a rising cut is read upper side first up to 45 degrees, and then right side first" {
-  (rise, has_top_left) = each((799, true), (800, true), (801, false))
+test "passing 45 degrees changes a rising cut's first side only if it meets the top right corner" {
+  (rise, is_steep) = each((799, false), (800, false), (801, true))
+  meets_corner = each(false, true)
+  start = if meets_corner { 100 + rise } else { 1100 }
   var (book, panel) = new_book()
-  _ = book.cut(panel, at(100, 1100), at(900, 1100 - rise))
-  expect outlines(book, panel)[0].starts_with("100,100 ") == has_top_left
+  _ = book.cut(panel, at(100, start), at(900, start - rise))
+  expect outlines(book, panel)[0].starts_with("100,100 ") == not (is_steep and meets_corner)
 }
 
 test "everything on the first side of a cut is read before its second side" {

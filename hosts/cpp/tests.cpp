@@ -160,6 +160,10 @@ void deeply_nested_cuts_on_the_largest_page() {
     manga::Point to{from.x - std::lround(90000 * y), from.y + std::lround(90000 * x)};
     splits.push_back(book.cut(middle, from, to));
     bool is_middle_first = std::abs(x) <= std::abs(y) ? y > 0 : x < 0;
+    if ((to.x - from.x) * (to.y - from.y) < 0) {
+      // Each "/" is made while the top right corner is still where the first cut left it.
+      is_middle_first = (899999.5 - from.x) * x + (0 - from.y) * y < 0;
+    }
     middle = is_middle_first ? splits.back().first : splits.back().second;
   }
 
