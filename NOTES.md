@@ -12,6 +12,7 @@
 6. I'm warned of every balloon near the binding, and of every two-page picture whose pages don't face each other, and of nothing else.
 7. No call ends the drawing program or hangs it, unless memory runs out.
 8. When I cut a panel with a "/", the half on the side of its top right corner is read first.
+9. Sliding a cut never changes the reading order.
 
 ## Other rules
 - A panel counts as squeezed away when it has no room for a circle as wide as the format's `smallest_panel`. A cut that misses its panel is refused in the same way.

@@ -71,7 +71,8 @@ The side is settled when the cut is made, and no later slide, cut or rejoin chan
 - A panel's outline is closed, convex and clockwise, and fills all the room that its cuts leave.
 - Every panel's borders leave room for a circle as wide as `smallest_panel`. A cut or a slide that leaves each panel that room is accepted. Across a slanted cut, that width and the gutter's are right to a millionth of their size.
 - `reading_order` lists every panel of the book once, page by page. On a page, everything on the upper or right side of a cut comes before everything on its other side.
-- Every new cut gets the first side that "Which half is read first" gives it, ties included.
+- Every new cut gets the first side that "Which half is read first" gives it, ties included. So the half of a "/" that's read second never has the panel's top right corner, or both of two that tie.
+- Sliding a cut never changes the reading order.
 - `panels` lists a page's panels in that order, each with its own balloons. `gutters` names the cut between each panel and the next, and `list_pages` gives the pages in order, on alternate sides.
 
 **Balloons**

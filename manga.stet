@@ -290,6 +290,9 @@ export fn Book.slide(edit self, cut: CutId, through: Point) -> List<BalloonId> f
   claim @pages.size == old @pages.size
   claim every at in 0..@pages.size { page.keeps_its_balloons((old @pages)[at], @pages[at]) }
 
+  // **The reading order never changes.**
+  claim @reading_order() == (old self).reading_order()
+
   claim if through.checked() returns point
       and (old self).position(cut.page) returns at
       and (old @pages)[at].can_slide(cut, point) {

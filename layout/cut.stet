@@ -165,6 +165,21 @@ pub proof fn sides_are_apart(cut: Cut, corner: Corner) {
   claim first.c + second.c >= cut.gutter * geometry.normal_length(cut.a, cut.b)
 }
 
+// A reader never enters a panel in the half of a "/" that's read second. Where two corners tie,
+// that half has at most one of them.
+pub proof fn reader_never_starts_in_second_half(cut: Cut, shape: Shape) {
+  require cut.is_rising(), cut.has_first_side_for(shape)
+  claim any corner in shape.top_right_corners() { cut.border(:second).bound().depth(corner) < 0 }
+
+  corners = shape.top_right_corners()
+  prove any corner in corners { lean(cut, corner.spot()) >= 0 }
+  prove every corner in corners {
+    lean(cut, corner.spot()) < 0 or cut.border(:second).bound().depth(corner) < 0
+  } by {
+    sides_are_apart(cut, corner)
+  }
+}
+
 // What's on the first side of a cut is above it or to its right. Unless the cut is a "/", it's
 // never below it or to its left.
 pub proof fn first_side_is_upper_or_right(cut: Cut) {
