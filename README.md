@@ -58,6 +58,8 @@ hosts/cpp/demo.cpp builds the same way, and writes an SVG of two facing pages as
 
 Positions are whole numbers in any unit, from the page's top left corner, and at most 1,000,000 from 0. A refused call throws `manga::Refused` and changes nothing. Running out of memory ends the process. The generated dist/c/manga.h describes each call and each field of the format, and NOTES.md has the smaller rules.
 
+The ids of pages, panels, cuts and balloons have `==`, `!=`, `<` and `std::hash`, so they can be the keys of a `std::map` or a `std::unordered_map` for a whole book. The order that `<` gives needn't be reading order.
+
 ## Which half is read first
 A level cut is read upper half first, an upright one right half first, and a "\\" upper right half first.
 
@@ -98,7 +100,7 @@ Random calls of every kind, on books of several pages, are compared with a plain
 - The id of a panel, cut or balloon that's gone is never given out again.
 - The warnings come in order.
 
-Example tests cover which formats are accepted, which reason a refusal gives, and the C++ class, including several threads that read one book at once.
+Example tests cover which formats are accepted, which reason a refusal gives, and the C++ class, including ids as keys across pages, and several threads that read one book at once.
 
 ## Speed
 A slide and reading the page back take about 15 microseconds on a B5 page of nine panels, and pushing a balloon adds a few. The search for its place is longest if it misses fitting between two parallel slanted cuts by less than a unit. On a page that's 1,000,000 units high, that takes about 25 milliseconds for each such balloon, and 3 more for each further cut that its panel is nested in. It takes less in proportion on a smaller page.

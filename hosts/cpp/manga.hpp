@@ -2,8 +2,10 @@
 // an exception. The generated manga.h describes each call.
 #pragma once
 
+#include <functional>
 #include <stdexcept>
 #include <string>
+#include <utility>
 #include <vector>
 
 // Without this the C types are hidden, and g++ warns about every class that has one as a field.
@@ -71,6 +73,23 @@ inline std::string explain(const manga_Refusal &reason) {
   Owned text(manga_explain(&reason), manga_drop_Text);
   return std::string(text.value.data, text.value.size);
 }
+
+// Ids are compared and hashed by this alone. Each page numbers its own panels, cuts and balloons, so
+// a number means nothing without its page.
+using IdKey = std::pair<int64_t, int64_t>;
+inline IdKey key(PageId id) { return {id.number, 0}; }
+inline IdKey key(PanelId id) { return {id.page.number, id.number}; }
+inline IdKey key(CutId id) { return {id.page.number, id.number}; }
+inline IdKey key(BalloonId id) { return {id.page.number, id.number}; }
+
+template <class Id>
+struct IdHash {
+  size_t operator()(Id id) const noexcept {
+    auto [page, number] = key(id);
+    // Both are usually small, so a large odd factor spreads the pages apart.
+    return std::hash<uint64_t>{}(uint64_t(page) * 0x9e3779b97f4a7c15 + uint64_t(number));
+  }
+};
 
 }  // namespace detail
 
@@ -173,9 +192,19 @@ class Book {
 
 }  // namespace manga
 
-// These stand beside the C types, so that std::find and a vector's == can see them.
-inline bool operator==(manga_PageId a, manga_PageId b) { return a.number == b.number; }
-inline bool operator==(manga_PanelId a, manga_PanelId b) { return a.page == b.page && a.number == b.number; }
-inline bool operator==(manga_CutId a, manga_CutId b) { return a.page == b.page && a.number == b.number; }
-inline bool operator==(manga_BalloonId a, manga_BalloonId b) { return a.page == b.page && a.number == b.number; }
+// These stand beside the C types, so that std::find and std::map can see them. The order that < gives
+// needn't be reading order.
+#define MANGA_ID_AS_KEY(Id)                                                                     \
+  inline bool operator==(Id a, Id b) { return manga::detail::key(a) == manga::detail::key(b); } \
+  inline bool operator!=(Id a, Id b) { return manga::detail::key(a) != manga::detail::key(b); } \
+  inline bool operator<(Id a, Id b) { return manga::detail::key(a) < manga::detail::key(b); }   \
+  template <>                                                                                   \
+  struct std::hash<Id> : manga::detail::IdHash<Id> {}
+
+MANGA_ID_AS_KEY(manga_PageId);
+MANGA_ID_AS_KEY(manga_PanelId);
+MANGA_ID_AS_KEY(manga_CutId);
+MANGA_ID_AS_KEY(manga_BalloonId);
+#undef MANGA_ID_AS_KEY
+
 inline bool operator==(manga_Picture a, manga_Picture b) { return a.right == b.right && a.left == b.left; }

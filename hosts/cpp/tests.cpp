@@ -2,7 +2,9 @@
 #include <cmath>
 #include <cstdio>
 #include <cstdlib>
+#include <map>
 #include <thread>
+#include <unordered_map>
 
 #include "manga.hpp"
 
@@ -109,6 +111,48 @@ void warnings_follow_the_pages() {
   EXPECT_REFUSED(book.remove_balloon(balloon), unknown_balloon);
 }
 
+template <class Map>
+void expect_an_entry_each(const std::vector<typename Map::key_type> &ids) {
+  Map artwork;
+  for (size_t i = 0; i < ids.size(); i++) artwork[ids[i]] = i;
+  EXPECT(artwork.size() == ids.size());
+  for (size_t i = 0; i < ids.size(); i++) EXPECT(artwork.at(ids[i]) == i);
+}
+
+template <class Id>
+void expect_distinct_keys(const std::vector<Id> &ids) {
+  expect_an_entry_each<std::map<Id, size_t>>(ids);
+  expect_an_entry_each<std::unordered_map<Id, size_t>>(ids);
+  for (size_t i = 0; i < ids.size(); i++) {
+    for (size_t j = 0; j < ids.size(); j++) {
+      Id a = ids[i], b = ids[j];
+      EXPECT((a == b) == (i == j) && (a != b) == (i != j));
+      EXPECT((a < b) + (b < a) == (i == j ? 0 : 1));
+      EXPECT((std::hash<Id>{}(a) == std::hash<Id>{}(b)) == (i == j));
+    }
+  }
+}
+
+// The two pages get the same edits, so their ids differ in nothing but the page.
+void ids_are_keys_across_pages() {
+  manga::Book book(square_pages(1000));
+  std::vector pages{book.insert_page(0), book.insert_page(1)};
+  expect_distinct_keys(pages);
+
+  std::vector<manga::CutId> cuts;
+  std::vector<manga::BalloonId> balloons;
+  for (int y : {600, 300}) {
+    for (auto page : pages) {
+      cuts.push_back(book.cut(first_panel(book, page), {0, y}, {1000, y}).cut);
+      balloons.push_back(book.add_balloon(first_panel(book, page), {{500, 100}, 100, 100}));
+    }
+    EXPECT(book.reading_order().size() == pages.size() + cuts.size());
+    expect_distinct_keys(book.reading_order());
+    expect_distinct_keys(cuts);
+    expect_distinct_keys(balloons);
+  }
+}
+
 void several_threads_read_at_once() {
   manga::Book book(square_pages(1000));
   auto page = book.insert_page(0);
@@ -199,6 +243,7 @@ int main() {
   cut_slide_and_rejoin();
   refusals_leave_the_book_usable();
   warnings_follow_the_pages();
+  ids_are_keys_across_pages();
   several_threads_read_at_once();
   a_long_book();
   deeply_nested_cuts_on_the_largest_page();
