@@ -18,8 +18,8 @@ proof fn crossing_is_between_the_ends(
     or bound.depth(edge.to) < 0 < bound.depth(edge.from)
   claim other.depth(corner) >= 0
 
-  depths_along_a_line(edge.line, bound, other, edge.from)
-  depths_along_a_line(edge.line, bound, other, edge.to)  // The mean is of both ends.
+  depths_along_a_line(edge.line, bound, other, edge.from)  // The mean is of this end,
+  depths_along_a_line(edge.line, bound, other, edge.to)    // and of this one.
   depths_along_a_line(edge.line, bound, other, corner)
 
   (inside, outside) = if bound.depth(edge.to) < 0 {
@@ -70,9 +70,10 @@ proof fn weighted_mean(
   require inside.other >= 0, outside.other >= 0
   claim between.other >= 0
 
-  // The depth of the point between them is total / weight, and neither of those is negative.
   weight = outside.w * inside.bound - inside.w * outside.bound
   total = outside.other * inside.bound - inside.other * outside.bound
+
+  // The depth of the point between them is total / weight, and neither of those is negative.
   prove weight > 0 and total >= 0 and between.other * weight == total * between.w
 }
 
