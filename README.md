@@ -61,7 +61,7 @@ Positions are whole numbers in any unit, from the page's top left corner, and at
 The ids of pages, panels, cuts and balloons have `==`, `!=`, `<` and `std::hash`, so they can be the keys of a `std::map` or a `std::unordered_map` for a whole book. The order that `<` gives needn't be reading order.
 
 ## Which half is read first
-A level cut is read upper half first, an upright one right half first, and a "\\" upper right half first.
+A level cut is read upper half first, and an upright one right half first. If a cut falls to the right, its upper right half is first.
 
 For a "/", which rises to the right, it's the half on the same side of the line as the panel's top right corner. That's the corner, of the panel's own outline just before the cut, whose x minus y is greatest. If the line runs through such a corner, or between two that tie, the upper half is first up to 45° from level, and the right half beyond.
 
