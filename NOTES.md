@@ -1,7 +1,7 @@
 # Notes
 
 ## Open questions
-- **How should the library save a book?** The owner wants it to, but no ticket has asked for it yet, so it doesn't. The same calls always give the same ids and outlines, so a program can save its edits and make them again.
+None.
 
 ## Rules that must always hold
 1. Panels never overlap, and there's always a gutter between them.
@@ -13,6 +13,9 @@
 7. No call ends the drawing program or hangs it, unless memory runs out.
 8. When I cut a panel with a "/", the half on the side of its top right corner is read first.
 9. Sliding a cut never changes the reading order.
+10. A book that I save always opens again, as the same book, in this version and every later one.
+11. No bytes, however damaged or forged, give me a book that breaks a rule, or end the drawing program.
+12. Going back never lets something new take an id that was given out before.
 
 ## Other rules
 - A panel counts as squeezed away when it has no room for a circle as wide as the format's `smallest_panel`. A cut that misses its panel is refused in the same way.
@@ -30,4 +33,8 @@
 - The book is bound on the right. A balloon that only touches the binding zone isn't warned of.
 - Inserting a page moves nothing on the other pages, even those that change sides.
 - A two-page picture names its right page and its left page. It may be added while they don't face, and is then warned of. It doesn't change the reading order, which goes page by page.
+- A save records which ids have been given out, also on pages that are gone. So after going back, a book saves to other bytes than the save it went back to, if it has given out an id that the save hadn't.
+- Going back lists a page if anything that `panels` or `gutters` returns for it differs, even just a gutter's `through` or the corner that an outline starts at. A page isn't listed for a picture, or for moving to another place on the same side.
+- A save that's damaged is refused as that, even if it also has a later version number or another format.
+- A forged save is accepted if its book breaks no rule, even if no calls could have made that book. So a "/" may have either side first.
 - Running out of memory ends the process.
