@@ -54,6 +54,7 @@ hosts/cpp/demo.cpp builds the same way, and writes an SVG of two facing pages as
 | `add_picture`, `remove_picture` | Say which pairs of pages share a picture |
 | `panels(page)`, `gutters(page)` | Return outlines, which are convex and clockwise |
 | `reading_order()`, `list_pages()` | List all the panels, and all the pages with their sides |
+| `format()` | Returns the format that the book was started with |
 | `warnings()` | Lists the balloons near the binding, and the pictures whose pages don't face |
 
 Positions are whole numbers in any unit, from the page's top left corner, and at most 1,000,000 from 0. A refused call throws `manga::Refused` and changes nothing. Running out of memory ends the process. The generated dist/c/manga.h describes each call and each field of the format, and NOTES.md has the smaller rules.

@@ -132,17 +132,18 @@ export fn explain(reason: Refusal) -> Text { "{reason}" }
 // Starts a book that has no pages.
 export fn Book.new(format: Format) -> Book fails Refusal {
   claim if succeeds {
-    result.has_format(format) and result.pages.is_empty() and result.pictures.is_empty()
+    result.format() == format and result.pages.is_empty() and result.pictures.is_empty()
   }
 
   Book { sheet: format.sheet() else fail :bad_format, first_page: format.first_page }
 }
 
-spec fn Book.has_format(self, format: Format) -> Bool {
+// Returns the format that the book was started with.
+export fn Book.format(self) -> Format {
   Rectangle { left, top, right, bottom } = @sheet.frame
-  format == Format {
+  Format {
     width: @sheet.width,
-    height: format.height,
+    height: @sheet.height,
     frame: Frame { left, top, right, bottom },
     row_gutter: @sheet.row_gutter,
     column_gutter: @sheet.column_gutter,
@@ -521,6 +522,7 @@ fn Format.sheet(self) -> Sheet? {
 
   Sheet {
     width,
+    height,
     frame: Rectangle { left, top, right, bottom },
     row_gutter: try Length.of(@row_gutter),
     column_gutter: try Length.of(@column_gutter),

@@ -6,6 +6,7 @@ pub type PanelSize = Length where it >= 3
 // The measurements that all pages share. It's a caller's Format, once that has been checked.
 pub data Sheet {
   width: Length,
+  height: Length,
   frame: Rectangle,
   row_gutter: Length,
   column_gutter: Length,

@@ -11,6 +11,17 @@ pub const format = Format {
   first_page: :left,
 }
 
+pub const b5 = Format {
+  width: 1820,
+  height: 2570,
+  frame: Frame { left: 120, top: 170, right: 1700, bottom: 2400 },
+  row_gutter: 60,
+  column_gutter: 25,
+  smallest_panel: 150,
+  binding_zone: 180,
+  first_page: :left,
+}
+
 // Returns a book of one page, and that page's only panel.
 pub fn new_book(paper: Format = format) -> (Book, PanelId) {
   var book = Book.new(paper)

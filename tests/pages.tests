@@ -28,6 +28,11 @@ test "a position or a page that the book doesn't have is refused" {
   expect book.panels(PageId { number: 1 }) fails :unknown_page
 }
 
+test "a book gives its format back, with every field as it was given" {
+  paper = each(format, Format { ..format, height: 1401, first_page: :right })
+  expect new_book(paper).0.format() == paper
+}
+
 test "a format that makes no sense is refused" {
   expect Book.new(
     each(

@@ -1,18 +1,7 @@
 // Which half of a "/" cut is read first.
 
 import manga { Book, Format, Frame, Oval, PanelId }
-import ./helpers { at, new_book, outlines }
-
-const b5 = Format {
-  width: 1820,
-  height: 2570,
-  frame: Frame { left: 120, top: 170, right: 1700, bottom: 2400 },
-  row_gutter: 60,
-  column_gutter: 25,
-  smallest_panel: 150,
-  binding_zone: 180,
-  first_page: :left,
-}
+import ./helpers { at, b5, new_book, outlines }
 
 // Returns a book, and a panel that runs from (120, 170) to (1700, 770).
 fn new_tier() -> (Book, PanelId) {

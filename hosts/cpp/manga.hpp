@@ -146,6 +146,8 @@ class Book {
   void add_picture(Picture picture) { checked(manga_Book_add_picture(&book_, &picture)); }
   void remove_picture(Picture picture) { checked(manga_Book_remove_picture(&book_, &picture)); }
 
+  Format format() const { return manga_Book_format(&book_); }
+
   std::vector<PagePlace> list_pages() const {
     detail::Owned list(manga_Book_list_pages(&book_), manga_drop_PagePlaceList);
     return detail::items(list.value);
