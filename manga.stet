@@ -5,6 +5,8 @@
 
 pub module
 
+part save/contents
+
 // A panic would cost the drawing program its book.
 must not panic
 must terminate
@@ -17,6 +19,8 @@ import ./layout/page { Page }
 import ./layout/panel { Panel }
 import ./layout/refusal
 import ./layout/sheet { PanelSize, Sheet }
+import ./save/envelope
+import ./save/pages { put_pages }
 
 pub type PageId = ids.PageId
 pub type PanelId = ids.PanelId
@@ -85,7 +89,7 @@ pub type Book {
   pictures: List<Picture> = [],
 }
   claim every j in 0..@pages.size {
-    @pages[j].id.number <= @pages.size and every i in 0..j { @pages[i].id != @pages[j].id }
+    1 <= @pages[j].id.number <= @pages.size and every i in 0..j { @pages[i].id != @pages[j].id }
   }
   claim every each_page in @pages { each_page.sheet == @sheet }
   claim every j in 0..@pictures.size {
@@ -151,6 +155,17 @@ export fn Book.format(self) -> Format {
     binding_zone: @sheet.binding_zone,
     first_page: @first_page,
   }
+}
+
+// Returns the whole book as bytes, which are the same on any machine. SAVE-FORMAT.md gives their
+// layout.
+export fn Book.save(self) -> List<u8> { envelope.seal(@contents()) }
+
+// For each page id that has been given out, from 1 up, returns the number of that page's next id.
+fn Book.next_numbers(self) -> List<Int> {
+  var numbers = List.filled(@pages.size, 0)
+  for each_page in @pages { numbers[each_page.id.number - 1] = each_page.next_number }
+  numbers
 }
 
 // Inserts a page that has one panel, after `position` other pages.

@@ -18,7 +18,7 @@ pub type Page {
   pub readonly sheet: Sheet,
   pub readonly panels: List<Panel>,
   // Every id on this page has a lower number.
-  next_number: Int,
+  pub readonly next_number: Int,
 }
   claim not @panels.is_empty()
   // **No overlap, and reading order.**
