@@ -1,4 +1,4 @@
-part page_lemmas
+part page_lemmas, restore
 
 import ./balloon { Balloon, Oval, are_the_same, have_distinct_ids, share_no_id }
 import ./cut { Border, Cut, Side }
@@ -10,6 +10,7 @@ import ./panel {
 }
 import ./refusal { Refusal }
 import ./sheet { Sheet }
+import ./tree
 
 // The cuts form a tree, but each panel keeps its own path through it, and the panels are kept in
 // reading order. So nothing recurses, however deeply the cuts are nested.
