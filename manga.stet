@@ -20,7 +20,8 @@ import ./layout/panel { Panel }
 import ./layout/refusal
 import ./layout/sheet { PanelSize, Sheet }
 import ./save/envelope
-import ./save/pages { put_pages }
+import ./save/pages { put_pages, read_pages }
+import ./save/reader { Reader }
 
 pub type PageId = ids.PageId
 pub type PanelId = ids.PanelId
@@ -87,9 +88,12 @@ pub type Book {
   first_page: PageSide,
   pages: List<Page> = [],
   pictures: List<Picture> = [],
+  // An item for each page id that has been given out, from 1 up. While that page is out of the
+  // book, this is the number of its next id. A page that's in the book keeps its own count.
+  reserved: List<Int> = [],
 }
   claim every j in 0..@pages.size {
-    1 <= @pages[j].id.number <= @pages.size and every i in 0..j { @pages[i].id != @pages[j].id }
+    1 <= @pages[j].id.number <= @reserved.size and every i in 0..j { @pages[i].id != @pages[j].id }
   }
   claim every each_page in @pages { each_page.sheet == @sheet }
   claim every j in 0..@pictures.size {
@@ -161,9 +165,12 @@ export fn Book.format(self) -> Format {
 // layout.
 export fn Book.save(self) -> List<u8> { envelope.seal(@contents()) }
 
+// Makes the book that was saved. It's refused as `damaged`, or as of a `later_version`.
+export fn Book.open(bytes: [u8]) -> Book fails Refusal { read_book(envelope.unseal(bytes)) }
+
 // For each page id that has been given out, from 1 up, returns the number of that page's next id.
 fn Book.next_numbers(self) -> List<Int> {
-  var numbers = List.filled(@pages.size, 0)
+  var numbers = @reserved
   for each_page in @pages { numbers[each_page.id.number - 1] = each_page.next_number }
   numbers
 }
@@ -181,8 +188,10 @@ export fn Book.insert_page(edit self, position: Int) -> PageId fails Refusal {
   claim has_same_format(old self, self) and @pictures == old @pictures
 
   if not 0 <= position <= @pages.size { fail :out_of_range }
-  id = PageId { number: @pages.size + 1 }
-  @pages.insert(position, Page.new(id, @sheet))
+  id = PageId { number: @reserved.size + 1 }
+  blank = Page.new(id, @sheet)
+  @reserved.push(blank.next_number)
+  @pages.insert(position, blank)
   id
 }
 

@@ -59,6 +59,20 @@ pub fn Cut.new(id: CutId, shape: Shape, from: Point, to: Point, sheet: Sheet) ->
   by_angle.read_from_top_right(shape)
 }
 
+// Returns a cut that was saved, with the first side that it had, or none if no cut can point that
+// way.
+pub fn Cut.restore(
+  id: CutId,
+  a: Coefficient,
+  b: Coefficient,
+  through: Point,
+  sheet: Sheet,
+) -> Cut? {
+  if not (b < 0 or a > 0) or max(a.abs(), b.abs()) < normal_scale { return none }
+  gutter = if a.abs() <= b.abs() { sheet.row_gutter } else { sheet.column_gutter }
+  Cut { id, a, b, through, gutter }
+}
+
 // Swaps the sides of a "/" that has all of the shape's top right corners on its second side.
 fn Cut.read_from_top_right(self, shape: Shape) -> Cut {
   proved require @is_read_by_angle()

@@ -15,6 +15,8 @@ pub type Refusal =
   | no_whole_border
   | outside_panel
   | same_page
+  | damaged
+  | later_version
 
 pub Refusal is Shown {
   fn text(self) -> Text {
@@ -32,6 +34,8 @@ pub Refusal is Shown {
       :no_whole_border => "the panels don't have a whole border to themselves"
       :outside_panel => "a balloon's centre has to be inside its panel"
       :same_page => "a two-page picture needs two different pages"
+      :damaged => "the bytes aren't a save, or the save is damaged"
+      :later_version => "the save is of a later version, so update the program to open it"
     }
   }
 }

@@ -1,9 +1,14 @@
 // Pages as the numbers of a save.
 
-import ../layout/balloon { Balloon }
-import ../layout/cut { Border }
-import ../layout/page { Page }
+import ../layout/balloon { Balloon, Oval }
+import ../layout/cut { Border, Cut }
+import ../layout/geometry { Coefficient, Coordinate, Length, Point }
+import ../layout/ids { BalloonId, CutId, PageId, PanelId }
+import ../layout/page { Page, PanelParts }
 import ../layout/panel { Panel }
+import ../layout/refusal { Refusal }
+import ../layout/sheet { Sheet }
+import ./reader { Reader }
 
 pub fn put_pages(edit out: List<Int>, pages: [Page]) {
   out.push(pages.size)
@@ -13,6 +18,20 @@ pub fn put_pages(edit out: List<Int>, pages: [Page]) {
   }
 }
 
+pub fn read_pages(edit input: Reader, next_numbers: [Int], sheet: Sheet) -> List<Page>
+    fails Refusal {
+  var found = List<Page>()
+  for _ in 0..input.count() { found.push(read_page(edit input, next_numbers, sheet)) }
+  found
+}
+
+fn read_page(edit input: Reader, next_numbers: [Int], sheet: Sheet) -> Page fails Refusal {
+  id = PageId { number: input.number() }
+  if not 1 <= id.number <= next_numbers.size { fail :damaged }
+  saved = read_panels(edit input, id, sheet)
+  Page.restore(id, saved, next_numbers[id.number - 1], sheet) else fail :damaged
+}
+
 fn put_panels(edit out: List<Int>, panels: [Panel]) {
   out.push(panels.size)
   for panel in panels {
@@ -20,6 +39,18 @@ fn put_panels(edit out: List<Int>, panels: [Panel]) {
     put_borders(edit out, panel.borders)
     put_balloons(edit out, panel.balloons)
   }
+}
+
+fn read_panels(edit input: Reader, page: PageId, sheet: Sheet) -> List<PanelParts> fails Refusal {
+  var found = List<PanelParts>()
+  for _ in 0..input.count() { found.push(read_panel(edit input, page, sheet)) }
+  found
+}
+
+fn read_panel(edit input: Reader, page: PageId, sheet: Sheet) -> PanelParts fails Refusal {
+  id = PanelId { page, number: input.number() }
+  borders = read_borders(edit input, page, sheet)
+  PanelParts { id, borders, balloons: read_balloons(edit input, page) }
 }
 
 // Each panel repeats the cuts above it, as it does in memory. If a cut were only written once, a
@@ -32,10 +63,44 @@ fn put_borders(edit out: List<Int>, borders: [Border]) {
   }
 }
 
+fn read_borders(edit input: Reader, page: PageId, sheet: Sheet) -> List<Border> fails Refusal {
+  var found = List<Border>()
+  for _ in 0..input.count() { found.push(read_border(edit input, page, sheet)) }
+  found
+}
+
+fn read_border(edit input: Reader, page: PageId, sheet: Sheet) -> Border fails Refusal {
+  id = CutId { page, number: input.number() }
+  a = Coefficient.of(input.number()) else fail :damaged
+  b = Coefficient.of(input.number()) else fail :damaged
+  cut = Cut.restore(id, a, b, read_point(edit input), sheet) else fail :damaged
+  cut.border(if input.flag() { :second } else { :first })
+}
+
 fn put_balloons(edit out: List<Int>, balloons: [Balloon]) {
   out.push(balloons.size)
   for balloon in balloons {
     oval = balloon.oval
     out.extend([balloon.id.number, oval.centre.x, oval.centre.y, oval.width, oval.height])
   }
+}
+
+fn read_balloons(edit input: Reader, page: PageId) -> List<Balloon> fails Refusal {
+  var found = List<Balloon>()
+  for _ in 0..input.count() { found.push(read_balloon(edit input, page)) }
+  found
+}
+
+fn read_balloon(edit input: Reader, page: PageId) -> Balloon fails Refusal {
+  id = BalloonId { page, number: input.number() }
+  centre = read_point(edit input)
+  width = Length.of(input.number()) else fail :damaged
+  height = Length.of(input.number()) else fail :damaged
+  Balloon { id, oval: Oval { centre, width, height } }
+}
+
+fn read_point(edit input: Reader) -> Point fails Refusal {
+  x = Coordinate.of(input.number()) else fail :damaged
+  y = Coordinate.of(input.number()) else fail :damaged
+  Point { x, y }
 }

@@ -6,6 +6,7 @@ import manga {
 }
 import random
 import ./helpers { at, format }
+import ./save_helpers { reopened }
 
 // The library rounds a gutter up by less than a millionth of its width.
 const tolerance = 0.01
@@ -532,6 +533,7 @@ test "random edits agree with the model" {
     expect has_room(run.tree(), paper, -tolerance)
     expect_agreement(run.book, run.page(), run.tree(), paper)
     run.expect_book_agreement()
+    _ = reopened(run.book)
   }
 }
 
@@ -559,5 +561,6 @@ test "every kind of call, all over a growing book, agrees with the model" {
     expect has_room(run.tree(), paper, -tolerance)
     for page in run.pages { expect_agreement(run.book, page.id, page.tree, paper) }
     run.expect_book_agreement()
+    _ = reopened(run.book)
   }
 }

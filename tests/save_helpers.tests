@@ -17,6 +17,24 @@ pub fn with_checksum(bytes: [u8]) -> List<u8> { bytes + crc.crc32(0, bytes).le_b
 
 fn eight_bytes(number: Int) -> List<u8> { List.filled_by(8, k => u8.wrap(number >> (8 * k))) }
 
+pub fn expect_same_answers(book: Book, other: Book) {
+  expect book.format() == other.format() and book.list_pages() == other.list_pages()
+  expect book.reading_order() == other.reading_order() and book.warnings() == other.warnings()
+  for page in book.list_pages() {
+    expect book.panels(page.id) == other.panels(page.id)
+    expect book.gutters(page.id) == other.gutters(page.id)
+  }
+}
+
+// Saves the book and opens it, which has to give the same answers and the same bytes.
+pub fn reopened(book: Book) -> Book {
+  bytes = book.save()
+  opened = Book.open(bytes)
+  expect_same_answers(opened, book)
+  expect opened.save() == bytes
+  opened
+}
+
 pub fn speech(x: Int, y: Int) -> Oval { Oval { centre: at(x, y), width: 240, height: 380 } }
 
 // Returns a book of pages A, B and C. B and C share a picture, and B has a cut, and a balloon that
