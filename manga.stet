@@ -5,7 +5,7 @@
 
 pub module
 
-part save/contents
+part save/contents, save/going_back
 
 // A panic would cost the drawing program its book.
 must not panic
@@ -168,6 +168,18 @@ export fn Book.save(self) -> List<u8> { envelope.seal(@contents()) }
 // Makes the book that was saved. It's refused as `damaged`, or as of a `later_version`.
 export fn Book.open(bytes: [u8]) -> Book fails Refusal { read_book(envelope.unseal(bytes)) }
 
+// Makes the book read as a saved one did, whether that's earlier or later. No id that either of
+// them has given out is given out again. Returns the pages to redraw, in reading order. It's
+// refused as `open` is, or if the save is of an `other_format`.
+export fn Book.go_back(edit self, bytes: [u8]) -> List<PageId> fails Refusal {
+  var saved = Book.open(bytes)
+  if saved.format() != @format() { fail :other_format }
+  saved.reserve(@next_numbers())
+  changed = saved.pages_changed_from(self)
+  self = saved
+  changed
+}
+
 // For each page id that has been given out, from 1 up, returns the number of that page's next id.
 fn Book.next_numbers(self) -> List<Int> {
   var numbers = @reserved
@@ -216,7 +228,11 @@ export fn Book.panels(self, page_id: PageId) -> List<PanelLayout> fails Refusal 
       }
   }
 
-  @pages[@position(page_id)].panels.map(panel => {
+  panels_of(@pages[@position(page_id)])
+}
+
+fn panels_of(its_page: Page) -> List<PanelLayout> {
+  its_page.panels.map(panel => {
     PanelLayout {
       id: panel.id,
       outline: outline(panel.shape),
@@ -246,7 +262,11 @@ export fn Book.gutters(self, page_id: PageId) -> List<Gutter> fails Refusal {
       }
   }
 
-  @pages[@position(page_id)].gutters().map(((cut, shape)) => {
+  gutters_of(@pages[@position(page_id)])
+}
+
+fn gutters_of(its_page: Page) -> List<Gutter> {
+  its_page.gutters().map(((cut, shape)) => {
     Gutter { cut: cut.id, through: Point.from(cut.through), outline: outline(shape) }
   })
 }

@@ -40,8 +40,9 @@ pub type Page {
   claim every panel in @panels {
     every balloon in panel.balloons { balloon.id.page == @id and balloon.id.number < @next_number }
   }
-  // Ids are used up one at a time, and never come free again.
-  claim every method { old @next_number <= @next_number <= old @next_number + 1 }
+  // Ids never come free again, and an edit uses them up one at a time.
+  claim every method { old @next_number <= @next_number }
+  claim every method except [skip_ids_below] { @next_number <= old @next_number + 1 }
 
 // No balloon's id is in two panels, or twice in one.
 spec fn have_distinct_balloons(panels: [Panel]) -> Bool {
@@ -543,6 +544,13 @@ pub spec fn Page.is_parted_by(self, cut: Cut, at: Int) -> Bool {
   0 <= at < @panels.size - 1
     and @panels[at].borders.has(cut.border(:first))
     and @panels[at + 1].borders.has(cut.border(:second))
+}
+
+// Makes sure that nothing new on this page gets a lower number.
+pub fn Page.skip_ids_below(edit self, number: Int) {
+  claim self == Page { ..old self, next_number: max(old @next_number, number) }
+
+  @next_number = max(@next_number, number)
 }
 
 spec fn Page.has_ids_left(self) -> Bool { @next_number < Int.max_value() }

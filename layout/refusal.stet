@@ -17,6 +17,7 @@ pub type Refusal =
   | same_page
   | damaged
   | later_version
+  | other_format
 
 pub Refusal is Shown {
   fn text(self) -> Text {
@@ -36,6 +37,7 @@ pub Refusal is Shown {
       :same_page => "a two-page picture needs two different pages"
       :damaged => "the bytes aren't a save, or the save is damaged"
       :later_version => "the save is of a later version, so update the program to open it"
+      :other_format => "the save is of a book that has another format"
     }
   }
 }

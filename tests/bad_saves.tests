@@ -48,7 +48,16 @@ fn chapter() -> Book {
 }
 
 fn expect_refused(bytes: [u8], reason: Refusal = :damaged) {
+  var book = chapter()
+  expect_refused_by(edit book, bytes, reason)
+}
+
+fn expect_refused_by(edit book: Book, bytes: [u8], reason: Refusal) {
   expect Book.open(bytes) fails why and why == reason
+
+  before = book.save()
+  expect book.go_back(bytes) fails its_reason and its_reason == reason
+  expect book.save() == before
 }
 
 // Otherwise the tests below could be refused for a slip of their own.
@@ -72,12 +81,12 @@ test "a save that's cut short, or has a byte added, is damaged" {
 
 test "a save that has any one byte changed is damaged, whatever its version" {
   set_time_limit(120s)
-  var bytes = forge(Forgery {}.numbers(), version: each(1, 2))
+  var bytes = forge(Forgery {}.numbers(), version: each(1, 2)), book = chapter()
   for place in 0..bytes.size {
     was = bytes[place]
     for change in 1..=255 {
       bytes[place] = was ^ u8(change)
-      expect_refused(bytes)
+      expect_refused_by(edit book, bytes, :damaged)
     }
 
     bytes[place] = was

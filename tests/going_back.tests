@@ -1,0 +1,151 @@
+import manga { Balloon, Book, Format, Oval, Picture, Warnings }
+import ./helpers { at, b5, new_book, outlines }
+import ./save_helpers { expect_same_answers, new_chapter, reopened, speech }
+
+test "going back undoes an inserted page, and then redoes it" {
+  var (book, pages) = new_chapter()
+  (b, c, earlier) = (pages[1], pages[2], book.save())
+  d = book.insert_page(1)
+  (later, warnings) = (book.save(), book.warnings())
+
+  expect book.go_back(earlier) == [b, c]
+  expect book.warnings() == Warnings { near_binding: [], split_pictures: [] }
+  expect book.panels(d) fails :unknown_page
+  expect book.go_back(earlier) == []
+
+  expect book.go_back(later) == [d, b, c]
+  expect book.warnings() == warnings
+  expect warnings.near_binding.size == 1 and warnings.split_pictures.size == 1
+  expect book.save() == later
+}
+
+test "going back returns a pushed balloon to where it was" {
+  var (book, panel) = new_book(b5)
+  _ = book.insert_page(1)
+  cut = book.cut(panel, at(0, 1200), at(1820, 1200)).cut
+  balloon = book.add_balloon(panel, speech(900, 900))
+  bytes = book.save()
+  expect book.slide(cut, at(0, 700)) == [balloon]
+  expect book.panels(panel.page)[0].balloons[0].oval == speech(900, 480)
+
+  expect book.go_back(bytes) == [panel.page]
+  expect outlines(book, panel)[0] == "120,170 1700,170 1700,1170 120,1170"
+  expect book.panels(panel.page)[0].balloons == [Balloon { id: balloon, oval: speech(900, 900) }]
+}
+
+test "no id is given out again, though its page goes, is saved over and returns" {
+  var (book, first) = new_book(b5)
+  without_page = book.save()
+  page = book.insert_page(1)
+  with_page = book.save()
+  panel = book.panels(page)[0].id
+  split = book.cut(panel, at(0, 1200), at(1820, 1200))
+  balloon = book.add_balloon(panel, speech(900, 900))
+  expect book.go_back(without_page) == []
+
+  var opened = reopened(book)
+  another = opened.insert_page(1)
+  expect another != page
+  expect opened.go_back(with_page) == [page]
+  expect opened.panels(page).map(blank => (blank.id, blank.balloons.size)) == [(panel, 0)]
+
+  new_split = opened.cut(panel, at(0, 1200), at(1820, 1200))
+  expect new_split.cut != split.cut and new_split.second != split.second
+  expect opened.add_balloon(panel, speech(900, 900)) != balloon
+  expect not [first.page, page, another].has(opened.insert_page(0))
+
+  expect opened.slide(split.cut, at(0, 1000)) fails :unknown_cut
+  expect opened.add_balloon(split.second, speech(900, 1500)) fails :unknown_panel
+  expect opened.remove_balloon(balloon) fails :unknown_balloon
+}
+
+test "ids that only the saved book gave out aren't given out again" {
+  var (book, panel) = new_book(b5)
+  start = book.save()
+  page = book.insert_page(1)
+  balloon = book.add_balloon(panel, speech(900, 900))
+  _ = book.go_back(start)
+
+  var behind = Book.open(start)
+  expect behind.go_back(book.save()) == []
+  expect behind.insert_page(1) != page
+  expect behind.add_balloon(panel, speech(900, 900)) != balloon
+}
+
+test "going back to a book with no pages empties this one" {
+  var book = new_chapter().0
+  expect book.go_back(Book.new(b5).save()) == []
+  expect_same_answers(book, Book.new(b5))
+}
+
+test "a save of another format is refused" {
+  var book = new_book(
+    each(
+      Format { ..b5, row_gutter: 61 },
+      Format { ..b5, height: 2571 },
+      Format { ..b5, binding_zone: 0 },
+      Format { ..b5, first_page: :right },
+    )
+  ).0
+
+  before = book.save()
+  expect book.go_back(Book.new(b5).save()) fails :other_format
+  expect book.save() == before
+}
+
+test "a save of another book is accepted, if it has the same format" {
+  var (book, panel) = new_book(b5)
+  (other, pages) = new_chapter()
+  expect pages[0] == panel.page
+  expect book.go_back(other.save()) == pages[1..]
+  expect_same_answers(book, other)
+}
+
+test "a page that reads back as it did isn't listed, whatever else has happened" {
+  var (book, pages) = new_chapter()
+  bytes = book.save()
+  _ = (book.insert_page(0), book.insert_page(0))
+  book.remove_picture(Picture { right: pages[1], left: pages[2] })
+  panel = book.panels(pages[0])[0].id
+  book.remove_balloon(book.add_balloon(panel, speech(900, 900)))
+  _ = book.rejoin(panel, book.cut(panel, at(0, 800), at(1820, 800)).second)
+  expect book.go_back(bytes) == []
+}
+
+test "a page is listed if just a balloon's size or a gutter's point differs" {
+  var (book, pages) = new_chapter()
+  (page, bytes) = (pages[1], book.save())
+  (panels, gutter) = (book.panels(page), book.gutters(page)[0])
+
+  balloon = panels[0].balloons[0]
+  book.place_balloon(balloon.id, Oval { ..balloon.oval, width: 241 })
+  expect book.go_back(bytes) == [page]
+
+  _ = book.slide(gutter.cut, at(1820, 750))
+  expect book.panels(page) == panels
+  expect book.go_back(bytes) == [page]
+}
+
+test "200 pages open, and go back, with the same panels in the same order" {
+  var book = Book.new(b5)
+  for position in 0..200 {
+    var panel = book.panels(book.insert_page(position))[0].id
+    for y in [900, 1650, 2400] {
+      tier = panel
+      if y < 2400 {
+        panel = book.cut(tier, at(0, y + 20), at(1820, y - 20)).second
+      }
+
+      halves = book.cut(tier, at(890, y - 700), at(930, y))
+      for above in [200, 500] {
+        _ = book.add_balloon(halves.first, speech(1300, y - above))
+        _ = book.add_balloon(halves.second, speech(500, y - above))
+      }
+    }
+  }
+
+  expect reopened(book).reading_order().size == 1200
+  var empty = Book.new(b5)
+  expect empty.go_back(book.save()) == book.list_pages().map(page => page.id)
+  expect_same_answers(empty, book)
+}
