@@ -35,6 +35,7 @@ None.
 - A two-page picture names its right page and its left page. It may be added while they don't face, and is then warned of. It doesn't change the reading order, which goes page by page.
 - A save records which ids have been given out, also on pages that are gone. So after going back, a book saves to other bytes than the save it went back to, if it has given out an id that the save hadn't.
 - Going back lists a page if anything that `panels` or `gutters` returns for it differs, even just a gutter's `through` or the corner that an outline starts at. A page isn't listed for a picture, or for moving to another place on the same side.
+- The id of a panel, a cut or a balloon on a page that's gone is refused as `unknown_page`.
 - A save that's damaged is refused as that, even if it also has a later version number or another format.
 - A forged save is accepted if its book breaks no rule, even if no calls could have made that book. So a "/" may have either side first.
 - Running out of memory ends the process.

@@ -2,11 +2,12 @@
 // floating point.
 
 import manga {
-  BalloonId, Book, CutId, Format, Frame, Oval, PageId, PageSide, PanelId, Picture, Point, Vertex,
+  BalloonId, Book, CutId, Format, Frame, Oval, PageId, PageSide, PanelId, Picture, Point, Refusal,
+  Vertex,
 }
 import random
 import ./helpers { at, format }
-import ./save_helpers { reopened }
+import ./save_helpers { expect_same_answers, reopened }
 
 // The library rounds a gutter up by less than a millionth of its width.
 const tolerance = 0.01
@@ -209,6 +210,15 @@ fn distance_to(side: (Vertex, Vertex), v: Vertex) -> F64 {
 
 data Page { id: PageId, tree: Tree }
 
+// A save's bytes, and the book and the model as they were then.
+data Save {
+  bytes: List<u8>,
+  book: Book,
+  pages: List<Page>,
+  ovals: Map<BalloonId, Oval>,
+  pictures: List<Picture>,
+}
+
 type Run {
   paper: Format,
   book: Book,
@@ -218,7 +228,9 @@ type Run {
   open: Int = 0,
   ovals: Map<BalloonId, Oval> = Map(),
   pictures: List<Picture> = [],
-  // These ids are no longer in use, and never will be again.
+  saves: List<Save> = [],
+  // These ids are no longer in use. Only going back brings one into use again.
+  gone_pages: List<PageId> = [],
   gone_panels: List<PanelId> = [],
   gone_cuts: List<CutId> = [],
   gone_balloons: List<BalloonId> = [],
@@ -252,7 +264,7 @@ fn Run.oval(edit self) -> Oval {
 fn Run.insert_page(edit self) {
   @open = @rng.below(@pages.size + 1)
   id = @book.insert_page(@open)
-  expect @pages.all(page => page.id != id)
+  expect @pages.all(page => page.id != id) and not @gone_pages.has(id)
   @pages.insert(@open, Page { id, tree: :leaf(@book.panels(id)[0].id, []) })
 }
 
@@ -447,17 +459,70 @@ fn Run.remove_picture(edit self) {
 
 fn Run.use_gone_ids(edit self) {
   (leaf, oval) = (@leaf(), @oval())
+  for id in @gone_pages { expect @book.panels(id) fails :unknown_page }
   if @rng.choice(@gone_panels) is some(id) {
-    expect @book.cut(id, at(-1, -1), oval.centre) fails :unknown_panel
-    expect @book.add_balloon(id, oval) fails :unknown_panel
+    unknown = @reason_on(id.page, :unknown_panel)
+    expect @book.cut(id, at(-1, -1), oval.centre) fails why and why == unknown
+    expect @book.add_balloon(id, oval) fails reason and reason == unknown
     if id.page == @page() { expect @book.rejoin(leaf.id, id) fails :unknown_panel }
   }
 
-  if @rng.choice(@gone_cuts) is some(id) { expect @book.slide(id, oval.centre) fails :unknown_cut }
-  if @rng.choice(@gone_balloons) is some(id) {
-    expect @book.place_balloon(id, oval) fails :unknown_balloon
-    expect @book.remove_balloon(id) fails :unknown_balloon
+  if @rng.choice(@gone_cuts) is some(id) {
+    expect @book.slide(id, oval.centre) fails why and why == @reason_on(id.page, :unknown_cut)
   }
+
+  if @rng.choice(@gone_balloons) is some(id) {
+    unknown = @reason_on(id.page, :unknown_balloon)
+    expect @book.place_balloon(id, oval) fails why and why == unknown
+    expect @book.remove_balloon(id) fails reason and reason == unknown
+  }
+}
+
+fn Run.reason_on(self, page: PageId, usual: Refusal) -> Refusal {
+  if @gone_pages.has(page) { :unknown_page } else { usual }
+}
+
+fn Run.save(edit self) {
+  @saves.push(Save {
+    bytes: @book.save(),
+    book: @book,
+    pages: @pages,
+    ovals: @ovals,
+    pictures: @pictures,
+  })
+}
+
+fn Run.go_back(edit self) {
+  save = copy @saves[@rng.below(@saves.size)]
+  places = @book.list_pages()
+  changed = save.book.list_pages().filter(place => {
+    not places.has(place)
+      or save.book.panels(place.id) != @book.panels(place.id)
+      or save.book.gutters(place.id) != @book.gutters(place.id)
+  })
+
+  expect @book.go_back(save.bytes) == changed.map(place => place.id)
+  expect_same_answers(@book, save.book)
+
+  @gone_pages = not_in_use(@gone_pages + page_ids(@pages), page_ids(save.pages))
+  @gone_panels = not_in_use(@gone_panels + panel_ids(@pages), panel_ids(save.pages))
+  @gone_cuts = not_in_use(@gone_cuts + cut_ids(@pages), cut_ids(save.pages))
+  @gone_balloons = not_in_use(@gone_balloons + @ovals.keys(), save.ovals.keys())
+  (@pages, @ovals, @pictures, @open) = (save.pages, save.ovals, save.pictures, 0)
+}
+
+fn not_in_use<Id: Equal + Copy>(ids: [Id], in_use: [Id]) -> List<Id> {
+  ids.filter(id => not in_use.has(id))
+}
+
+fn page_ids(pages: [Page]) -> List<PageId> { pages.map(page => page.id) }
+
+fn panel_ids(pages: [Page]) -> List<PanelId> {
+  pages.flat_map(page => leaves(page.tree, [])).map(leaf => leaf.id)
+}
+
+fn cut_ids(pages: [Page]) -> List<CutId> {
+  pages.flat_map(page => page.tree.cuts()).map(cut => cut.id)
 }
 
 // Leafs through the model, and compares what concerns the whole book.
@@ -562,5 +627,35 @@ test "every kind of call, all over a growing book, agrees with the model" {
     for page in run.pages { expect_agreement(run.book, page.id, page.tree, paper) }
     run.expect_book_agreement()
     _ = reopened(run.book)
+  }
+}
+
+test "edits among saves, reopenings and goings back agree with the model" {
+  set_time_limit(120s)
+  paper = each(format, tiny, largest)
+  var run = Run { paper, book: Book.new(paper), rng: random.new(each(0..20)) }
+  run.insert_page()
+  run.save()
+
+  for _ in 0..300 {
+    run.open = run.rng.below(run.pages.size)
+    match run.rng.below(40) {
+      0..=1 => run.insert_page()
+      2..=10 => run.cut()
+      11..=14 => run.slide()
+      15..=16 => run.rejoin()
+      17..=22 => run.add_balloon()
+      23 => run.place_balloon()
+      24 => run.remove_balloon()
+      25..=26 => run.add_picture()
+      27 => run.remove_picture()
+      28..=31 => run.save()
+      32..=34 => run.go_back()
+      35..=36 => run.book = reopened(run.book)
+      else => run.use_gone_ids()
+    }
+
+    for page in run.pages { expect_agreement(run.book, page.id, page.tree, paper) }
+    run.expect_book_agreement()
   }
 }
