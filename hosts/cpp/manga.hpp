@@ -2,6 +2,7 @@
 // an exception. The generated manga.h describes each call.
 #pragma once
 
+#include <cstdint>
 #include <functional>
 #include <stdexcept>
 #include <string>
@@ -18,6 +19,7 @@ namespace manga {
 
 using Balloon = manga_Balloon;
 using BalloonId = manga_BalloonId;
+using Bytes = std::vector<uint8_t>;
 using CutId = manga_CutId;
 using Format = manga_Format;
 using Oval = manga_Oval;
@@ -111,6 +113,13 @@ class Book {
     book_ = checked(manga_Book_new(&format)).ok;
   }
 
+  static Book open(const Bytes &save) {
+    return Book(Opened{}, checked(manga_Book_open({save.data(), save.size()})).ok);
+  }
+
+  // This lets an opened book go into a std::unique_ptr, say. The other is left with no pages.
+  Book(Book &&other) : Book(other.format()) { std::swap(book_, other.book_); }
+
   Book(const Book &) = delete;
   Book &operator=(const Book &) = delete;
   ~Book() { manga_drop_Book(&book_); }
@@ -145,6 +154,17 @@ class Book {
   void remove_balloon(BalloonId id) { checked(manga_Book_remove_balloon(&book_, &id)); }
   void add_picture(Picture picture) { checked(manga_Book_add_picture(&book_, &picture)); }
   void remove_picture(Picture picture) { checked(manga_Book_remove_picture(&book_, &picture)); }
+
+  // Returns the pages to redraw, in reading order.
+  std::vector<PageId> go_back(const Bytes &save) {
+    auto changed = checked(manga_Book_go_back(&book_, {save.data(), save.size()})).ok;
+    return detail::items(detail::Owned(changed, manga_drop_PageIdList).value);
+  }
+
+  Bytes save() const {
+    detail::Owned bytes(manga_Book_save(&book_), manga_drop_U8List);
+    return detail::items(bytes.value);
+  }
 
   Format format() const { return manga_Book_format(&book_); }
 
@@ -182,6 +202,10 @@ class Book {
   }
 
  private:
+  // The tag keeps a format in braces from being taken for a handle.
+  struct Opened {};
+  Book(Opened, const manga_Book &book) : book_(book) {}
+
   // Every call's result has `ok` as its first case, and `failed` as its second.
   template <class Result>
   static Result checked(const Result &result) {

@@ -1,8 +1,11 @@
 // Makes each of the library's calls from C++, and tries it at sizes beyond any real book's.
+#include <algorithm>
+#include <chrono>
 #include <cmath>
 #include <cstdio>
 #include <cstdlib>
 #include <map>
+#include <memory>
 #include <thread>
 #include <unordered_map>
 
@@ -111,6 +114,46 @@ void warnings_follow_the_pages() {
   EXPECT_REFUSED(book.remove_balloon(balloon), unknown_balloon);
 }
 
+void save_open_and_go_back() {
+  manga::Book book(square_pages(1000));
+  auto page = book.insert_page(0);
+  auto split = book.cut(first_panel(book, page), {0, 500}, {1000, 500});
+  auto balloon = book.add_balloon(split.first, {{500, 400}, 99, 99});
+  auto before = book.save();
+  book.slide(split.cut, {0, 300});
+  auto added = book.insert_page(1);
+  auto after = book.save();
+
+  auto opened = std::make_unique<manga::Book>(manga::Book::open(after));
+  EXPECT(opened->save() == after && opened->format().height == 1000);
+  EXPECT(opened->reading_order() == book.reading_order());
+
+  EXPECT(book.go_back(before) == std::vector{page});
+  auto restored = book.panels(page).at(0).balloons.at(0);
+  EXPECT(restored.id == balloon && restored.oval.centre.y == 400);
+  EXPECT_REFUSED(book.panels(added), unknown_page);
+  EXPECT(book.go_back(after) == (std::vector{page, added}));
+}
+
+void bad_saves_are_refused() {
+  manga::Book book(square_pages(1000));
+  book.insert_page(0);
+  auto save = book.save();
+  auto changed = save;
+  changed.at(40) ^= 1;
+  manga::Bytes later{'M', 'A', 'N', 'G', 'A', 'S', 'A', 'V', 2, 0, 0,    0,    0,    0,
+                     0,   0,   0,   0,   0,   0,   0,   0,   0, 0, 0xe1, 0xf2, 0xaf, 0x2f};
+
+  for (const auto &bytes : {manga::Bytes{}, changed}) {
+    EXPECT_REFUSED(manga::Book::open(bytes), damaged);
+    EXPECT_REFUSED(book.go_back(bytes), damaged);
+  }
+  EXPECT_REFUSED(manga::Book::open(later), later_version);
+  EXPECT_REFUSED(book.go_back(later), later_version);
+  EXPECT_REFUSED(book.go_back(manga::Book(square_pages(1001)).save()), other_format);
+  EXPECT(book.save() == save);
+}
+
 template <class Map>
 void expect_an_entry_each(const std::vector<typename Map::key_type> &ids) {
   Map artwork;
@@ -158,6 +201,7 @@ void several_threads_read_at_once() {
   auto page = book.insert_page(0);
   auto split = book.cut(first_panel(book, page), {0, 400}, {1000, 600});
   auto balloon = book.add_balloon(split.first, {{900, 200}, 100, 100});
+  auto save = book.save();
 
   std::vector<std::thread> readers;
   for (int count = 0; count < 4; count++) {
@@ -167,15 +211,16 @@ void several_threads_read_at_once() {
         EXPECT(book.panels(page).at(0).balloons.at(0).id == balloon);
         EXPECT(book.gutters(page).at(0).cut == split.cut);
         EXPECT(book.warnings().near_binding == std::vector{balloon});
+        EXPECT(book.save() == save);
       }
     });
   }
   for (auto &reader : readers) reader.join();
 }
 
-void a_long_book() {
-  manga::Book book(square_pages(1000));
-  for (int count = 0; count < 5000; count++) {
+// Each has nine panels and eight balloons.
+void add_pages(manga::Book &book, int page_count) {
+  for (int count = 0; count < page_count; count++) {
     auto panel = first_panel(book, book.insert_page(count / 2));
     for (int y = 200; y < 1000; y += 200) {
       auto tier = book.cut(panel, {0, y - 20}, {1000, y + 20});
@@ -185,8 +230,43 @@ void a_long_book() {
       panel = tier.second;
     }
   }
+}
+
+void expect_to_reopen(manga::Book &book) {
+  auto save = book.save();
+  auto opened = manga::Book::open(save);
+  EXPECT(opened.reading_order() == book.reading_order() && opened.save() == save);
+  EXPECT(book.go_back(save).empty());
+}
+
+void a_long_book() {
+  manga::Book book(square_pages(1000));
+  add_pages(book, 5000);
   EXPECT(book.reading_order().size() == 5000 * 9);
   EXPECT(book.warnings().near_binding.size() == 5000 * 4);
+  expect_to_reopen(book);
+}
+
+// Takes the best of several tries, since the machine may be busy.
+template <class Call>
+double seconds_for(Call call) {
+  double best = INFINITY;
+  for (int count = 0; count < 10; count++) {
+    auto start = std::chrono::steady_clock::now();
+    call();
+    std::chrono::duration<double> taken = std::chrono::steady_clock::now() - start;
+    best = std::min(best, taken.count());
+  }
+  return best;
+}
+
+void a_volume_takes_under_a_tenth_of_a_second() {
+  manga::Book book(square_pages(1000));
+  add_pages(book, 200);
+  auto save = book.save();
+  EXPECT(seconds_for([&] { book.save(); }) < 0.1);
+  EXPECT(seconds_for([&] { manga::Book::open(save); }) < 0.1);
+  EXPECT(seconds_for([&] { book.go_back(save); }) < 0.1);
 }
 
 // Each cut shaves the rim of what the last one left, so the middle panel ends up with 500 sides.
@@ -219,6 +299,7 @@ void deeply_nested_cuts_on_the_largest_page() {
 
   book.rejoin(splits.back().first, splits.back().second);
   EXPECT(book.panels(page).size() == 500);
+  expect_to_reopen(book);
 }
 
 // This is the longest search for a place: the balloon misses fitting by a hair in every row.
@@ -243,9 +324,12 @@ int main() {
   cut_slide_and_rejoin();
   refusals_leave_the_book_usable();
   warnings_follow_the_pages();
+  save_open_and_go_back();
+  bad_saves_are_refused();
   ids_are_keys_across_pages();
   several_threads_read_at_once();
   a_long_book();
+  a_volume_takes_under_a_tenth_of_a_second();
   deeply_nested_cuts_on_the_largest_page();
   a_balloon_in_a_sliver_across_the_largest_page();
 }
