@@ -99,6 +99,11 @@ pub type Book {
   claim every j in 0..@pictures.size {
     every i in 0..j { @pictures[i] != @pictures[j] }
   }
+  claim every picture in @pictures {
+    picture.right != picture.left
+      and any each_page in @pages { each_page.id == picture.right }
+      and any each_page in @pages { each_page.id == picture.left }
+  }
 
 // **Every balloon once.** No id is in two places, anywhere in the book.
 pub proof fn balloons_have_one_place(

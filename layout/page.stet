@@ -71,8 +71,12 @@ spec fn are_divided(earlier: Panel, later: Panel) -> Bool {
 }
 
 spec fn crosses_forward(panel: Panel, other: Panel) -> Bool {
-  any near in panel.borders {
-    any far in other.borders {
+  paths_cross_forward(panel.borders, other.borders)
+}
+
+spec fn paths_cross_forward(path: [Border], other: [Border]) -> Bool {
+  any near in path {
+    any far in other {
       near.cut.id == far.cut.id and near.side == :first and far.side == :second
     }
   }
@@ -153,8 +157,10 @@ pub fn Page.cut(edit self, id: PanelId, from: Point, to: Point) -> Split fails R
   moved = first.moved_balloons(whole.balloons) + second.moved_balloons(whole.balloons)
 
   proof halves_share_out_balloons(whole, cut, first, second)
+  spec before = self
   @panels[at] = first
   @panels.insert(at + 1, second)
+  proof cutting_keeps_order(before, @panels, at, cut)
   @next_number += 1
   Split { cut: cut.id, first: id, second: new_id, moved }
 }

@@ -75,6 +75,53 @@ proof fn rejoining_keeps_order(page: Page, after: [Panel], at: Int, cut: Cut) {
   }
 }
 
+// The two sides of a cut have taken the place of the panel at `at`.
+spec fn is_split(before: [Panel], after: [Panel], at: Int, cut: Cut) -> Bool {
+  0 <= at < before.size
+    and after.size == before.size + 1
+    and every k in 0..at { after[k].borders == before[k].borders }
+    and after[at].borders == before[at].borders + [cut.border(:first)]
+    and after[at + 1].borders == before[at].borders + [cut.border(:second)]
+    and every k in at + 2..after.size { after[k].borders == before[k - 1].borders }
+}
+
+proof fn cutting_keeps_order(page: Page, after: [Panel], at: Int, cut: Cut) {
+  require is_split(page.panels, after, at, cut), cut.id.number == page.next_number
+  claim are_in_order(after)
+
+  before = page.panels
+  prove every j in 0..after.size {
+    every i in 0..j { are_divided(after[i], after[j]) }
+  } by {
+    (x, y) = (if i <= at { i } else { i - 1 }, if j <= at { j } else { j - 1 })
+    if x == y {
+      prove after[i].borders.has(cut.border(:first))
+    } else {
+      prove are_divided(before[x], before[y])
+      prove every border in before[x].borders { after[i].borders.has(border) }
+      prove every border in before[y].borders { after[j].borders.has(border) }
+    }
+  }
+
+  prove every i in 0..after.size {
+    every j in 0..after.size {
+      if crosses_forward(after[i], after[j]) { i < j }
+    }
+  } by {
+    (x, y) = (if i <= at { i } else { i - 1 }, if j <= at { j } else { j - 1 })
+    prove every border in after[i].borders {
+      before[x].borders.has(border) or (border.cut == cut and (border.side == :second or i == at))
+    }
+
+    prove every border in after[j].borders {
+      before[y].borders.has(border)
+        or (border.cut == cut and (border.side == :first or j == at + 1))
+    }
+
+    prove crosses_forward(before[x], before[y]) or (i == at and j == at + 1)
+  }
+}
+
 spec fn is_slid(before: Panel, after: Panel, id: CutId, through: Point) -> Bool {
   after.id == before.id
     and are_the_same(before.balloons, after.balloons)

@@ -7,6 +7,10 @@ pub data PanelParts { id: PanelId, borders: List<Border>, balloons: List<Balloon
 
 // Returns none if the page would break a rule. Nothing is repaired.
 pub fn Page.restore(id: PageId, saved: [PanelParts], next_number: Int, sheet: Sheet) -> Page? {
+  claim if result is some(page) {
+    page.id == id and page.sheet == sheet and page.next_number == next_number
+  }
+
   // These come before any shape is worked out. A panel of many sides is slow to make, but in a tree
   // it needs as many other panels, which a short save can't hold.
   if not (is_one_tree(saved)
@@ -18,15 +22,30 @@ pub fn Page.restore(id: PageId, saved: [PanelParts], next_number: Int, sheet: Sh
   }
 
   var panels = List<Panel>()
-  for parts in saved {
+  for at, parts in saved {
+    invariant panels.size == at
+    invariant every k in 0..at { panels[k].fits(sheet) and saved[k].are_of(panels[k]) }
+
     blank = try Panel.new(parts.id, parts.borders, [], sheet)
     panels.push(try blank.with_balloons(parts.balloons, sheet))
+  }
+
+  prove every j in 0..panels.size {
+    every i in 0..j { are_divided(panels[i], panels[j]) }
+  } by {
+    tree.leaves_fork(saved.map(parts => parts.borders), i, j)
   }
 
   Page { id, sheet, panels, next_number }
 }
 
+spec fn PanelParts.are_of(self, panel: Panel) -> Bool {
+  @id == panel.id and @borders == panel.borders and @balloons == panel.balloons
+}
+
 fn is_one_tree(saved: [PanelParts]) -> Bool {
+  claim result == tree.is_tree(saved.map(parts => parts.borders))
+
   for at in 1..saved.size {
     if not tree.are_neighbours(saved[at - 1].borders, saved[at].borders) { return false }
   }
@@ -49,9 +68,26 @@ fn PanelParts.has_given_ids(self, page: PageId, next_number: Int) -> Bool {
 // In a tree, reading never returns to a cut's first side from its second, unless two cuts share an
 // id.
 fn uses_each_cut_once(saved: [PanelParts]) -> Bool {
+  claim result == every j in 0..saved.size {
+    every i in 0..j + 1 { not paths_cross_forward(saved[j].borders, saved[i].borders) }
+  }
+
   var crossed = Set<CutId>()
-  for parts in saved {
-    for border in parts.borders {
+  for at, parts in saved {
+    invariant every id: CutId {
+      crossed.has(id) == any k in 0..at { is_after(saved[k].borders, id) }
+    }
+
+    invariant every j in 0..at {
+      every i in 0..j + 1 { not paths_cross_forward(saved[j].borders, saved[i].borders) }
+    }
+
+    spec before = crossed
+    for depth, border in parts.borders {
+      invariant every id: CutId {
+        crossed.has(id) == (before.has(id) or is_after(parts.borders[..depth], id))
+      }
+
       if border.side == :second { crossed.add(border.cut.id) }
     }
 
@@ -64,6 +100,10 @@ fn uses_each_cut_once(saved: [PanelParts]) -> Bool {
 }
 
 fn uses_each_panel_once(saved: [PanelParts]) -> Bool {
+  claim result == every j in 0..saved.size {
+    every i in 0..j { saved[i].id != saved[j].id }
+  }
+
   var seen = Set<PanelId>()
   for parts in saved {
     if not seen.add(parts.id) { return false }
@@ -73,12 +113,36 @@ fn uses_each_panel_once(saved: [PanelParts]) -> Bool {
 }
 
 fn uses_each_balloon_once(saved: [PanelParts]) -> Bool {
+  claim result == every j in 0..saved.size { has_new_balloons(saved, j, saved[j].balloons) }
+
   var seen = Set<BalloonId>()
-  for parts in saved {
-    for balloon in parts.balloons {
+  for at, parts in saved {
+    invariant every id: BalloonId {
+      seen.has(id) == any k in 0..at {
+        any balloon in saved[k].balloons { balloon.id == id }
+      }
+    }
+
+    invariant every j in 0..at { has_new_balloons(saved, j, saved[j].balloons) }
+
+    spec before = seen
+    for place, balloon in parts.balloons {
+      invariant every id: BalloonId {
+        seen.has(id) == (before.has(id) or any k in 0..place { parts.balloons[k].id == id })
+      }
+
+      invariant has_new_balloons(saved, at, parts.balloons[..place])
+
       if not seen.add(balloon.id) { return false }
     }
   }
 
   true
+}
+
+// The balloons share no id with each other, or with those of the panels before this position.
+spec fn has_new_balloons(saved: [PanelParts], at: Int, balloons: [Balloon]) -> Bool {
+  0 <= at <= saved.size
+    and have_distinct_ids(balloons)
+    and every i in 0..at { share_no_id(saved[i].balloons, balloons) }
 }

@@ -26,6 +26,16 @@ fn read_book(contents: [Int]) -> Book fails Refusal {
 }
 
 fn distinct_ids(pages: [Page]) -> Set<PageId>? {
+  claim (result is not none) == every j in 0..pages.size {
+    every i in 0..j { pages[i].id != pages[j].id }
+  }
+
+  claim if result is some(found) {
+    every id: PageId {
+      found.has(id) == any each_page in pages { each_page.id == id }
+    }
+  }
+
   var seen = Set<PageId>()
   for each_page in pages {
     if not seen.add(each_page.id) { return none }
@@ -35,6 +45,13 @@ fn distinct_ids(pages: [Page]) -> Set<PageId>? {
 }
 
 fn are_distinct_pairs(pictures: [Picture], page_ids: Set<PageId>) -> Bool {
+  claim result == every j, picture in pictures {
+    picture.right != picture.left
+      and page_ids.has(picture.right)
+      and page_ids.has(picture.left)
+      and every i in 0..j { pictures[i] != picture }
+  }
+
   var seen = Set<Picture>()
   for picture in pictures {
     Picture { right, left } = picture

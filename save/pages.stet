@@ -20,12 +20,25 @@ pub fn put_pages(edit out: List<Int>, pages: [Page]) {
 
 pub fn read_pages(edit input: Reader, next_numbers: [Int], sheet: Sheet) -> List<Page>
     fails Refusal {
+  claim if succeeds {
+    every each_page in result { belongs(each_page, next_numbers, sheet) }
+  }
+
   var found = List<Page>()
   for _ in 0..input.count() { found.push(read_page(edit input, next_numbers, sheet)) }
   found
 }
 
+// The page agrees with what the rest of the save says.
+pub spec fn belongs(page: Page, next_numbers: [Int], sheet: Sheet) -> Bool {
+  page.sheet == sheet
+    and 1 <= page.id.number <= next_numbers.size
+    and page.next_number == next_numbers[page.id.number - 1]
+}
+
 fn read_page(edit input: Reader, next_numbers: [Int], sheet: Sheet) -> Page fails Refusal {
+  claim if succeeds { belongs(result, next_numbers, sheet) }
+
   id = PageId { number: input.number() }
   if not 1 <= id.number <= next_numbers.size { fail :damaged }
   saved = read_panels(edit input, id, sheet)
