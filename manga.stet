@@ -15,7 +15,7 @@ import ./layout/balloon
 import ./layout/cut { Cut }
 import ./layout/geometry { Coordinate, Length, Rectangle, Shape }
 import ./layout/ids
-import ./layout/page { Page }
+import ./layout/page { Page, blank_next_number }
 import ./layout/panel { Panel }
 import ./layout/refusal
 import ./layout/sheet { PanelSize, Sheet }
@@ -89,13 +89,16 @@ pub type Book {
   pages: List<Page> = [],
   pictures: List<Picture> = [],
   // An item for each page id that has been given out, from 1 up. While that page is out of the
-  // book, this is the number of its next id. A page that's in the book keeps its own count.
+  // book, this is the number of its next id. A page that's in the book keeps its own count, and its
+  // item is a blank page's.
   reserved: List<Int> = [],
 }
   claim every j in 0..@pages.size {
     1 <= @pages[j].id.number <= @reserved.size and every i in 0..j { @pages[i].id != @pages[j].id }
   }
   claim every each_page in @pages { each_page.sheet == @sheet }
+  claim every number in @reserved { number >= blank_next_number }
+  claim every each_page in @pages { @reserved[each_page.id.number - 1] == blank_next_number }
   claim every j in 0..@pictures.size {
     every i in 0..j { @pictures[i] != @pictures[j] }
   }
@@ -104,6 +107,38 @@ pub type Book {
       and any each_page in @pages { each_page.id == picture.right }
       and any each_page in @pages { each_page.id == picture.left }
   }
+  // **No id comes free again,** even by going back.
+  claim every method { @has_used_ids_of(old self) }
+
+// The page has been given its id, and so won't be inserted afresh.
+spec fn Book.has_used_page(self, id: PageId) -> Bool { 1 <= id.number <= @reserved.size }
+
+// The page, whether or not it's in the book, has given out this number or passed over it.
+spec fn Book.has_used(self, id: PageId, number: Int) -> Bool {
+  @has_used_page(id)
+    and (number < @reserved[id.number - 1]
+      or any each_page in @pages { each_page.id == id and number < each_page.next_number })
+}
+
+spec fn Book.has_used_ids_of(self, other: Book) -> Bool {
+  every id: PageId {
+    (@has_used_page(id) or not other.has_used_page(id))
+      and every number: Int { @has_used(id, number) or not other.has_used(id, number) }
+  }
+}
+
+// Every id that a caller can read from a book counts as used.
+pub proof fn ids_in_the_book_are_used(book: Book) {
+  claim every each_page in book.pages {
+    book.has_used_page(each_page.id) and every panel in each_page.panels {
+      book.has_used(panel.id.page, panel.id.number)
+        and every border in panel.borders {
+          book.has_used(border.cut.id.page, border.cut.id.number)
+        }
+        and every stored in panel.balloons { book.has_used(stored.id.page, stored.id.number) }
+    }
+  }
+}
 
 // **Every balloon once.** No id is in two places, anywhere in the book.
 pub proof fn balloons_have_one_place(
@@ -137,6 +172,16 @@ spec fn changes_only(id: PageId, before: Book, after: Book) -> Bool {
 
 spec fn has_same_format(before: Book, after: Book) -> Bool {
   after.sheet == before.sheet and after.first_page == before.first_page
+}
+
+// The books differ in nothing but the ids that they've used.
+spec fn Book.reads_as(self, other: Book) -> Bool {
+  has_same_format(other, self)
+    and @pictures == other.pictures
+    and @pages.size == other.pages.size
+    and every at, each_page in @pages {
+      each_page.id == other.pages[at].id and each_page.panels == other.pages[at].panels
+    }
 }
 
 // Says in English why a call was refused.
@@ -177,19 +222,35 @@ export fn Book.open(bytes: [u8]) -> Book fails Refusal { read_book(envelope.unse
 // them has given out is given out again. Returns the pages to redraw, in reading order. It's
 // refused as `open` is, or if the save is of an `other_format`.
 export fn Book.go_back(edit self, bytes: [u8]) -> List<PageId> fails Refusal {
-  var saved = Book.open(bytes)
-  if saved.format() != @format() { fail :other_format }
-  saved.reserve(@next_numbers())
-  changed = saved.pages_changed_from(self)
-  self = saved
-  changed
+  claim if fails { identical(self, old self) }
+
+  @go_back_to(Book.open(bytes))
 }
 
 // For each page id that has been given out, from 1 up, returns the number of that page's next id.
 fn Book.next_numbers(self) -> List<Int> {
+  claim are_alike_but_for(@pages, result, @reserved)
+  claim every each_page in @pages { result[each_page.id.number - 1] == each_page.next_number }
+
   var numbers = @reserved
   for each_page in @pages { numbers[each_page.id.number - 1] = each_page.next_number }
   numbers
+}
+
+// Returns what a book of these pages has to reserve, to have these next numbers.
+fn reserved_beside(pages: [Page], take numbers: List<Int>) -> List<Int> {
+  proved require every each_page in pages { 1 <= each_page.id.number <= numbers.size }
+  claim are_alike_but_for(pages, result, old numbers)
+  claim every each_page in pages { result[each_page.id.number - 1] == blank_next_number }
+
+  for each_page in pages { numbers[each_page.id.number - 1] = blank_next_number }
+  numbers
+}
+
+spec fn are_alike_but_for(pages: [Page], numbers: [Int], others: [Int]) -> Bool {
+  numbers.size == others.size and every at in 0..numbers.size {
+    numbers[at] == others[at] or any each_page in pages { each_page.id.number == at + 1 }
+  }
 }
 
 // Inserts a page that has one panel, after `position` other pages.
@@ -202,13 +263,13 @@ export fn Book.insert_page(edit self, position: Int) -> PageId fails Refusal {
       and @pages.without(position) == old @pages
   }
 
+  claim if succeeds { not (old self).has_used_page(result) }
   claim has_same_format(old self, self) and @pictures == old @pictures
 
   if not 0 <= position <= @pages.size { fail :out_of_range }
   id = PageId { number: @reserved.size + 1 }
-  blank = Page.new(id, @sheet)
-  @reserved.push(blank.next_number)
-  @pages.insert(position, blank)
+  @reserved.push(blank_next_number)
+  @pages.insert(position, Page.new(id, @sheet))
   id
 }
 
@@ -316,6 +377,11 @@ export fn Book.cut(edit self, panel: PanelId, from: Point, to: Point) -> Split f
       and page.is_cut((old @pages)[at], @pages[at], from.checked(), to.checked(), result)
   }
 
+  claim if succeeds {
+    not (old self).has_used(result.cut.page, result.cut.number)
+      and not (old self).has_used(result.second.page, result.second.number)
+  }
+
   claim if from.checked() returns start
       and to.checked() returns end
       and any each_page in old @pages { each_page.can_cut(panel, start, end) } {
@@ -377,6 +443,7 @@ export fn Book.add_balloon(edit self, panel: PanelId, oval: Oval) -> BalloonId f
       and page.is_balloon_added((old @pages)[at], @pages[at], panel, result, oval.checked())
   }
 
+  claim if succeeds { not (old self).has_used(result.page, result.number) }
   claim succeeds
     == (oval.checked() returns stored
       and any each_page in old @pages { each_page.can_add_balloon(panel, stored.centre) })

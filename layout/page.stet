@@ -31,14 +31,16 @@ pub type Page {
   // **Not squeezed.**
   claim every panel in @panels { panel.fits(@sheet) }
   claim every panel in @panels {
-    panel.id.page == @id
-      and panel.id.number < @next_number
-      and every border in panel.borders { border.cut.id.number < @next_number }
+    panel.id.page == @id and 1 <= panel.id.number < @next_number and every border in panel.borders {
+      border.cut.id.page == @id and 1 <= border.cut.id.number < @next_number
+    }
   }
   // **Every balloon once.**
   claim have_distinct_balloons(@panels)
   claim every panel in @panels {
-    every balloon in panel.balloons { balloon.id.page == @id and balloon.id.number < @next_number }
+    every balloon in panel.balloons {
+      balloon.id.page == @id and 1 <= balloon.id.number < @next_number
+    }
   }
   // Ids never come free again, and an edit uses them up one at a time.
   claim every method { old @next_number <= @next_number }
@@ -127,13 +129,16 @@ pub data Split {
   moved: List<BalloonId>,
 }
 
+// A page's first panel is number 1.
+pub const blank_next_number = 2
+
 // A new page has one panel, which fills the frame.
 pub fn Page.new(id: PageId, sheet: Sheet) -> Page {
   claim result.id == id and result.sheet == sheet and result.is_blank()
 
   proof frame_has_room(sheet)
   panel = Panel.new(PanelId { page: id, number: 1 }, [], [], sheet) else never
-  Page { id, sheet, panels: [panel], next_number: 2 }
+  Page { id, sheet, panels: [panel], next_number: blank_next_number }
 }
 
 pub spec fn Page.is_blank(self) -> Bool {
@@ -146,6 +151,11 @@ pub fn Page.cut(edit self, id: PanelId, from: Point, to: Point) -> Split fails R
   claim if (old self).can_cut(id, from, to) { succeeds }
   claim if succeeds {
     result.first == id and is_cut(old self, self, from, to, result)
+  }
+
+  claim if succeeds {
+    result.cut == CutId { page: @id, number: old @next_number }
+      and result.second == PanelId { page: @id, number: old @next_number }
   }
 
   (at, number) = (@position(id), @unused_number())
@@ -399,6 +409,7 @@ pub fn Page.add_balloon(edit self, panel: PanelId, oval: Oval) -> BalloonId fail
   claim @id == old @id and @sheet == old @sheet
   claim succeeds == (old self).can_add_balloon(panel, oval.centre)
   claim if succeeds { is_balloon_added(old self, self, panel, result, oval) }
+  claim if succeeds { result == BalloonId { page: @id, number: old @next_number } }
 
   at = @position(panel)
   id = BalloonId { page: @id, number: @unused_number() }

@@ -15,13 +15,14 @@ fn read_book(contents: [Int]) -> Book fails Refusal {
   var input = Reader { rest: contents }
   format = read_format(edit input)
   sheet = format.sheet() else fail :damaged
-  reserved = read_next_numbers(edit input)
-  pages = read_pages(edit input, reserved, sheet)
+  next_numbers = read_next_numbers(edit input)
+  pages = read_pages(edit input, next_numbers, sheet)
   pictures = read_pictures(edit input)
   if not input.rest.is_empty() { fail :damaged }
 
   page_ids = distinct_ids(pages) else fail :damaged
   if not are_distinct_pairs(pictures, page_ids) { fail :damaged }
+  reserved = reserved_beside(pages, next_numbers)
   Book { sheet, first_page: format.first_page, pages, pictures, reserved }
 }
 
@@ -93,11 +94,13 @@ fn put_next_numbers(edit out: List<Int>, numbers: [Int]) {
 }
 
 fn read_next_numbers(edit input: Reader) -> List<Int> fails Refusal {
+  claim if succeeds {
+    every number in result { number >= blank_next_number }
+  }
+
   var found = List<Int>()
   for _ in 0..input.count() { found.push(input.number()) }
-
-  // Every page has given 1 to its first panel.
-  if found.any(number => number < 2) { fail :damaged }
+  if found.any(number => number < blank_next_number) { fail :damaged }
   found
 }
 
