@@ -10,7 +10,7 @@ import ./panel {
 }
 import ./refusal { Refusal }
 import ./sheet { Sheet }
-import ./tree
+import ./tree { old_place }
 
 // The cuts form a tree, but each panel keeps its own path through it, and the panels are kept in
 // reading order. So nothing recurses, however deeply the cuts are nested.
@@ -24,6 +24,8 @@ pub type Page {
   claim not @panels.is_empty()
   // **No overlap, and reading order.**
   claim are_in_order(@panels)
+  // **No hole.**
+  claim tree.is_tree(paths_of(@panels))
   // **Every panel once.**
   claim every j, later in @panels {
     every earlier in @panels[..j] { earlier.id != later.id }
@@ -73,16 +75,10 @@ spec fn are_divided(earlier: Panel, later: Panel) -> Bool {
 }
 
 spec fn crosses_forward(panel: Panel, other: Panel) -> Bool {
-  paths_cross_forward(panel.borders, other.borders)
+  tree.cross_forward(panel.borders, other.borders)
 }
 
-spec fn paths_cross_forward(path: [Border], other: [Border]) -> Bool {
-  any near in path {
-    any far in other {
-      near.cut.id == far.cut.id and near.side == :first and far.side == :second
-    }
-  }
-}
+spec fn paths_of(panels: [Panel]) -> [List<Border>] { panels.map(panel => panel.borders) }
 
 // A cut runs between the two panels, and has the earlier one on its upper or right side.
 pub spec fn Page.is_read_before(self, earlier: PanelId, later: PanelId) -> Bool {
@@ -108,6 +104,16 @@ pub proof fn panels_never_overlap(page: Page, i: Int, j: Int) {
   }
 
   divided_panels_are_apart(page.panels[i], page.panels[j])
+}
+
+// The panels leave no hole: every point is on some panel's side of all the cuts above it. So if
+// it's in the frame, only the gutter of one of those cuts can keep it out of that panel.
+pub proof fn panels_leave_no_hole(page: Page, point: Point) {
+  claim any panel in page.panels {
+    every border in panel.borders { border.cut.side_of(point) == border.side }
+  }
+
+  tree.point_has_a_leaf(paths_of(page.panels), point, 0, 0)
 }
 
 // No balloon's centre is ever in another panel than its own.
@@ -171,6 +177,8 @@ pub fn Page.cut(edit self, id: PanelId, from: Point, to: Point) -> Split fails R
   @panels[at] = first
   @panels.insert(at + 1, second)
   proof cutting_keeps_order(before, @panels, at, cut)
+  proof cutting_keeps_balloons_distinct(before, @panels, at)
+  proof tree.splitting_keeps_a_tree(paths_of(before.panels), paths_of(@panels), at, cut)
   @next_number += 1
   Split { cut: cut.id, first: id, second: new_id, moved }
 }
@@ -259,6 +267,8 @@ pub fn Page.slide(edit self, id: CutId, through: Point) -> List<BalloonId> fails
   }
 
   proof sliding_keeps_order(self, panels, id, through)
+  proof sliding_keeps_a_tree(self, panels, id, through)
+  proof sliding_keeps_balloons_distinct(self, panels)
   @panels = panels
   moved
 }
@@ -319,6 +329,9 @@ pub fn Page.rejoin(edit self, one: PanelId, other: PanelId) -> PanelId fails Ref
 
     // This is what rejoining_keeps_order needs of each panel.
     invariant every k in 0..place { is_regrown(self, at, divider.id, k, panels[k]) }
+    invariant every k in 0..place {
+      is_respliced(@panels[old_place(k, at)].borders, panels[k].borders, divider.id, earlier)
+    }
 
     panel = @panels[if place < at { place } else { place + 1 }]
     borders = without_cut(panel.borders, divider.id, earlier)
@@ -339,6 +352,7 @@ pub fn Page.rejoin(edit self, one: PanelId, other: PanelId) -> PanelId fails Ref
   }
 
   proof rejoining_keeps_order(self, panels, at, divider)
+  proof rejoining_keeps_a_tree(self, panels, at, divider)
   proof rejoining_keeps_balloons_distinct(self, panels, at)
   joined = earlier.id
   @panels = panels
@@ -396,6 +410,7 @@ fn divides(border: Border, later: Panel) -> Bool {
 // place of `earlier`, the last panel on its first side, and so takes on that panel's borders.
 fn without_cut(borders: [Border], id: CutId, earlier: Panel) -> List<Border> {
   claim is_without_cut(borders, result, id, earlier)
+  claim is_respliced(borders, result, id, earlier)
 
   borders.flat_map(border => {
     if border.cut.id != id { return [border] }

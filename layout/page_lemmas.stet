@@ -17,11 +17,6 @@ spec fn is_without_cut(before: [Border], after: [Border], id: CutId, earlier: Pa
     }
 }
 
-// Where a panel was, before the one at `at` was joined with the next.
-spec fn old_place(place: Int, at: Int) -> Int {
-  if place < at { place } else { place + 1 }
-}
-
 // What a rejoin at `at` makes of the panel that ends up at `place`.
 spec fn is_regrown(page: Page, at: Int, id: CutId, place: Int, grown: Panel) -> Bool {
   if not (0 <= at < page.panels.size - 1 and 0 <= place < page.panels.size - 1) { return false }
@@ -75,18 +70,100 @@ proof fn rejoining_keeps_order(page: Page, after: [Panel], at: Int, cut: Cut) {
   }
 }
 
-// The two sides of a cut have taken the place of the panel at `at`.
-spec fn is_split(before: [Panel], after: [Panel], at: Int, cut: Cut) -> Bool {
-  0 <= at < before.size
-    and after.size == before.size + 1
-    and every k in 0..at { after[k].borders == before[k].borders }
-    and after[at].borders == before[at].borders + [cut.border(:first)]
-    and after[at + 1].borders == before[at].borders + [cut.border(:second)]
-    and every k in at + 2..after.size { after[k].borders == before[k - 1].borders }
+// The same as is_without_cut, but for the order of the borders.
+spec fn is_respliced(before: [Border], after: [Border], id: CutId, earlier: Panel) -> Bool {
+  opaque
+
+  after == before.flat_map(border => replacement(border, before, id, earlier))
+}
+
+spec fn replacement(border: Border, path: [Border], id: CutId, earlier: Panel) -> [Border] {
+  if border.cut.id != id { return [border] }
+  if border.side == :first { return [] }
+  earlier.borders.filter(inherited => inherited.side == :second and not path.has(inherited))
+}
+
+proof fn other_borders_stay(some_borders: [Border], path: [Border], id: CutId, earlier: Panel) {
+  require every border in some_borders { border.cut.id != id }
+  claim some_borders.flat_map(border => replacement(border, path, id, earlier)) == some_borders
+}
+
+proof fn rejoining_keeps_a_tree(page: Page, after: [Panel], at: Int, cut: Cut) {
+  require after.size == page.panels.size - 1, 0 <= at < after.size
+  require page.panels[at].borders.has(cut.border(:first))
+  require page.panels[at + 1].borders.has(cut.border(:second))
+  require every k in 0..after.size {
+    is_respliced(page.panels[old_place(k, at)].borders, after[k].borders, cut.id, page.panels[at])
+  }
+
+  claim tree.is_tree(paths_of(after))
+
+  (earlier, later) = (page.panels[at].borders, page.panels[at + 1].borders)
+  depth = earlier.find(cut.border(:first)) else 0
+  cut_has_one_place(page, at, depth, at + 1, later.find(cut.border(:second)) else 0)
+  prove tree.meet(paths_of(page.panels)[at], paths_of(page.panels)[at + 1])
+  prove tree.meet_at(depth, earlier, later)
+  prove every k in 0..after.size {
+    tree.is_spliced(page.panels[old_place(k, at)].borders, after[k].borders, earlier, depth)
+  } by {
+    rejoining_splices(page, old_place(k, at), after[k].borders, at, depth)
+  }
+
+  tree.joining_keeps_a_tree(paths_of(page.panels), paths_of(after), at, depth)
+}
+
+proof fn rejoining_splices(page: Page, place: Int, after: [Border], at: Int, depth: Int) {
+  require 0 <= place < page.panels.size, 0 <= at < page.panels.size - 1
+  require tree.meet_at(depth, page.panels[at].borders, page.panels[at + 1].borders)
+
+  spec path = page.panels[place].borders
+  spec earlier = page.panels[at]
+  spec id = earlier.borders[depth].cut.id
+
+  require is_respliced(path, after, id, earlier)
+
+  claim tree.is_spliced(path, after, earlier.borders, depth)
+
+  prove every p in 0..path.size {
+    every q in 0..earlier.borders.size {
+      if path[p].cut.id == earlier.borders[q].cut.id {
+        p == q and tree.reach_one_cut(p, path, earlier.borders)
+      }
+    }
+  } by {
+    cut_has_one_place(page, place, p, at, q)
+  }
+
+  if tree.reach_one_cut(depth, path, earlier.borders) {
+    (above, below) = (path[..depth], path[depth + 1..])
+    other_borders_stay(above, path, id, earlier)
+    other_borders_stay(below, path, id, earlier)
+    prove path == above + [path[depth]] + below
+    prove after == above + replacement(path[depth], path, id, earlier) + below
+    if path[depth].side == :second {
+      (shared, own) = (earlier.borders[..depth + 1], earlier.borders[depth + 1..])
+      prove every border in shared { border.side == :first or path.has(border) }
+      prove every border in own { border.side == :second and not path.has(border) }
+      prove earlier.borders == shared + own
+      prove replacement(path[depth], path, id, earlier) == own
+    }
+  } else {
+    other_borders_stay(path, path, id, earlier)
+  }
+}
+
+proof fn cut_has_one_place(page: Page, i: Int, depth: Int, j: Int, other: Int) {
+  require 0 <= i < page.panels.size, 0 <= depth < page.panels[i].borders.size
+  require 0 <= j < page.panels.size, 0 <= other < page.panels[j].borders.size
+  require page.panels[i].borders[depth].cut.id == page.panels[j].borders[other].cut.id
+  claim depth == other and tree.reach_one_cut(depth, page.panels[i].borders, page.panels[j].borders)
+
+  tree.cut_has_one_place(paths_of(page.panels), i, depth, j, other)
 }
 
 proof fn cutting_keeps_order(page: Page, after: [Panel], at: Int, cut: Cut) {
-  require is_split(page.panels, after, at, cut), cut.id.number == page.next_number
+  require tree.is_split(paths_of(page.panels), paths_of(after), at, cut),
+    cut.id.number == page.next_number
   claim are_in_order(after)
 
   before = page.panels
@@ -142,6 +219,18 @@ proof fn sliding_keeps_order(page: Page, after: [Panel], id: CutId, through: Poi
   }
 }
 
+proof fn sliding_keeps_a_tree(page: Page, after: [Panel], id: CutId, through: Point) {
+  require after.size == page.panels.size
+  require every k in 0..after.size { is_slid(page.panels[k], after[k], id, through) }
+  claim tree.is_tree(paths_of(after))
+
+  prove every k in 1..after.size { tree.meet(after[k - 1].borders, after[k].borders) } by {
+    (x, y) = (page.panels[k - 1].borders, page.panels[k].borders)
+    prove tree.meet(paths_of(page.panels)[k - 1], paths_of(page.panels)[k])
+    prove tree.meet_at(tree.meeting_depth(x, y), after[k - 1].borders, after[k].borders)
+  }
+}
+
 spec fn are_related_alike(x: Panel, y: Panel, new_x: Panel, new_y: Panel) -> Bool {
   (not are_divided(x, y) or are_divided(new_x, new_y))
     and (crosses_forward(x, y) or not crosses_forward(new_x, new_y))
@@ -171,6 +260,31 @@ proof fn halves_share_out_balloons(whole: Panel, cut: Cut, first: Panel, second:
   claim have_distinct_ids(first.balloons) and have_distinct_ids(second.balloons)
   claim are_among(first.balloons, whole.balloons) and are_among(second.balloons, whole.balloons)
   claim share_no_id(first.balloons, second.balloons)
+}
+
+proof fn cutting_keeps_balloons_distinct(page: Page, after: [Panel], at: Int) {
+  require 0 <= at < page.panels.size, after.size == page.panels.size + 1
+  require every k in 0..after.size {
+    have_distinct_ids(after[k].balloons)
+      and are_among(after[k].balloons, page.panels[if k <= at { k } else { k - 1 }].balloons)
+  }
+
+  require share_no_id(after[at].balloons, after[at + 1].balloons)
+  claim have_distinct_balloons(after)
+}
+
+proof fn sliding_keeps_balloons_distinct(page: Page, after: [Panel]) {
+  require after.size == page.panels.size
+  require every k in 0..after.size { are_the_same(page.panels[k].balloons, after[k].balloons) }
+  claim have_distinct_balloons(after)
+
+  prove every j in 0..after.size {
+    every i in 0..j { share_no_id(after[i].balloons, after[j].balloons) }
+  } by {
+    prove share_no_id(page.panels[i].balloons, page.panels[j].balloons)
+    prove are_among(after[i].balloons, page.panels[i].balloons)
+    prove are_among(after[j].balloons, page.panels[j].balloons)
+  }
 }
 
 proof fn rejoining_keeps_balloons_distinct(page: Page, after: [Panel], at: Int) {

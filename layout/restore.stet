@@ -30,10 +30,11 @@ pub fn Page.restore(id: PageId, saved: [PanelParts], next_number: Int, sheet: Sh
     panels.push(try blank.with_balloons(parts.balloons, sheet))
   }
 
+  prove paths_of(panels) == saved.map(parts => parts.borders)
   prove every j in 0..panels.size {
     every i in 0..j { are_divided(panels[i], panels[j]) }
   } by {
-    tree.leaves_fork(saved.map(parts => parts.borders), i, j)
+    tree.leaves_fork(paths_of(panels), i, j)
   }
 
   Page { id, sheet, panels, next_number }
@@ -69,7 +70,7 @@ fn PanelParts.has_given_ids(self, page: PageId, next_number: Int) -> Bool {
 // id.
 fn uses_each_cut_once(saved: [PanelParts]) -> Bool {
   claim result == every j in 0..saved.size {
-    every i in 0..j + 1 { not paths_cross_forward(saved[j].borders, saved[i].borders) }
+    every i in 0..j + 1 { not tree.cross_forward(saved[j].borders, saved[i].borders) }
   }
 
   var crossed = Set<CutId>()
@@ -79,7 +80,7 @@ fn uses_each_cut_once(saved: [PanelParts]) -> Bool {
     }
 
     invariant every j in 0..at {
-      every i in 0..j + 1 { not paths_cross_forward(saved[j].borders, saved[i].borders) }
+      every i in 0..j + 1 { not tree.cross_forward(saved[j].borders, saved[i].borders) }
     }
 
     spec before = crossed

@@ -1,9 +1,14 @@
 // What makes a page's panels the leaves of one tree of cuts, so that they neither overlap nor leave
 // a hole. A panel's borders are its path through that tree.
 
-import ./cut { Border, Side }
+part tree_lemmas
+
+import ./cut { Border, Cut, Side }
+import ./geometry { Point }
 
 pub spec fn is_tree(paths: [List<Border>]) -> Bool {
+  opaque
+
   paths.size > 0
     and every border in paths[0] { border.side == :first }
     and every border in paths[paths.size - 1] { border.side == :second }
@@ -29,6 +34,15 @@ pub spec fn meet(earlier: [Border], later: [Border]) -> Bool {
   any depth in 0..earlier.size { meet_at(depth, earlier, later) }
 }
 
+// Some cut has the one path on its first side, and the other on its second.
+pub spec fn cross_forward(path: [Border], other: [Border]) -> Bool {
+  any near in path {
+    any far in other {
+      near.cut.id == far.cut.id and near.side == :first and far.side == :second
+    }
+  }
+}
+
 // Says whether these are the paths of one leaf and the next.
 pub fn are_neighbours(earlier: [Border], later: [Border]) -> Bool {
   claim result == meet(earlier, later)
@@ -41,23 +55,3 @@ pub fn are_neighbours(earlier: [Border], later: [Border]) -> Bool {
 }
 
 pub fn keeps_to(side: Side, path: [Border]) -> Bool { path.all(border => border.side == side) }
-
-// Any two leaves of a tree are on opposite sides of a cut.
-pub proof fn leaves_fork(paths: [List<Border>], i: Int, j: Int) {
-  require is_tree(paths), 0 <= i < j < paths.size
-  claim any depth in 0..paths[i].size { fork_at(depth, paths[i], paths[j]) }
-  decreases j
-
-  prove meet(paths[j - 1], paths[j])
-
-  if i < j - 1 {
-    leaves_fork(paths, i, j - 1)
-    prove every one in 0..paths[i].size {
-      every other in 0..paths[j - 1].size {
-        if fork_at(one, paths[i], paths[j - 1]) and fork_at(other, paths[j - 1], paths[j]) {
-          fork_at(min(one, other), paths[i], paths[j])
-        }
-      }
-    }
-  }
-}
