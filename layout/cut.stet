@@ -41,6 +41,8 @@ pub fn Cut.new(id: CutId, shape: Shape, from: Point, to: Point, sheet: Sheet) ->
       }
   }
 
+  claim if result is some(cut) { cut.has_gutter_for(sheet) }
+
   if from == to { return none }
   (run, rise) = (to.x - from.x, to.y - from.y)
   is_row = rise.abs() <= run.abs()
@@ -68,9 +70,21 @@ pub fn Cut.restore(
   through: Point,
   sheet: Sheet,
 ) -> Cut? {
+  claim if result is some(cut) { cut.has_gutter_for(sheet) }
+  claim every cut: Cut {
+    if (cut.id, cut.a, cut.b, cut.through) == (id, a, b, through) and cut.has_gutter_for(sheet) {
+      result == cut
+    }
+  }
+
   if not (b < 0 or a > 0) or max(a.abs(), b.abs()) < normal_scale { return none }
   gutter = if a.abs() <= b.abs() { sheet.row_gutter } else { sheet.column_gutter }
   Cut { id, a, b, through, gutter }
+}
+
+// The gutter goes by the cut's angle, so a save needn't hold it.
+pub spec fn Cut.has_gutter_for(self, sheet: Sheet) -> Bool {
+  @gutter == if @a.abs() <= @b.abs() { sheet.row_gutter } else { sheet.column_gutter }
 }
 
 // Swaps the sides of a "/" that has all of the shape's top right corners on its second side.

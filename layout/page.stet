@@ -37,6 +37,9 @@ pub type Page {
       border.cut.id.page == @id and 1 <= border.cut.id.number < @next_number
     }
   }
+  claim every panel in @panels {
+    every border in panel.borders { border.cut.has_gutter_for(@sheet) }
+  }
   // **Every balloon once.**
   claim have_distinct_balloons(@panels)
   claim every panel in @panels {

@@ -24,6 +24,7 @@ pub type Panel {
 // squeezed away.
 pub spec fn Panel.fits(self, sheet: Sheet) -> Bool {
   fills(@shape, @borders, sheet)
+    and follow_from(@shape, @core, @borders, sheet)
     and every bound in sheet.frame.bounds() {
       @shape.is_within(bound)
         and bound.inset_for_circle(sheet.smallest_panel).depth(@core) >= 0
@@ -43,6 +44,13 @@ spec fn fills(shape: Shape, borders: [Border], sheet: Sheet) -> Bool {
       shape.surrounds(spot)
     }
   }
+}
+
+// Nothing but the borders went into the shape and the core, so a save needn't hold those.
+spec fn follow_from(shape: Shape, core: Corner, borders: List<Border>, sheet: Sheet) -> Bool {
+  opaque
+
+  room_within(borders, sheet) is some(room) and room.shape == shape and room.core == core
 }
 
 // The borders leave room for a circle that's as wide as the smallest panel.
@@ -87,13 +95,25 @@ pub fn Panel.new(
   }
 
   claim if leave_room(borders, sheet) { result is not none }
+  claim every other: Panel {
+    if other.fits(sheet) and other.borders == borders {
+      result is some(panel) and panel == Panel { ..other, id, balloons: panel.balloons }
+    }
+  }
 
-  bounds = all_bounds(borders, sheet)
-  core = try find_core(bounds, sheet)
-  shape = try sheet.frame.clipped(borders.map(border => border.bound()))
+  Room { bounds, shape, core } = take (try room_within(borders, sheet))
   proof core_rounds_to_a_point(core, bounds, sheet)
   kept = balloon.all_kept_within(balloons, bounds, sheet.frame)
   Panel { id, borders, shape, balloons: kept, core }
+}
+
+data Room { bounds: List<Bound>, shape: Shape, core: Corner }
+
+fn room_within(borders: [Border], sheet: Sheet) -> Room? {
+  bounds = all_bounds(borders, sheet)
+  core = try find_core(bounds, sheet)
+  shape = try sheet.frame.clipped(borders.map(border => border.bound()))
+  Room { bounds, shape, core }
 }
 
 fn find_core(bounds: [Bound], sheet: Sheet) -> Corner? {

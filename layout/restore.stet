@@ -7,12 +7,27 @@ pub data PanelParts { id: PanelId, borders: List<Border>, balloons: List<Balloon
 
 // Returns none if the page would break a rule. Nothing is repaired.
 pub fn Page.restore(id: PageId, saved: [PanelParts], next_number: Int, sheet: Sheet) -> Page? {
+  proved require every parts in saved {
+    every border in parts.borders { border.cut.has_gutter_for(sheet) }
+  }
+
   claim if result is some(page) {
     page.id == id and page.sheet == sheet and page.next_number == next_number
   }
 
+  // **Every page can be restored,** exactly.
+  claim every page: Page {
+    if page.is_saved_as(id, saved, next_number, sheet) { result == page }
+  }
+
   // These come before any shape is worked out. A panel of many sides is slow to make, but in a tree
   // it needs as many other panels, which a short save can't hold.
+  prove every page: Page {
+    if page.is_saved_as(id, saved, next_number, sheet) {
+      paths_of(page.panels) == saved.map(parts => parts.borders)
+    }
+  }
+
   if not (is_one_tree(saved)
       and saved.all(parts => parts.has_given_ids(id, next_number))
       and uses_each_cut_once(saved)
@@ -25,6 +40,9 @@ pub fn Page.restore(id: PageId, saved: [PanelParts], next_number: Int, sheet: Sh
   for at, parts in saved {
     invariant panels.size == at
     invariant every k in 0..at { panels[k].fits(sheet) and saved[k].are_of(panels[k]) }
+    invariant every page: Page {
+      if page.is_saved_as(id, saved, next_number, sheet) { panels == page.panels[..at] }
+    }
 
     blank = try Panel.new(parts.id, parts.borders, [], sheet)
     panels.push(try blank.with_balloons(parts.balloons, sheet))
@@ -40,7 +58,19 @@ pub fn Page.restore(id: PageId, saved: [PanelParts], next_number: Int, sheet: Sh
   Page { id, sheet, panels, next_number }
 }
 
-spec fn PanelParts.are_of(self, panel: Panel) -> Bool {
+pub spec fn Page.is_saved_as(
+  self,
+  id: PageId,
+  saved: [PanelParts],
+  next_number: Int,
+  sheet: Sheet,
+) -> Bool {
+  (@id, @next_number, @sheet) == (id, next_number, sheet)
+    and saved.size == @panels.size
+    and every k in 0..saved.size { saved[k].are_of(@panels[k]) }
+}
+
+pub spec fn PanelParts.are_of(self, panel: Panel) -> Bool {
   @id == panel.id and @borders == panel.borders and @balloons == panel.balloons
 }
 

@@ -55,6 +55,10 @@ fn put_panels(edit out: List<Int>, panels: [Panel]) {
 }
 
 fn read_panels(edit input: Reader, page: PageId, sheet: Sheet) -> List<PanelParts> fails Refusal {
+  claim if succeeds {
+    every parts in result { have_gutters(parts.borders, sheet) }
+  }
+
   var found = List<PanelParts>()
   for _ in 0..input.count() { found.push(read_panel(edit input, page, sheet)) }
   found
@@ -77,9 +81,15 @@ fn put_borders(edit out: List<Int>, borders: [Border]) {
 }
 
 fn read_borders(edit input: Reader, page: PageId, sheet: Sheet) -> List<Border> fails Refusal {
+  claim if succeeds { have_gutters(result, sheet) }
+
   var found = List<Border>()
   for _ in 0..input.count() { found.push(read_border(edit input, page, sheet)) }
   found
+}
+
+spec fn have_gutters(borders: [Border], sheet: Sheet) -> Bool {
+  every border in borders { border.cut.has_gutter_for(sheet) }
 }
 
 fn read_border(edit input: Reader, page: PageId, sheet: Sheet) -> Border fails Refusal {
