@@ -9,13 +9,9 @@ pub fn Reader.number(edit self) -> Int fails Refusal {
   number
 }
 
-// Reads how many items a list has. Each takes at least one number, so a count can't ask for more
-// work than the save is long.
-pub fn Reader.count(edit self) -> Size fails Refusal {
-  count = @number()
-  if not 0 <= count <= @rest.size { fail :damaged }
-  count
-}
+// Reads how many items a list has. A forged count is found out when the numbers run out, as each
+// item takes at least one. So never reserve memory by it.
+pub fn Reader.count(edit self) -> Size fails Refusal { Size.of(@number()) else fail :damaged }
 
 // Reads 0 as false and 1 as true.
 pub fn Reader.flag(edit self) -> Bool fails Refusal {
