@@ -20,7 +20,7 @@ import ./layout/panel { Panel }
 import ./layout/refusal
 import ./layout/sheet { PanelSize, Sheet }
 import ./save/envelope
-import ./save/pages { put_pages, read_pages }
+import ./save/pages { pages_numbers, put_pages, read_pages }
 import ./save/reader { Reader }
 
 pub type PageId = ids.PageId
@@ -97,6 +97,7 @@ pub type Book {
     1 <= @pages[j].id.number <= @reserved.size and every i in 0..j { @pages[i].id != @pages[j].id }
   }
   claim every each_page in @pages { each_page.sheet == @sheet }
+  claim @sheet.is_on_its_page()
   claim every number in @reserved { number >= blank_next_number }
   claim every each_page in @pages { @reserved[each_page.id.number - 1] == blank_next_number }
   claim every j in 0..@pictures.size {
@@ -213,28 +214,55 @@ export fn Book.format(self) -> Format {
 
 // Returns the whole book as bytes, which are the same on any machine. SAVE-FORMAT.md gives their
 // layout.
-export fn Book.save(self) -> List<u8> { envelope.seal(@contents()) }
+export fn Book.save(self) -> List<u8> {
+  claim @is_saved_in(result)
+
+  envelope.seal(@contents())
+}
 
 // Makes the book that was saved. It's refused as `damaged`, or as of a `later_version`.
-export fn Book.open(bytes: [u8]) -> Book fails Refusal { read_book(envelope.unseal(bytes)) }
+export fn Book.open(bytes: [u8]) -> Book fails Refusal {
+  // **A save always opens again,** as the very same book. So every later call answers alike.
+  claim every saved: Book {
+    if saved.is_saved_in(bytes) { succeeds and result == saved }
+  }
+
+  read_book(envelope.unseal(bytes))
+}
+
+spec fn Book.is_saved_in(self, bytes: [u8]) -> Bool {
+  any contents: List<Int> { envelope.holds(bytes, contents) and @is_saved_as(contents) }
+}
 
 // Makes the book read as a saved one did, whether that's earlier or later. No id that either of
 // them has given out is given out again. Returns the pages to redraw, in reading order. It's
 // refused as `open` is, or if the save is of an `other_format`.
 export fn Book.go_back(edit self, bytes: [u8]) -> List<PageId> fails Refusal {
   claim if fails { identical(self, old self) }
+  claim every saved: Book {
+    if saved.is_saved_in(bytes) {
+      succeeds == has_same_format(old self, saved)
+        and if succeeds { @reads_as(saved) and @has_used_ids_of(saved) }
+    }
+  }
+
+  claim if succeeds { lists_changes(result, old self, self) }
 
   @go_back_to(Book.open(bytes))
 }
 
 // For each page id that has been given out, from 1 up, returns the number of that page's next id.
 fn Book.next_numbers(self) -> List<Int> {
-  claim are_alike_but_for(@pages, result, @reserved)
-  claim every each_page in @pages { result[each_page.id.number - 1] == each_page.next_number }
+  claim @has_next_numbers(result)
 
   var numbers = @reserved
   for each_page in @pages { numbers[each_page.id.number - 1] = each_page.next_number }
   numbers
+}
+
+spec fn Book.has_next_numbers(self, numbers: [Int]) -> Bool {
+  are_alike_but_for(@pages, numbers, @reserved)
+    and every each_page in @pages { numbers[each_page.id.number - 1] == each_page.next_number }
 }
 
 // Returns what a book of these pages has to reserve, to have these next numbers.

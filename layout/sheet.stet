@@ -13,3 +13,11 @@ pub data Sheet {
   smallest_panel: PanelSize,
   binding_zone: Coordinate,
 } where smallest_panel <= min(frame.right - frame.left, frame.bottom - frame.top)
+
+pub spec fn Sheet.is_on_its_page(self) -> Bool {
+  0 <= @frame.left
+    and @frame.right <= @width
+    and 0 <= @frame.top
+    and @frame.bottom <= @height
+    and 0 <= @binding_zone <= @width
+}
