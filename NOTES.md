@@ -37,5 +37,5 @@ None.
 - Going back lists a page if anything that `panels` or `gutters` returns for it differs, even just a gutter's `through` or the corner that an outline starts at. A page isn't listed for a picture, or for moving to another place on the same side.
 - The id of a panel, a cut or a balloon on a page that's gone is refused as `unknown_page`.
 - A save that's damaged is refused as that, even if it also has a later version number or another format.
-- A forged save is accepted if its book breaks no rule, even if no calls could have made that book. So a "/" may have either side first.
+- A forged save is accepted if its book breaks no rule, even if no calls could have made that book. So a "/" may have either side first. And if it says that a page has used up its ids, going back to it leaves that page without any for good.
 - Running out of memory ends the process.

@@ -1,6 +1,6 @@
 # manga
 
-A library for C++ drawing programs that lays out the pages of a manga. It cuts panels along straight lines, slides and rejoins cuts, and inserts pages. It keeps the gutters, the speech balloons and the right-to-left reading order consistent as it does, and warns of balloons near the binding and of two-page pictures that no longer face each other. The drawing program keeps the artwork.
+A library for C++ drawing programs that lays out the pages of a manga. It cuts panels along straight lines, slides and rejoins cuts, and inserts pages. It keeps the gutters, the speech balloons and the right-to-left reading order consistent as it does, and warns of balloons near the binding and of two-page pictures that no longer face each other. A book can be saved as bytes, opened again, and taken back to a save. The drawing program keeps the artwork, and the saves.
 
 ## Using it
 ```cpp
@@ -56,10 +56,44 @@ hosts/cpp/demo.cpp builds the same way, and writes an SVG of two facing pages as
 | `reading_order()`, `list_pages()` | List all the panels, and all the pages with their sides |
 | `format()` | Returns the format that the book was started with |
 | `warnings()` | Lists the balloons near the binding, and the pictures whose pages don't face |
+| `save()` | Returns the whole book as bytes |
+| `Book::open(bytes)` | Makes the book that was saved |
+| `go_back(bytes)` | Makes this book read as a saved one did. Returns the pages to redraw |
 
 Positions are whole numbers in any unit, from the page's top left corner, and at most 1,000,000 from 0. A refused call throws `manga::Refused` and changes nothing. Running out of memory ends the process. The generated dist/c/manga.h describes each call and each field of the format, and NOTES.md has the smaller rules.
 
 The ids of pages, panels, cuts and balloons have `==`, `!=`, `<` and `std::hash`, so they can be the keys of a `std::map` or a `std::unordered_map` for a whole book. The order that `<` gives needn't be reading order.
+
+## Saving and undoing
+These lines go on from the example above.
+```cpp
+manga::Bytes before = book.save();  // When a drag begins
+book.slide(split.cut, {0, 450});    // This pushes the balloon
+manga::Bytes after = book.save();
+
+for (auto changed : book.go_back(before)) {  // Undo, and the balloon is back where it began
+  std::cout << "redraw page " << changed.number << '\n';
+}
+book.go_back(after);  // Redo
+
+try {
+  manga::Book opened = manga::Book::open(after);  // Another day, from the drawing program's file
+  std::cout << "pages are " << opened.format().height << " high\n";
+} catch (const manga::Refused &refused) {
+  std::cout << refused.what() << '\n';
+}
+```
+A save is the same on any machine, and every later version of the library will open it. SAVE-FORMAT.md gives its layout. An opened book is the saved one, down to the ids that it will give out next.
+
+`go_back` takes a save that's earlier or later. It lists, in reading order, the pages that weren't in the book just before, and those whose side, panels, balloons or gutters now read back differently. Nothing new ever gets an id that this book or the saved one gave out, so artwork can be kept by id, also for what was undone.
+
+| Refusal | When |
+|-|-|
+| `damaged` | The bytes aren't a save, were cut short, added to or changed, or describe a book that breaks a rule. Nothing is repaired |
+| `later_version` | The save is intact, but of a later version. Keep the file, and update the program |
+| `other_format` | `go_back` was given a save whose format differs in any field |
+
+**The library can't tell whose save it is.** `go_back` accepts any save of the same format, and separate books, or copies of one that were edited apart, can give different things the same id. So only go back to a book's own saves, and undo with `go_back`, since `open` knows nothing of the ids that were given out after the save.
 
 ## Which half is read first
 A level cut is read upper half first, and an upright one right half first. If a cut falls to the right, its upper right half is first.
@@ -71,6 +105,7 @@ The side is settled when the cut is made, and no later slide, cut or rejoin chan
 ## What's proved
 **Panels**
 - Panels never overlap. Any two have all their corners on opposite sides of a cut, at least its gutter apart, and inside the frame.
+- Panels leave no hole: every point is on some panel's side of all the cuts that made that panel.
 - A panel's outline is closed, convex and clockwise, and fills all the room that its cuts leave.
 - Every panel's borders leave room for a circle as wide as `smallest_panel`. A cut or a slide that leaves each panel that room is accepted. Across a slanted cut, that width and the gutter's are right to a millionth of their size.
 - `reading_order` lists every panel of the book once, page by page. On a page, everything on the upper or right side of a cut comes before everything on its other side.
@@ -87,23 +122,31 @@ The side is settled when the cut is made, and no later slide, cut or rejoin chan
 **The book**
 - A refused edit changes nothing. An edit to one page leaves the other pages, their order and the pictures alone. An inserted page is blank, and changes no other page or picture. Adding or removing a picture changes no page, and keeps the other pictures.
 - The warnings are exactly the balloons that reach into the binding zone, and the pictures whose pages don't face each other.
-- No call panics, overflows or loops forever. A page that has used up its 2^63 ids refuses further cuts and balloons instead.
+- No call panics, overflows or loops forever, whatever bytes it's given. A page that has used up its 2^63 ids refuses further cuts and balloons instead.
 
-One rule is checked on every call, and it's proved that no rejoin skips the check: a rejoin is refused unless it covers both panels, and leaves every other panel's outline alone.
+**Saves**
+- A save always opens again as the very same book, so later calls answer alike and it saves to the same bytes.
+- Any book that opens, from whatever bytes, keeps the rules above on where panels and balloons lie and the order that they're read in. Its pictures each name two of its pages, and it will never give out an id that it holds. Opening checks those rules on every call, and it's proved that the checks are enough.
+- Going back to a save of the same format is accepted, and gives the saved book's pages, panels, cuts, balloons and pictures, with their ids. It lists just the pages that are new or read back differently, in reading order. A save of another format is refused, and a refusal changes nothing.
+- A new page, panel, cut or balloon never gets an id that the book has given out. No call frees an id, and going back adds all those that the saved book had given out.
+
+One more rule is checked on every call, and it's proved that no rejoin skips the check: a rejoin is refused unless it covers both panels, and leaves every other panel's outline alone.
 
 The proofs stop at the library's C interface, and at exact corners, before they're turned into doubles. The process still aborts if memory runs out, or if a caller goes around `manga::Book` and passes a `PageSide` or a `Refusal` that's none of their cases.
 
 ## What's only tested
-Random calls of every kind, on books of several pages, are compared with a plain model, for these:
+Random calls of every kind, on books of several pages and among saves and goings back, are compared with a plain model, for these:
 - The outlines that come back as doubles are those of the panels and gutters, and add up to the frame.
 - A rejoin of two consecutive panels is refused only if one of them doesn't reach their cut, or another gutter runs into it.
 - A cut or a slide lists just the balloons that it moved.
-- The id of a panel, cut or balloon that's gone is never given out again.
+- The id of a page, panel, cut or balloon that's gone is refused as unknown.
 - The warnings come in order.
 
-Example tests cover which formats are accepted, which reason a refusal gives, and the C++ class, including ids as keys across pages, and several threads that read one book at once.
+Example tests cover which formats are accepted, which reason a refusal gives, and the C++ class, including ids as keys across pages, and several threads that read one book at once. They also cover that a save follows SAVE-FORMAT.md, that the one in tests/version_1.save still opens, and that a save is refused if it's cut short, added to, changed in any one byte or forged, and isn't repaired.
 
 ## Speed
 A slide and reading the page back take about 15 microseconds on a B5 page of nine panels, and pushing a balloon adds a few. The search for its place is longest if it misses fitting between two parallel slanted cuts by less than a unit. On a page that's 1,000,000 units high, that takes about 25 milliseconds for each such balloon, and 3 more for each further cut that its panel is nested in. It takes less in proportion on a smaller page.
 
-An edit's time can grow with the cube of how deeply the cuts are nested. Around a panel of 125 sides, a slide or a rejoin takes about 20 milliseconds, and around one of 500 sides, a second.
+A volume of 200 pages, each of nine panels and eight balloons, saves to 420 KB in under a millisecond, and opens or goes back in about 10. The time and memory that opening takes depend on the bytes that are there, and not on the counts that they claim.
+
+An edit's time can grow with the cube of how deeply the cuts are nested. Around a panel of 125 sides, a slide or a rejoin takes about 20 milliseconds, and around one of 500 sides, a second. Opening or going back takes about as long for each such page, and the second one saves to 6 MB.
