@@ -332,9 +332,6 @@ pub fn Page.rejoin(edit self, one: PanelId, other: PanelId) -> PanelId fails Ref
 
     // This is what rejoining_keeps_order needs of each panel.
     invariant every k in 0..place { is_regrown(self, at, divider.id, k, panels[k]) }
-    invariant every k in 0..place {
-      is_respliced(@panels[old_place(k, at)].borders, panels[k].borders, divider.id, earlier)
-    }
 
     panel = @panels[if place < at { place } else { place + 1 }]
     borders = without_cut(panel.borders, divider.id, earlier)

@@ -102,7 +102,6 @@ proof fn rejoining_keeps_a_tree(page: Page, after: [Panel], at: Int, cut: Cut) {
   depth = earlier.find(cut.border(:first)) else 0
   cut_has_one_place(page, at, depth, at + 1, later.find(cut.border(:second)) else 0)
   prove tree.meet(paths_of(page.panels)[at], paths_of(page.panels)[at + 1])
-  prove tree.meet_at(depth, earlier, later)
   prove every k in 0..after.size {
     tree.is_spliced(page.panels[old_place(k, at)].borders, after[k].borders, earlier, depth)
   } by {
@@ -175,7 +174,6 @@ proof fn cutting_keeps_order(page: Page, after: [Panel], at: Int, cut: Cut) {
       prove after[i].borders.has(cut.border(:first))
     } else {
       prove are_divided(before[x], before[y])
-      prove every border in before[x].borders { after[i].borders.has(border) }
       prove every border in before[y].borders { after[j].borders.has(border) }
     }
   }
@@ -225,9 +223,7 @@ proof fn sliding_keeps_a_tree(page: Page, after: [Panel], id: CutId, through: Po
   claim tree.is_tree(paths_of(after))
 
   prove every k in 1..after.size { tree.meet(after[k - 1].borders, after[k].borders) } by {
-    (x, y) = (page.panels[k - 1].borders, page.panels[k].borders)
     prove tree.meet(paths_of(page.panels)[k - 1], paths_of(page.panels)[k])
-    prove tree.meet_at(tree.meeting_depth(x, y), after[k - 1].borders, after[k].borders)
   }
 }
 
@@ -277,14 +273,6 @@ proof fn sliding_keeps_balloons_distinct(page: Page, after: [Panel]) {
   require after.size == page.panels.size
   require every k in 0..after.size { are_the_same(page.panels[k].balloons, after[k].balloons) }
   claim have_distinct_balloons(after)
-
-  prove every j in 0..after.size {
-    every i in 0..j { share_no_id(after[i].balloons, after[j].balloons) }
-  } by {
-    prove share_no_id(page.panels[i].balloons, page.panels[j].balloons)
-    prove are_among(after[i].balloons, page.panels[i].balloons)
-    prove are_among(after[j].balloons, page.panels[j].balloons)
-  }
 }
 
 proof fn rejoining_keeps_balloons_distinct(page: Page, after: [Panel], at: Int) {

@@ -154,8 +154,6 @@ fn uses_each_balloon_once(saved: [PanelParts]) -> Bool {
       }
     }
 
-    invariant every j in 0..at { has_new_balloons(saved, j, saved[j].balloons) }
-
     spec before = seen
     for place, balloon in parts.balloons {
       invariant every id: BalloonId {

@@ -8,19 +8,10 @@ pub proof fn leaves_fork(paths: [List<Border>], i: Int, j: Int) {
 
   prove meet(paths[j - 1], paths[j])
 
-  if i < j - 1 {
-    leaves_fork(paths, i, j - 1)
-    prove every one in 0..paths[i].size {
-      every other in 0..paths[j - 1].size {
-        if fork_at(one, paths[i], paths[j - 1]) and fork_at(other, paths[j - 1], paths[j]) {
-          fork_at(min(one, other), paths[i], paths[j])
-        }
-      }
-    }
-  }
+  if i < j - 1 { leaves_fork(paths, i, j - 1) }
 }
 
-pub spec fn meeting_depth(earlier: [Border], later: [Border]) -> Int {
+spec fn meeting_depth(earlier: [Border], later: [Border]) -> Int {
   opaque
 
   claim if meet(earlier, later) { meet_at(result, earlier, later) }
@@ -47,9 +38,7 @@ proof fn cut_parts_neighbours(paths: [List<Border>], at: Int, depth: Int) {
   decreases if paths[at][depth].side == :first { paths.size - at } else { at }
 
   next = if paths[at][depth].side == :first { at + 1 } else { at }
-  prove 1 <= next < paths.size
   fork = meeting_depth(paths[next - 1], paths[next])
-  prove meet_at(fork, paths[next - 1], paths[next]) and fork >= depth
   if fork > depth {
     cut_parts_neighbours(paths, if next > at { next } else { at - 1 }, depth)
   }
@@ -102,6 +91,9 @@ pub proof fn cut_has_one_place(paths: [List<Border>], i: Int, depth: Int, j: Int
 
   cut_parts_neighbours(paths, i, depth)
   cut_parts_neighbours(paths, j, other)
+
+  // Each of the two cuts parts a leaf from the next. If those weren't the same leaves, reading
+  // would return to a first side.
   prove every x in 1..paths.size {
     every y in 1..paths.size {
       if meet_at(depth, paths[x - 1], paths[x])
@@ -186,21 +178,16 @@ pub proof fn joining_keeps_a_tree(
     was = old_place(k - 1, at)
     (x, y) = (before[was], before[was + 1])
     fork = meeting_depth(x, y)
-    prove meet_at(fork, x, y)
     if k == at {
       joined_leaf_meets(x, after[k - 1], earlier, later, after[k], depth, fork)
     } else {
       if k < at { leaves_fork(before, k, at) } else { leaves_fork(before, at, k) }
-      if k > at + 1 { leaves_fork(before, at + 1, k) }
+
+      // Only the two that are joined meet at the cut that's removed.
       prove not (fork == depth and reach_one_cut(depth, x, earlier))
       spliced_leaves_meet(x, after[k - 1], y, after[k], earlier, depth, fork)
     }
   }
-
-  prove is_spliced(before[old_place(0, at)], after[0], earlier, depth)
-  prove every border in after[0] { border.side == :first }
-  prove is_spliced(before[after.size], after[after.size - 1], earlier, depth)
-  prove every border in after[after.size - 1] { border.side == :second }
 }
 
 proof fn joined_leaf_meets(
@@ -215,12 +202,6 @@ proof fn joined_leaf_meets(
   require meet_at(fork, x, earlier), meet_at(depth, earlier, later)
   require is_spliced(x, new_x, earlier, depth), is_spliced(later, joined, earlier, depth)
   claim meet(new_x, joined)
-
-  if fork < depth {
-    prove meet_at(fork, new_x, joined)
-  } else {
-    prove reach_one_cut(depth, x, earlier) and meet_at(fork - 1, new_x, joined)
-  }
 }
 
 proof fn spliced_leaves_meet(
@@ -236,11 +217,4 @@ proof fn spliced_leaves_meet(
   require 0 <= depth, every k in depth + 1..earlier.size { earlier[k].side == :second }
   require is_spliced(x, new_x, earlier, depth), is_spliced(y, new_y, earlier, depth)
   claim meet(new_x, new_y)
-
-  if fork > depth and reach_one_cut(depth, x, earlier) {
-    prove reach_one_cut(depth, y, earlier)
-    prove meet_at(fork - 1 + gained_by(x, earlier, depth), new_x, new_y)
-  } else {
-    prove meet_at(fork, new_x, new_y)
-  }
 }

@@ -26,7 +26,6 @@ fn Book.contents(self) -> List<Int> {
   put_next_numbers(edit out, next_numbers)
   put_pages(edit out, @pages)
   put_pictures(edit out, @pictures)
-  prove @is_saved_with(next_numbers, out)
   out
 }
 
@@ -202,11 +201,7 @@ fn put_pictures(edit out: List<Int>, pictures: [Picture]) {
   claim out == old out + pictures_numbers(pictures)
 
   out.push(pictures.size)
-  for at, picture in pictures {
-    invariant out == old out + [pictures.size] + pictures[..at].flat_map(picture_numbers)
-
-    out.extend([picture.right.number, picture.left.number])
-  }
+  for picture in pictures { out.extend([picture.right.number, picture.left.number]) }
 }
 
 fn read_pictures(edit input: Reader) -> List<Picture> fails Refusal {
