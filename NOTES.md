@@ -1,33 +1,35 @@
 # Notes
 
 ## Open questions
-None.
+- Is it right to refuse a turn that would leave the left or lower side of a cut first? The ticket on turning keeps each panel on its side and in its place in the reading order, and has no such refusal. But a "/" that's read from its upper left can turn to upright or beyond, and one that's read from its lower right to level or beyond. That would break rule 3, and a save of version 1 can't hold such a cut (rule 10). So those turns are refused, as `backward_turn`. Allowing them means giving up either rule 3, or the panels' sides or order.
 
 ## Rules that must always hold
 1. Panels never overlap, and there's always a gutter between them.
-2. No edit squeezes a panel away, and an edit that's refused changes nothing.
+2. An edit that would squeeze a panel away is refused, a turn included, and an edit that's refused changes nothing.
 3. Reading order lists every panel once, taking the upper or right side of each cut first.
-4. Sliding a cut never transfers a balloon to another panel.
+4. Sliding or turning a cut never transfers a balloon to another panel.
 5. No cut or rejoin loses a balloon, and a balloon's centre is always inside its panel.
 6. I'm warned of every balloon near the binding, and of every two-page picture whose pages don't face each other, and of nothing else.
 7. No call ends the drawing program or hangs it, unless memory runs out.
 8. When I cut a panel with a "/", the half on the side of its top right corner is read first.
-9. Sliding a cut never changes the reading order.
+9. Sliding or turning a cut never changes the reading order.
 10. A book that I save always opens again, as the same book, in this version and every later one.
 11. No bytes, however damaged or forged, give me a book that breaks a rule, or end the drawing program.
 12. Going back never lets something new take an id that was given out before.
 
 ## Other rules
 - A panel counts as squeezed away when it has no room for a circle as wide as the format's `smallest_panel`. A cut that misses its panel is refused in the same way.
-- A cut that's at most 45° from level gets the row gutter, and a steeper one the column gutter. The gutter is centred on the line, and measured at right angles to it.
+- A cut that's at most 45° from level gets the row gutter, and a steeper one the column gutter, whether it's new or turned. The gutter is centred on the line, and measured at right angles to it.
 - A panel's top right corner is compared exactly with the line of a "/", and not with its gutter. So a corner that the gutter takes away still decides which half is first.
+- Turning a cut onto a parallel line gives exactly the book that sliding it to the first point does, however far apart the two points are.
+- A turn that would both squeeze a panel away and be a `backward_turn` is refused as `would_squeeze`. If it would squeeze several, it names the one that's read first.
 - The half of a cut panel that's read first keeps its id, and so does the first of two rejoined panels. No id is used twice, so a page that has given out all 2^63 of its own refuses more cuts and balloons as `out_of_range`.
 - Two panels that share a border but aren't read one after the other can't be rejoined, since that could reorder the panels between them. Rejoin those first. That includes the middle and the last of three strips between "/" cuts, if the middle one is read first.
 - A rejoin that would trim a corner is refused as `no_whole_border`, however small the sliver, and even if no third panel touches the cut. That can happen where two cuts fan out from one point of the frame, so that their gutters overlap.
 - An outline may start at any of its corners, and an edit may change which, even for a panel that keeps its shape.
 - A balloon counts as the box around it. It may stick out of its panel, but its centre may not.
-- A balloon stays put while its centre is in its panel. Otherwise it moves the shortest way that brings all of it inside: no whole-number position that holds it is nearer, so it may not leave a slanted cut at quite a right angle. If it's too large for that, its middle half, quarter and so on is brought inside. Sliding the cut back doesn't bring it back.
-- A balloon that a cut slides over is pushed, and the caller is told. The push ignores other balloons, since letterers often overlap them on purpose. So two can land on the same spot, with no warning.
+- A balloon stays put while its centre is in its panel. Otherwise it moves the shortest way that brings all of it inside: no whole-number position that holds it is nearer, so it may not leave a slanted cut at quite a right angle. If it's too large for that, its middle half, quarter and so on is brought inside. Sliding or turning the cut back doesn't bring it back.
+- A balloon that a cut slides or turns over is pushed, and the caller is told. The push ignores other balloons, since letterers often overlap them on purpose. So two can land on the same spot, with no warning.
 - A balloon whose centre is exactly on a new cut goes to the side that's read first.
 - A panel's balloons stay in the order they were added, and a rejoin puts the earlier panel's first.
 - The book is bound on the right. A balloon that only touches the binding zone isn't warned of.
