@@ -247,16 +247,26 @@ pub fn Page.slide(edit self, id: CutId, through: Point) -> List<BalloonId> fails
   claim if (old self).can_slide(id, through) { succeeds }
   claim if succeeds { is_cut_slid(old self, self, id, through) }
 
-  if not @panels.any(panel => panel.is_bounded_by(id)) { fail :unknown_cut }
+  @move_cut(@find_cut(id).moved_to(through))
+}
+
+// Puts a cut in place of the one that has its id. Returns the balloons that it pushed.
+fn Page.move_cut(edit self, cut: Cut) -> List<BalloonId> fails Refusal {
+  proved require cut.has_gutter_for(@sheet)
+  claim if fails { identical(self, old self) }
+  claim @id == old @id and @sheet == old @sheet and @next_number == old @next_number
+  claim keeps_its_balloons(old self, self)
+  claim if (old self).has_room_with(cut) { succeeds }
+  claim if succeeds { is_cut_moved(old self, self, cut) }
 
   var panels = List<Panel>(), moved = List<BalloonId>()
   for at, panel in @panels {
-    // This is what sliding_keeps_order needs of each panel.
+    // This is what moving_keeps_order needs of each panel.
     invariant every k in 0..at {
-      is_slid(@panels[k], panels[k], id, through) and panels[k].fits(@sheet)
+      is_moved(@panels[k], panels[k], cut) and panels[k].fits(@sheet)
     }
 
-    borders = panel.borders.map(border => slid(border, id, through))
+    borders = panel.borders.map(border => with_cut(border, cut))
     if borders == panel.borders {
       proof own_balloons_are_settled(panel, @sheet)
       panels.push(panel)
@@ -269,11 +279,30 @@ pub fn Page.slide(edit self, id: CutId, through: Point) -> List<BalloonId> fails
     panels.push(resized)
   }
 
-  proof sliding_keeps_order(self, panels, id, through)
-  proof sliding_keeps_a_tree(self, panels, id, through)
-  proof sliding_keeps_balloons_distinct(self, panels)
+  proof moving_keeps_order(self, panels, cut)
+  proof moving_keeps_a_tree(self, panels, cut)
+  proof moving_keeps_balloons_distinct(self, panels)
   @panels = panels
   moved
+}
+
+fn with_cut(border: Border, cut: Cut) -> Border {
+  if border.cut.id == cut.id { cut.border(border.side) } else { border }
+}
+
+spec fn Page.has_room_with(self, cut: Cut) -> Bool {
+  every panel in @panels {
+    leave_room(panel.borders.map(border => with_cut(border, cut)), @sheet)
+  }
+}
+
+// Each panel is on the side of that cut that it was on, no other cut has moved, and balloons moved
+// only as they had to.
+spec fn is_cut_moved(before: Page, after: Page, cut: Cut) -> Bool {
+  after.panels.size == before.panels.size and every k, panel in after.panels {
+    panel.borders == before.panels[k].borders.map(border => with_cut(border, cut))
+      and panel.has_settled(before.panels[k].balloons, before.sheet)
+  }
 }
 
 // Every panel has the same place in the reading order, and the same balloons.
@@ -305,7 +334,7 @@ pub spec fn is_cut_slid(before: Page, after: Page, id: CutId, through: Point) ->
   }
 }
 
-fn slid(border: Border, id: CutId, through: Point) -> Border {
+spec fn slid(border: Border, id: CutId, through: Point) -> Border {
   claim result.cut.through == if border.cut.id == id { through } else { border.cut.through }
   claim result.side == border.side and result.cut.moved_to(border.cut.through) == border.cut
 
@@ -541,6 +570,14 @@ fn Page.set_balloons(edit self, at: Size, take balloons: List<Balloon>) fails Re
     == every balloon in balloons { (old @panels)[at].contains(balloon.oval.centre, @sheet) }
 
   @panels[at] = @panels[at].with_balloons(balloons, @sheet) else fail :outside_panel
+}
+
+fn Page.find_cut(self, id: CutId) -> Cut fails Refusal {
+  for panel in @panels {
+    if panel.borders.first_where(border => border.cut.id == id) is some(own) { return own.cut }
+  }
+
+  fail :unknown_cut
 }
 
 // Returns the position of the panel that a balloon belongs to, and the balloon's place in it.

@@ -197,15 +197,15 @@ proof fn cutting_keeps_order(page: Page, after: [Panel], at: Int, cut: Cut) {
   }
 }
 
-spec fn is_slid(before: Panel, after: Panel, id: CutId, through: Point) -> Bool {
+spec fn is_moved(before: Panel, after: Panel, cut: Cut) -> Bool {
   after.id == before.id
     and are_the_same(before.balloons, after.balloons)
-    and after.borders == before.borders.map(border => slid(border, id, through))
+    and after.borders == before.borders.map(border => with_cut(border, cut))
 }
 
-proof fn sliding_keeps_order(page: Page, after: [Panel], id: CutId, through: Point) {
+proof fn moving_keeps_order(page: Page, after: [Panel], cut: Cut) {
   require after.size == page.panels.size
-  require every k in 0..after.size { is_slid(page.panels[k], after[k], id, through) }
+  require every k in 0..after.size { is_moved(page.panels[k], after[k], cut) }
   claim are_in_order(after)
 
   prove every i in 0..after.size {
@@ -213,13 +213,13 @@ proof fn sliding_keeps_order(page: Page, after: [Panel], id: CutId, through: Poi
       are_related_alike(page.panels[i], page.panels[j], after[i], after[j])
     }
   } by {
-    sliding_keeps_sides(page.panels[i], page.panels[j], after[i], after[j], id, through)
+    moving_keeps_sides(page.panels[i], page.panels[j], after[i], after[j], cut)
   }
 }
 
-proof fn sliding_keeps_a_tree(page: Page, after: [Panel], id: CutId, through: Point) {
+proof fn moving_keeps_a_tree(page: Page, after: [Panel], cut: Cut) {
   require after.size == page.panels.size
-  require every k in 0..after.size { is_slid(page.panels[k], after[k], id, through) }
+  require every k in 0..after.size { is_moved(page.panels[k], after[k], cut) }
   claim tree.is_tree(paths_of(after))
 
   prove every k in 1..after.size { tree.meet(after[k - 1].borders, after[k].borders) } by {
@@ -232,15 +232,8 @@ spec fn are_related_alike(x: Panel, y: Panel, new_x: Panel, new_y: Panel) -> Boo
     and (crosses_forward(x, y) or not crosses_forward(new_x, new_y))
 }
 
-proof fn sliding_keeps_sides(
-  x: Panel,
-  y: Panel,
-  new_x: Panel,
-  new_y: Panel,
-  id: CutId,
-  through: Point,
-) {
-  require is_slid(x, new_x, id, through), is_slid(y, new_y, id, through)
+proof fn moving_keeps_sides(x: Panel, y: Panel, new_x: Panel, new_y: Panel, cut: Cut) {
+  require is_moved(x, new_x, cut), is_moved(y, new_y, cut)
   claim are_related_alike(x, y, new_x, new_y)
 }
 
@@ -269,7 +262,7 @@ proof fn cutting_keeps_balloons_distinct(page: Page, after: [Panel], at: Int) {
   claim have_distinct_balloons(after)
 }
 
-proof fn sliding_keeps_balloons_distinct(page: Page, after: [Panel]) {
+proof fn moving_keeps_balloons_distinct(page: Page, after: [Panel]) {
   require after.size == page.panels.size
   require every k in 0..after.size { are_the_same(page.panels[k].balloons, after[k].balloons) }
   claim have_distinct_balloons(after)

@@ -3,7 +3,7 @@ part panel_lemmas
 import ./balloon { Balloon, are_the_same }
 import ./cut { Border, Cut, Side, lean, sides_are_apart }
 import ./geometry { Bound, Corner, Point, Shape, Spot }
-import ./ids { BalloonId, CutId, PanelId }
+import ./ids { BalloonId, PanelId }
 import ./sheet { Sheet }
 
 pub type Panel {
@@ -149,8 +149,6 @@ pub fn Panel.with_balloons(self, take balloons: List<Balloon>, sheet: Sheet) -> 
 pub fn Panel.moved_balloons(self, before: [Balloon]) -> List<BalloonId> {
   @balloons.filter(balloon => not before.has(balloon)).map(balloon => balloon.id)
 }
-
-pub fn Panel.is_bounded_by(self, id: CutId) -> Bool { @borders.any(border => border.cut.id == id) }
 
 // Says whether every corner of the other panel is within this one's borders.
 pub fn Panel.covers(self, other: Panel) -> Bool {
