@@ -446,6 +446,15 @@ export fn Book.slide(edit self, cut: CutId, through: Point) -> List<BalloonId> f
   @pages[@position(cut.page)].slide(cut, through.checked())
 }
 
+// Moves a cut onto the whole line through two points, the shorter way round, with each panel
+// staying on its own side. It takes the gutter of a new cut along that line, and is otherwise like
+// a slide. It's refused as a `quarter_turn` if there's no shorter way, or as a `backward_turn` if
+// the side that's read first would be neither the upper nor the right one.
+export fn Book.turn(edit self, cut: CutId, from: Point, to: Point) -> List<BalloonId>
+    fails Refusal {
+  @pages[@position(cut.page)].turn(cut, from.checked(), to.checked())
+}
+
 // Joins two panels that are read one after the other, and that have the whole of one cut to
 // themselves. Returns the id of the one that was read first, which the joined panel keeps.
 export fn Book.rejoin(edit self, one: PanelId, other: PanelId) -> PanelId fails Refusal {

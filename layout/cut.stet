@@ -2,6 +2,7 @@ import ./geometry {
   Bound, Coefficient, Corner, HalfPlane, Length, Point, Shape, Spot, normal_scale,
 }
 import ./ids { CutId }
+import ./refusal { Refusal }
 import ./sheet { Sheet }
 
 // A straight line with a gutter along it. (a, b) is at right angles to the line, and points to the
@@ -43,6 +44,11 @@ pub fn Cut.new(id: CutId, shape: Shape, from: Point, to: Point, sheet: Sheet) ->
 
   claim if result is some(cut) { cut.has_gutter_for(sheet) }
 
+  (try Cut.along(id, from, to, sheet)).read_from_top_right(shape)
+}
+
+// Returns the cut along the line through two points, with the first side that its angle gives it.
+fn Cut.along(id: CutId, from: Point, to: Point, sheet: Sheet) -> Cut? {
   if from == to { return none }
   (run, rise) = (to.x - from.x, to.y - from.y)
   is_row = rise.abs() <= run.abs()
@@ -50,15 +56,13 @@ pub fn Cut.new(id: CutId, shape: Shape, from: Point, to: Point, sheet: Sheet) ->
   (a, b) = (rise * scale, -run * scale)
   is_forward = if is_row { b < 0 } else { a > 0 }
 
-  by_angle = Cut {
+  Cut {
     id,
     a: if is_forward { a } else { -a },
     b: if is_forward { b } else { -b },
     through: from,
     gutter: if is_row { sheet.row_gutter } else { sheet.column_gutter },
   }
-
-  by_angle.read_from_top_right(shape)
 }
 
 // Returns a cut that was saved, with the first side that it had, or none if no cut can point that
@@ -145,6 +149,24 @@ pub fn Cut.moved_to(self, through: Point) -> Cut {
     and (result.id, result.a, result.b, result.gutter) == (@id, @a, @b, @gutter)
 
   Cut { ..self, through }
+}
+
+// Where a turn takes a cut. A backward one would bring the first side round to where no first side
+// may be, so the panels on each side of the old cut would be on the other side of this one.
+pub data Turn { cut: Cut, is_backward: Bool }
+
+// Turns the shorter way round, onto the line through two points.
+pub fn Cut.turned(self, from: Point, to: Point, sheet: Sheet) -> Turn fails Refusal {
+  line = Cut.along(@id, from, to, sheet) else fail :no_line
+
+  // An (a, b) of another length would round the gutter differently than a slide does.
+  if @a * line.b == @b * line.a { return Turn { cut: @moved_to(from), is_backward: false } }
+
+  agreement = @a * line.a + @b * line.b
+  if agreement == 0 { fail :quarter_turn }
+  if agreement > 0 { return Turn { cut: line, is_backward: false } }
+  if line.is_rising() { return Turn { cut: line.swapped(), is_backward: false } }
+  Turn { cut: line, is_backward: true }
 }
 
 // A point on the line itself counts as being on the first side.

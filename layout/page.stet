@@ -250,6 +250,26 @@ pub fn Page.slide(edit self, id: CutId, through: Point) -> List<BalloonId> fails
   @move_cut(@find_cut(id).moved_to(through))
 }
 
+// Moves a cut onto the line through two points, the shorter way round. Returns the balloons that it
+// pushed.
+pub fn Page.turn(edit self, id: CutId, from: Point, to: Point) -> List<BalloonId> fails Refusal {
+  turn = @find_cut(id).turned(from, to, @sheet)
+  if not turn.is_backward { return @move_cut(turn.cut) }
+
+  // A backward turn is always refused, but a squeezed panel is the reason that comes first.
+  for panel in @panels {
+    borders = panel.borders.map(border => across_cut(border, turn.cut))
+    if Panel.new(panel.id, borders, [], @sheet) is none { fail :would_squeeze(panel.id) }
+  }
+
+  fail :backward_turn
+}
+
+fn across_cut(border: Border, cut: Cut) -> Border {
+  if border.cut.id != cut.id { return border }
+  cut.border(if border.side == :first { :second } else { :first })
+}
+
 // Puts a cut in place of the one that has its id. Returns the balloons that it pushed.
 fn Page.move_cut(edit self, cut: Cut) -> List<BalloonId> fails Refusal {
   proved require cut.has_gutter_for(@sheet)

@@ -18,6 +18,8 @@ pub type Refusal =
   | damaged
   | later_version
   | other_format
+  | quarter_turn
+  | backward_turn
 
 pub Refusal is Shown {
   fn text(self) -> Text {
@@ -38,6 +40,8 @@ pub Refusal is Shown {
       :damaged => "the bytes aren't a save, or the save is damaged"
       :later_version => "the save is of a later version, so update the program to open it"
       :other_format => "the save is of a book that has another format"
+      :quarter_turn => "an exact quarter turn has no shorter way round"
+      :backward_turn => "that turn would have the left or lower side of the cut read first"
     }
   }
 }
