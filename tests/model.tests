@@ -5,6 +5,7 @@ import manga {
   BalloonId, Book, CutId, Format, Frame, Oval, PageId, PageSide, PanelId, Picture, Point, Refusal,
   Vertex,
 }
+import math { pi }
 import random
 import ./helpers { at, format }
 import ./save_helpers { expect_same_answers, reopened }
@@ -38,6 +39,26 @@ fn new_cut(id: CutId, panel: Leaf, from: Point, to: Point, paper: Format) -> Cut
   gutter = F64(if is_level { paper.row_gutter } else { paper.column_gutter })
   Cut { id, x: dy * scale, y: -dx * scale, through: from, gutter }
 }
+
+// Rotates the cut by the smallest angle that lays it along the line. A quarter turn has two.
+fn Cut.turned(self, from: Point, to: Point, paper: Format) -> Cut? {
+  (dx, dy) = (F64(to.x - from.x), F64(to.y - from.y))
+  apart = dy.atan2(dx) - @x.atan2(-@y)
+  angle = apart - pi * (apart / pi).round()
+  if angle.abs() > pi / 2.0 - 1e-13 { return none }
+
+  (x, y) = (@x * angle.cos() - @y * angle.sin(), @x * angle.sin() + @y * angle.cos())
+  Cut {
+    id: @id,
+    // A level or an upright cut has to be exactly that.
+    x: if dy == 0.0 { 0.0 } else { x },
+    y: if dx == 0.0 { 0.0 } else { y },
+    through: from,
+    gutter: F64(if dy.abs() <= dx.abs() { paper.row_gutter } else { paper.column_gutter }),
+  }
+}
+
+fn Cut.has_upper_or_right_first(self) -> Bool { @y < 0.0 or @x > 0.0 }
 
 fn top_right(panel: Leaf) -> List<Vertex> {
   all = corners(panel.lines, 0.0)
@@ -100,6 +121,11 @@ fn Tree.slid(self, id: CutId, through: Point) -> Tree {
   )
 }
 
+fn Tree.with_cut(self, moved: Cut) -> Tree {
+  :split(cut, a, b) = self else return self
+  :split(if cut.id == moved.id { moved } else { cut }, a.with_cut(moved), b.with_cut(moved))
+}
+
 fn Tree.joined(self, one: Leaf, next: Leaf) -> Tree {
   :split(cut, a, b) = self else return self
   if not (a.has(one.id) and b.has(next.id)) {
@@ -140,8 +166,11 @@ fn is_inside(v: Vertex, lines: [Line], inset: F64) -> Bool {
 }
 
 fn has_room(tree: Tree, paper: Format, extra: F64) -> Bool {
-  tree.laid_out(paper)
-    .all(leaf => not corners(leaf.lines, F64(paper.smallest_panel) / 2.0 + extra).is_empty())
+  tree.laid_out(paper).all(leaf => leaf.has_room(paper, extra))
+}
+
+fn Leaf.has_room(self, paper: Format, extra: F64) -> Bool {
+  not corners(@lines, F64(paper.smallest_panel) / 2.0 + extra).is_empty()
 }
 
 fn sides(outline: [Vertex]) -> List<(Vertex, Vertex)> {
@@ -268,9 +297,14 @@ fn Run.insert_page(edit self) {
   @pages.insert(@open, Page { id, tree: :leaf(@book.panels(id)[0].id, []) })
 }
 
+fn Run.two_points(edit self) -> (Point, Point) {
+  (from, end) = (@point(), @point())
+  (from, [at(end.x, from.y), at(from.x, end.y), end, end][@rng.below(4)])
+}
+
 fn Run.cut(edit self) {
-  (leaf, from, end) = (@leaf(), @point(), @point())
-  to = [at(end.x, from.y), at(from.x, end.y), end, end][@rng.below(4)]
+  leaf = @leaf()
+  (from, to) = @two_points()
   if from == to { return }
 
   cut = new_cut(CutId { page: @page(), number: 0 }, leaf, from, to, @paper)
@@ -303,6 +337,38 @@ fn Run.slide(edit self) {
   }
 
   @pages[@open].tree = @tree().slid(id, through)
+  @expect_moved(moved)
+}
+
+fn Run.turn(edit self) {
+  cuts = @tree().cuts()
+  cut = @rng.choice(cuts) else return
+  (from, to) = @two_points()
+  if from == to {
+    expect @book.turn(cut.id, from, to) fails :no_line
+    return
+  }
+
+  turned = cut.turned(from, to, @paper) else {
+    expect @book.turn(cut.id, from, to) fails :quarter_turn
+    return
+  }
+
+  tree = @tree().with_cut(turned)
+  moved = @book.turn(cut.id, from, to) catch reason {
+    if reason is :would_squeeze(id) {
+      expect tree.laid_out(@paper)
+        .any(leaf => leaf.id == id and not leaf.has_room(@paper, tolerance))
+    } else {
+      expect reason == :backward_turn and not turned.has_upper_or_right_first()
+      expect has_room(tree, @paper, -tolerance)
+    }
+
+    return
+  }
+
+  expect turned.has_upper_or_right_first()
+  @pages[@open].tree = tree
   @expect_moved(moved)
 }
 
@@ -468,7 +534,9 @@ fn Run.use_gone_ids(edit self) {
   }
 
   if @rng.choice(@gone_cuts) is some(id) {
-    expect @book.slide(id, oval.centre) fails why and why == @reason_on(id.page, :unknown_cut)
+    unknown = @reason_on(id.page, :unknown_cut)
+    expect @book.slide(id, oval.centre) fails why and why == unknown
+    expect @book.turn(id, at(-1, -1), oval.centre) fails reason and reason == unknown
   }
 
   if @rng.choice(@gone_balloons) is some(id) {
@@ -602,6 +670,28 @@ test "random edits agree with the model" {
   }
 }
 
+// A crowded page refuses most turns, so this one keeps to a few panels.
+test "random turns agree with the model" {
+  set_time_limit(120s)
+  paper = each(format, tiny, largest)
+  var run = Run { paper, book: Book.new(paper), rng: random.new(each(0..30)) }
+  run.insert_page()
+
+  for _ in 0..150 {
+    match run.rng.below(12) {
+      0..=1 => if run.tree().cuts().size < 4 { run.cut() } else { run.rejoin() }
+      2 => run.slide()
+      3..=9 => run.turn()
+      else => run.add_balloon()
+    }
+
+    expect has_room(run.tree(), paper, -tolerance)
+    expect_agreement(run.book, run.page(), run.tree(), paper)
+    run.expect_book_agreement()
+    _ = reopened(run.book)
+  }
+}
+
 test "every kind of call, all over a growing book, agrees with the model" {
   set_time_limit(120s)
   paper = Format { ..each(format, tiny, largest), first_page: each(PageSide.all) }
@@ -610,7 +700,7 @@ test "every kind of call, all over a growing book, agrees with the model" {
 
   for _ in 0..300 {
     run.open = run.rng.below(run.pages.size)
-    match run.rng.below(60) {
+    match run.rng.below(68) {
       0 => run.insert_page()
       1..=10 => run.cut()
       11..=22 => run.slide()
@@ -620,6 +710,7 @@ test "every kind of call, all over a growing book, agrees with the model" {
       50..=52 => run.remove_balloon()
       53..=55 => run.add_picture()
       56..=57 => run.remove_picture()
+      58..=65 => run.turn()
       else => run.use_gone_ids()
     }
 
@@ -639,7 +730,7 @@ test "edits among saves, reopenings and goings back agree with the model" {
 
   for _ in 0..300 {
     run.open = run.rng.below(run.pages.size)
-    match run.rng.below(40) {
+    match run.rng.below(44) {
       0..=1 => run.insert_page()
       2..=10 => run.cut()
       11..=14 => run.slide()
@@ -652,6 +743,7 @@ test "edits among saves, reopenings and goings back agree with the model" {
       28..=31 => run.save()
       32..=34 => run.go_back()
       35..=36 => run.book = reopened(run.book)
+      37..=40 => run.turn()
       else => run.use_gone_ids()
     }
 
