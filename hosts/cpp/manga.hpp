@@ -139,6 +139,12 @@ class Book {
     return detail::items(detail::Owned(moved, manga_drop_BalloonIdList).value);
   }
 
+  // Returns the balloons that the cut pushed.
+  std::vector<BalloonId> turn(CutId cut, Point from, Point to) {
+    auto moved = checked(manga_Book_turn(&book_, &cut, &from, &to)).ok;
+    return detail::items(detail::Owned(moved, manga_drop_BalloonIdList).value);
+  }
+
   PanelId rejoin(PanelId one, PanelId other) {
     return checked(manga_Book_rejoin(&book_, &one, &other)).ok;
   }

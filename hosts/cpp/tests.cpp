@@ -71,6 +71,23 @@ void cut_slide_and_rejoin() {
   EXPECT(book.gutters(page).empty() && book.panels(page).at(0).balloons.at(0).id == balloon);
 }
 
+void turn_a_cut() {
+  manga::Book book(square_pages(1000));
+  auto page = book.insert_page(0);
+  auto split = book.cut(first_panel(book, page), {0, 500}, {1000, 500});
+  auto balloon = book.add_balloon(split.first, {{900, 400}, 99, 99});
+  EXPECT(book.turn(split.cut, {600, 0}, {400, 1000}) == std::vector{balloon});
+  EXPECT(book.reading_order() == (std::vector{split.first, split.second}));
+  EXPECT(book.panels(page).at(0).balloons.at(0).oval.centre.x < 500);
+  EXPECT(book.gutters(page).at(0).cut == split.cut && book.gutters(page).at(0).through.x == 600);
+
+  auto save = book.save();
+  EXPECT_REFUSED(book.turn(split.cut, {0, 400}, {1000, 600}), quarter_turn);
+  EXPECT_REFUSED(book.turn(split.cut, {500, 0}, {500, 1000}), backward_turn);
+  EXPECT_REFUSED(book.turn(split.cut, {0, 0}, {INT64_MAX, INT64_MIN}), out_of_range);
+  EXPECT(book.save() == save);
+}
+
 void refusals_leave_the_book_usable() {
   EXPECT_REFUSED(manga::Book(manga::Format{}), bad_format);
   auto no_side = square_pages(1000);
@@ -292,6 +309,7 @@ void deeply_nested_cuts_on_the_largest_page() {
   }
 
   book.slide(splits.front().cut, {900001, 0});
+  book.turn(splits.front().cut, {899999, -manga_max_coordinate}, {900001, manga_max_coordinate});
   EXPECT(book.gutters(page).size() == 500);
   for (const auto &panel : book.panels(page)) {
     if (panel.id == middle) EXPECT(panel.outline.size() == 500);
@@ -322,6 +340,7 @@ void a_balloon_in_a_sliver_across_the_largest_page() {
 
 int main() {
   cut_slide_and_rejoin();
+  turn_a_cut();
   refusals_leave_the_book_usable();
   warnings_follow_the_pages();
   save_open_and_go_back();
