@@ -452,6 +452,27 @@ export fn Book.slide(edit self, cut: CutId, through: Point) -> List<BalloonId> f
 // the side that's read first would be neither the upper nor the right one.
 export fn Book.turn(edit self, cut: CutId, from: Point, to: Point) -> List<BalloonId>
     fails Refusal {
+  claim if fails { identical(self, old self) }
+  claim changes_only(cut.page, old self, self)
+  claim if succeeds {
+    @position(cut.page) returns at
+      and page.is_cut_turned((old @pages)[at], @pages[at], cut, from.checked(), to.checked())
+  }
+
+  // **No balloon is transferred,** on this page or any other.
+  claim @pages.size == old @pages.size
+  claim every at in 0..@pages.size { page.keeps_its_balloons((old @pages)[at], @pages[at]) }
+
+  // **The reading order never changes.**
+  claim @reading_order() == (old self).reading_order()
+
+  claim if from.checked() returns start
+      and to.checked() returns end
+      and (old self).position(cut.page) returns at
+      and (old @pages)[at].can_turn(cut, start, end) {
+    succeeds
+  }
+
   @pages[@position(cut.page)].turn(cut, from.checked(), to.checked())
 }
 

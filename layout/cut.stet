@@ -49,6 +49,11 @@ pub fn Cut.new(id: CutId, shape: Shape, from: Point, to: Point, sheet: Sheet) ->
 
 // Returns the cut along the line through two points, with the first side that its angle gives it.
 fn Cut.along(id: CutId, from: Point, to: Point, sheet: Sheet) -> Cut? {
+  claim (result is none) == (from == to)
+  claim if result is some(cut) {
+    cut.id == id and cut.is_cut_along(from, to, sheet) and cut.is_read_by_angle()
+  }
+
   if from == to { return none }
   (run, rise) = (to.x - from.x, to.y - from.y)
   is_row = rise.abs() <= run.abs()
@@ -63,6 +68,18 @@ fn Cut.along(id: CutId, from: Point, to: Point, sheet: Sheet) -> Cut? {
     through: from,
     gutter: if is_row { sheet.row_gutter } else { sheet.column_gutter },
   }
+}
+
+// It runs through both points, reads back as through the first, and has the gutter for that slope.
+spec fn Cut.is_cut_along(self, from: Point, to: Point, sheet: Sheet) -> Bool {
+  is_level = (to.y - from.y).abs() <= (to.x - from.x).abs()
+  @through == from
+    and @is_parallel_to(from, to)
+    and @gutter == if is_level { sheet.row_gutter } else { sheet.column_gutter }
+}
+
+pub spec fn Cut.is_parallel_to(self, from: Point, to: Point) -> Bool {
+  @a * (to.x - from.x) + @b * (to.y - from.y) == 0
 }
 
 // Returns a cut that was saved, with the first side that it had, or none if no cut can point that
@@ -157,7 +174,15 @@ pub data Turn { cut: Cut, is_backward: Bool }
 
 // Turns the shorter way round, onto the line through two points.
 pub fn Cut.turned(self, from: Point, to: Point, sheet: Sheet) -> Turn fails Refusal {
+  proved require @has_gutter_for(sheet)
+  claim succeeds == (@advance(from, to) != 0)
+  claim if succeeds { result.cut.has_gutter_for(sheet) }
+  claim if succeeds { result.is_backward == @would_turn_backward(from, to) }
+  claim if succeeds and not result.is_backward { result.cut.is_turned_from(self, from, to, sheet) }
+
   line = Cut.along(@id, from, to, sheet) else fail :no_line
+
+  proof parallel_cuts_are_as_steep(self, line)
 
   // An (a, b) of another length would round the gutter differently than a slide does.
   if @a * line.b == @b * line.a { return Turn { cut: @moved_to(from), is_backward: false } }
@@ -167,6 +192,46 @@ pub fn Cut.turned(self, from: Point, to: Point, sheet: Sheet) -> Turn fails Refu
   if agreement > 0 { return Turn { cut: line, is_backward: false } }
   if line.is_rising() { return Turn { cut: line.swapped(), is_backward: false } }
   Turn { cut: line, is_backward: true }
+}
+
+proof fn parallel_cuts_are_as_steep(one: Cut, other: Cut) {
+  claim if one.a * other.b == one.b * other.a {
+    (one.a.abs() <= one.b.abs()) == (other.a.abs() <= other.b.abs())
+  } by {
+    prove one.a.abs() * other.b.abs() == one.b.abs() * other.a.abs()
+  }
+}
+
+// Says how far along the cut the one point is from the other. It's 0 for a quarter turn, or if
+// there's no line.
+spec fn Cut.advance(self, from: Point, to: Point) -> Int {
+  @a * (to.y - from.y) - @b * (to.x - from.x)
+}
+
+// After the shorter turn, the first side would be neither the upper one nor the right one.
+spec fn Cut.would_turn_backward(self, from: Point, to: Point) -> Bool {
+  (start, end) = if @advance(from, to) > 0 { (from, to) } else { (to, from) }
+  end.x <= start.x and end.y <= start.y
+}
+
+// It's the same cut, on that line, and its first side has come round by less than a quarter turn.
+pub spec fn Cut.is_turned_from(self, before: Cut, from: Point, to: Point, sheet: Sheet) -> Bool {
+  @id == before.id
+    and @is_cut_along(from, to, sheet)
+    and @a * before.a + @b * before.b > 0
+    and (self == before.moved_to(from) or not before.is_parallel_to(from, to))
+}
+
+// The order of a turn's two points changes nothing but the point that the gutter reads back with.
+pub proof fn turning_ignores_the_order_of_points(cut: Cut, from: Point, to: Point, sheet: Sheet) {
+  require cut.has_gutter_for(sheet)
+  claim if cut.turned(from, to, sheet) returns one {
+    cut.turned(to, from, sheet) returns other
+      and other == Turn { ..one, cut: one.cut.moved_to(to) }
+      and every side: Side {
+        other.cut.border(side).bound() == one.cut.border(side).bound()
+      }
+  }
 }
 
 // A point on the line itself counts as being on the first side.

@@ -253,6 +253,12 @@ pub fn Page.slide(edit self, id: CutId, through: Point) -> List<BalloonId> fails
 // Moves a cut onto the line through two points, the shorter way round. Returns the balloons that it
 // pushed.
 pub fn Page.turn(edit self, id: CutId, from: Point, to: Point) -> List<BalloonId> fails Refusal {
+  claim if fails { identical(self, old self) }
+  claim @id == old @id and @sheet == old @sheet
+  claim keeps_its_balloons(old self, self)
+  claim if (old self).can_turn(id, from, to) { succeeds }
+  claim if succeeds { is_cut_turned(old self, self, id, from, to) }
+
   turn = @find_cut(id).turned(from, to, @sheet)
   if not turn.is_backward { return @move_cut(turn.cut) }
 
@@ -263,6 +269,23 @@ pub fn Page.turn(edit self, id: CutId, from: Point, to: Point) -> List<BalloonId
   }
 
   fail :backward_turn
+}
+
+// The page has that cut, it can come round that way, and every panel would have room.
+pub spec fn Page.can_turn(self, id: CutId, from: Point, to: Point) -> Bool {
+  @find_cut(id) returns cut
+    and cut.turned(from, to, @sheet) returns turn
+    and not turn.is_backward
+    and @has_room_with(turn.cut)
+}
+
+// That cut has turned onto the line and nothing else has. If the line is parallel, that's a slide.
+pub spec fn is_cut_turned(before: Page, after: Page, id: CutId, from: Point, to: Point) -> Bool {
+  before.find_cut(id) returns was
+    and any cut: Cut {
+      cut.is_turned_from(was, from, to, before.sheet) and is_cut_moved(before, after, cut)
+    }
+    and (is_cut_slid(before, after, id, from) or not was.is_parallel_to(from, to))
 }
 
 fn across_cut(border: Border, cut: Cut) -> Border {
@@ -307,6 +330,9 @@ fn Page.move_cut(edit self, cut: Cut) -> List<BalloonId> fails Refusal {
 }
 
 fn with_cut(border: Border, cut: Cut) -> Border {
+  claim result.side == border.side
+  claim result.cut == if border.cut.id == cut.id { cut } else { border.cut }
+
   if border.cut.id == cut.id { cut.border(border.side) } else { border }
 }
 
@@ -593,6 +619,16 @@ fn Page.set_balloons(edit self, at: Size, take balloons: List<Balloon>) fails Re
 }
 
 fn Page.find_cut(self, id: CutId) -> Cut fails Refusal {
+  claim succeeds == @has_cut(id)
+  claim if succeeds { result.id == id and result.has_gutter_for(@sheet) }
+  claim if succeeds {
+    every panel in @panels {
+      every border in panel.borders { border.cut.id != id or border.cut == result }
+    }
+  } by {
+    id_names_one_cut(self)
+  }
+
   for panel in @panels {
     if panel.borders.first_where(border => border.cut.id == id) is some(own) { return own.cut }
   }

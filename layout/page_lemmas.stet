@@ -160,6 +160,20 @@ proof fn cut_has_one_place(page: Page, i: Int, depth: Int, j: Int, other: Int) {
   tree.cut_has_one_place(paths_of(page.panels), i, depth, j, other)
 }
 
+proof fn id_names_one_cut(page: Page) {
+  claim every i, one in page.panels {
+    every j, other in page.panels {
+      every p, near in one.borders {
+        every q, far in other.borders {
+          if near.cut.id == far.cut.id { near.cut == far.cut }
+        }
+      }
+    }
+  } by {
+    cut_has_one_place(page, i, p, j, q)
+  }
+}
+
 proof fn cutting_keeps_order(page: Page, after: [Panel], at: Int, cut: Cut) {
   require tree.is_split(paths_of(page.panels), paths_of(after), at, cut),
     cut.id.number == page.next_number
