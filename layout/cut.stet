@@ -197,8 +197,6 @@ pub fn Cut.turned(self, from: Point, to: Point, sheet: Sheet) -> Turn fails Refu
 proof fn parallel_cuts_are_as_steep(one: Cut, other: Cut) {
   claim if one.a * other.b == one.b * other.a {
     (one.a.abs() <= one.b.abs()) == (other.a.abs() <= other.b.abs())
-  } by {
-    prove one.a.abs() * other.b.abs() == one.b.abs() * other.a.abs()
   }
 }
 

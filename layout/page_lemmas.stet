@@ -226,8 +226,6 @@ proof fn moving_keeps_order(page: Page, after: [Panel], cut: Cut) {
     every j in 0..after.size {
       are_related_alike(page.panels[i], page.panels[j], after[i], after[j])
     }
-  } by {
-    moving_keeps_sides(page.panels[i], page.panels[j], after[i], after[j], cut)
   }
 }
 
@@ -244,11 +242,6 @@ proof fn moving_keeps_a_tree(page: Page, after: [Panel], cut: Cut) {
 spec fn are_related_alike(x: Panel, y: Panel, new_x: Panel, new_y: Panel) -> Bool {
   (not are_divided(x, y) or are_divided(new_x, new_y))
     and (crosses_forward(x, y) or not crosses_forward(new_x, new_y))
-}
-
-proof fn moving_keeps_sides(x: Panel, y: Panel, new_x: Panel, new_y: Panel, cut: Cut) {
-  require is_moved(x, new_x, cut), is_moved(y, new_y, cut)
-  claim are_related_alike(x, y, new_x, new_y)
 }
 
 spec fn are_among(balloons: [Balloon], others: [Balloon]) -> Bool {
