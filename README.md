@@ -1,6 +1,6 @@
 # manga
 
-A library for C++ drawing programs that lays out the pages of a manga. It cuts panels along straight lines, slides and rejoins cuts, and inserts pages. It keeps the gutters, the speech balloons and the right-to-left reading order consistent as it does, and warns of balloons near the binding and of two-page pictures that no longer face each other. A book can be saved as bytes, opened again, and taken back to a save. The drawing program keeps the artwork, and the saves.
+A library for C++ drawing programs that lays out the pages of a manga. It cuts panels along straight lines, slides, turns and rejoins cuts, and inserts pages. It keeps the gutters, the speech balloons and the right-to-left reading order consistent as it does, and warns of balloons near the binding and of two-page pictures that no longer face each other. A book can be saved as bytes, opened again, and taken back to a save. The drawing program keeps the artwork, and the saves.
 
 ## Using it
 ```cpp
@@ -49,6 +49,7 @@ hosts/cpp/demo.cpp builds the same way, and writes an SVG of two facing pages as
 | `insert_page(position)` | Inserts a page of one panel after that many others |
 | `cut(panel, from, to)` | Cuts a panel along the line through two points |
 | `slide(cut, through)` | Moves a cut, without turning it, to run through a point. Returns the balloons that it pushed |
+| `turn(cut, from, to)` | Moves a cut onto the line through two points. Returns the balloons that it pushed |
 | `rejoin(one, other)` | Joins two panels that are read one after the other, and have a whole cut to themselves |
 | `add_balloon`, `place_balloon`, `remove_balloon` | Edit a panel's balloons |
 | `add_picture`, `remove_picture` | Say which pairs of pages share a picture |
@@ -64,8 +65,22 @@ Positions are whole numbers in any unit, from the page's top left corner, and at
 
 The ids of pages, panels, cuts and balloons have `==`, `!=`, `<` and `std::hash`, so they can be the keys of a `std::map` or a `std::unordered_map` for a whole book. The order that `<` gives needn't be reading order.
 
+## Turning a cut
+```cpp
+auto pushed = book.turn(split.cut, {0, 1000}, {1820, 1400});  // The border now falls to the right
+```
+The cut turns the shorter way round, and each panel stays on its own side of it. The cut and the panels keep their ids, each panel keeps its balloons, and the reading order is as it was. Cuts that end on it keep their own lines, and grow or shrink to meet it. Balloons stay or are pushed as in a slide, and turning onto a parallel line is just a slide.
+
+The cut takes the gutter that a new cut along that line would get, and the gutter reads back as running through the first point. Otherwise the order of the points doesn't matter.
+
+| Refusal | When |
+|-|-|
+| `unknown_cut`, `out_of_range`, `no_line`, `would_squeeze` | As for a slide or a cut |
+| `quarter_turn` | The line is at exactly a right angle to the cut, so there's no shorter way round. Turn it in two steps |
+| `backward_turn` | The side that's read first would be neither the upper nor the right one. That's when a "/" that's read from its upper left turns to upright or beyond, or one that's read from its lower right turns to level or beyond. Turn it the other way round, in steps |
+
 ## Saving and undoing
-These lines go on from the example above.
+These lines go on from the first example.
 ```cpp
 manga::Bytes before = book.save();  // When a drag begins
 book.slide(split.cut, {0, 450});    // This pushes the balloon
@@ -100,23 +115,24 @@ A level cut is read upper half first, and an upright one right half first. If a 
 
 For a "/", which rises to the right, it's the half on the same side of the line as the panel's top right corner. That's the corner, of the panel's own outline just before the cut, whose x minus y is greatest. If the line runs through such a corner, or between two that tie, the upper half is first up to 45° from level, and the right half beyond.
 
-The side is settled when the cut is made, and no later slide, cut or rejoin changes it. To have it decided afresh, rejoin and cut again.
+The side is settled when the cut is made, and no later slide, turn, cut or rejoin changes it. To have it decided afresh, rejoin and cut again.
 
 ## What's proved
 **Panels**
 - Panels never overlap. Any two have all their corners on opposite sides of a cut, at least its gutter apart, and inside the frame.
 - Panels leave no hole: every point is on some panel's side of all the cuts that made that panel.
 - A panel's outline is closed, convex and clockwise, and fills all the room that its cuts leave.
-- Every panel's borders leave room for a circle as wide as `smallest_panel`. A cut or a slide that leaves each panel that room is accepted. Across a slanted cut, that width and the gutter's are right to a millionth of their size.
+- Every panel's borders leave room for a circle as wide as `smallest_panel`. A cut, a slide or a turn that leaves each panel that room is accepted, unless it's a quarter turn or a backward one. Across a slanted cut, that width and the gutter's are right to a millionth of their size.
 - `reading_order` lists every panel of the book once, page by page. On a page, everything on the upper or right side of a cut comes before everything on its other side.
 - Every new cut gets the first side that "Which half is read first" gives it, ties included. So the half of a "/" that's read second never has the panel's top right corner, or both of two that tie.
-- Sliding a cut never changes the reading order.
+- Sliding or turning a cut never changes the reading order.
+- A turn puts the cut on the line through its two points, by less than a quarter turn, with the gutter for that slope. Each panel keeps its id and its side of the cut, and no other cut's line moves. Onto a parallel line, it does what a slide does. Swapping the points doesn't move the gutter's edges.
 - `panels` lists a page's panels in that order, each with its own balloons. `gutters` names the cut between each panel and the next, and `list_pages` gives the pages in order, on alternate sides.
 
 **Balloons**
 - A balloon's id is in just one place in the book. Its centre is inside that panel, and in no other.
-- After a slide, every panel has the balloons that it had before. A cut gives each balloon to the half on its side of the line, and a rejoin keeps both panels' balloons and moves none.
-- A cut or a slide leaves a balloon where it is if its centre is still in its panel. Otherwise it lands on the nearest whole-number position that holds all of it, or failing that its middle half, quarter and so on.
+- After a slide or a turn, every panel has the balloons that it had before. A cut gives each balloon to the half on its side of the line, and a rejoin keeps both panels' balloons and moves none.
+- A cut, a slide or a turn leaves a balloon where it is if its centre is still in its panel. Otherwise it lands on the nearest whole-number position that holds all of it, or failing that its middle half, quarter and so on.
 - Adding, placing or removing a balloon does just that, and leaves all the others as they were. It's refused only for an unknown id, a number out of range, or a centre outside the panel.
 
 **The book**
@@ -138,15 +154,16 @@ The proofs stop at the library's C interface, and at exact corners, before they'
 Random calls of every kind, on books of several pages and among saves and goings back, are compared with a plain model, for these:
 - The outlines that come back as doubles are those of the panels and gutters, and add up to the frame.
 - A rejoin of two consecutive panels is refused only if one of them doesn't reach their cut, or another gutter runs into it.
-- A cut or a slide lists just the balloons that it moved.
+- A cut, a slide or a turn lists just the balloons that it moved.
+- A refused turn gives the right reason, and `would_squeeze` names a panel that would be squeezed.
 - The id of a page, panel, cut or balloon that's gone is refused as unknown.
 - The warnings come in order.
 
 Example tests cover which formats are accepted, which reason a refusal gives, and the C++ class, including ids as keys across pages, and several threads that read one book at once. They also cover that a save follows SAVE-FORMAT.md, that the one in tests/version_1.save still opens, and that a save is refused if it's cut short, added to, changed in any one byte or forged, and isn't repaired.
 
 ## Speed
-A slide and reading the page back take about 15 microseconds on a B5 page of nine panels, and pushing a balloon adds a few. The search for its place is longest if it misses fitting between two parallel slanted cuts by less than a unit. On a page that's 1,000,000 units high, that takes about 25 milliseconds for each such balloon, and 3 more for each further cut that its panel is nested in. It takes less in proportion on a smaller page.
+A slide and reading the page back take about 15 microseconds on a B5 page of nine panels, and pushing a balloon adds a few. A turn takes as long as a slide. The search for its place is longest if it misses fitting between two parallel slanted cuts by less than a unit. On a page that's 1,000,000 units high, that takes about 25 milliseconds for each such balloon, and 3 more for each further cut that its panel is nested in. It takes less in proportion on a smaller page.
 
 A volume of 200 pages, each of nine panels and eight balloons, saves to 420 KB in under a millisecond, and opens or goes back in about 10. The time and memory that opening takes depend on the bytes that are there, and not on the counts that they claim.
 
-An edit's time can grow with the cube of how deeply the cuts are nested. Around a panel of 125 sides, a slide or a rejoin takes about 20 milliseconds, and around one of 500 sides, a second. Opening or going back takes about as long for each such page, and the second one saves to 6 MB.
+An edit's time can grow with the cube of how deeply the cuts are nested. Around a panel of 125 sides, a slide, a turn or a rejoin takes about 20 milliseconds, and around one of 500 sides, a second. Opening or going back takes about as long for each such page, and the second one saves to 6 MB.

@@ -36,7 +36,7 @@ A page's cuts form a tree: one cut divides the frame, and each of its two sides 
 
 A cut runs through (*x*, *y*). The direction (*a*, *b*) is at right angles to it, and points to its first side, with x to the right and y down. The cut has the row gutter if |*a*| ≤ |*b*|, and otherwise the column gutter.
 
-For a cut from one point to another that's (*dx*, *dy*) away, the library takes (*a*, *b*) = ±(*dy*, −*dx*) × 2 × ⌊2,000,000 / max(|*dx*|, |*dy*|)⌋. Another program may use any length that the ranges below allow, such as (0, −4,000,000) for a level cut.
+For a cut from one point to another that's (*dx*, *dy*) away, the library takes (*a*, *b*) = ±(*dy*, −*dx*) × 2 × ⌊2,000,000 / max(|*dx*|, |*dy*|)⌋. A turn does the same, unless it's onto a parallel line, which keeps (*a*, *b*). Another program may use any length that the ranges below allow, such as (0, −4,000,000) for a level cut.
 
 A point (*px*, *py*) is on the first side, clear of the gutter, if *a*(*px* − *x*) + *b*(*py* − *y*) ≥ ⌈gutter × ⌈√(*a*² + *b*²)⌉ / 2⌉. For the second side, negate *a* and *b*.
 
