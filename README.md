@@ -119,15 +119,16 @@ The side is settled when the cut is made, and no later slide, turn, cut or rejoi
 
 ## What's proved
 **Panels**
-- Panels never overlap. Any two have all their corners on opposite sides of a cut, at least its gutter apart, and inside the frame.
-- Panels leave no hole: every point is on some panel's side of all the cuts that made that panel.
+- Panels stay inside the frame, and never overlap. Any two are on opposite sides of some cut, at least its gutter apart.
+- Panels leave no hole: only a gutter can keep a point of the frame out of every panel.
 - A panel's outline is closed, convex and clockwise, and fills all the room that its cuts leave.
 - Every panel's borders leave room for a circle as wide as `smallest_panel`. A cut, a slide or a turn that leaves each panel that room is accepted, unless it's a quarter turn or a backward one. Across a slanted cut, that width and the gutter's are right to a millionth of their size.
-- `reading_order` lists every panel of the book once, page by page. On a page, everything on the upper or right side of a cut comes before everything on its other side.
-- Every new cut gets the first side that "Which half is read first" gives it, ties included. So the half of a "/" that's read second never has the panel's top right corner, or both of two that tie.
+- `reading_order` lists every panel of the book once, page by page. Of the panels that a cut divides, all those on its first side come before the rest.
+- A cut's first side is its upper or right one. For a "/", that can be either side, however nearly upright or level it is. So a left panel can come before a right one, or a lower before an upper, especially after a turn.
+- Every new cut gets the first side that "Which half is read first" gives it, ties included. So when a "/" is made, the half that's read second doesn't have the panel's top right corner, or has at most one of two that tie. A slide or a turn can give it that corner later.
 - Sliding or turning a cut never changes the reading order.
 - A turn puts the cut on the line through its two points, by less than a quarter turn, with the gutter for that slope. Each panel keeps its id and its side of the cut, and no other cut's line moves. Onto a parallel line, it does what a slide does. Swapping the points doesn't move the gutter's edges.
-- `panels` lists a page's panels in that order, each with its own balloons. `gutters` names the cut between each panel and the next, and `list_pages` gives the pages in order, on alternate sides.
+- `panels` lists a page's panels in reading order, each with its own balloons. `gutters` names the cut between each panel and the next, and `list_pages` gives the pages in order, on alternate sides.
 
 **Balloons**
 - A balloon's id is in just one place in the book. Its centre is inside that panel, and in no other.
@@ -141,12 +142,12 @@ The side is settled when the cut is made, and no later slide, turn, cut or rejoi
 - No call panics, overflows or loops forever, whatever bytes it's given. A page that has used up its 2^63 ids refuses further cuts and balloons instead.
 
 **Saves**
-- A save always opens again as the very same book, so later calls answer alike and it saves to the same bytes.
-- Any book that opens, from whatever bytes, keeps the rules above on where panels and balloons lie and the order that they're read in. Its pictures each name two of its pages, and it will never give out an id that it holds. Opening checks those rules on every call, and it's proved that the checks are enough.
+- In this version of the library, a save always opens again as the very same book, so later calls answer alike and it saves to the same bytes.
+- Any book that opens, from whatever bytes, keeps the rules above on where panels and balloons lie, and on reading each cut's first side first. Its pictures each name two of its pages, and it will never give out an id that it holds. Opening checks those rules on every call, and it's proved that the checks are enough.
 - Going back to a save of the same format is accepted, and gives the saved book's pages, panels, cuts, balloons and pictures, with their ids. It lists just the pages that are new or read back differently, in reading order. A save of another format is refused, and a refusal changes nothing.
-- A new page, panel, cut or balloon never gets an id that the book has given out. No call frees an id, and going back adds all those that the saved book had given out.
+- A new page, panel, cut or balloon never gets an id that the book has given out. No call frees an id, and going back adds all those that the saved book had given out. A book from `open` knows only the ids that were given out before its save.
 
-One more rule is checked on every call, and it's proved that no rejoin skips the check: a rejoin is refused unless it covers both panels, and leaves every other panel's outline alone.
+A rejoin is refused unless the joined panel covers both of the old ones, and every other panel keeps its shape. That's checked on every call, and it's proved that no rejoin skips the check. Which rejoins are accepted is only tested.
 
 The proofs stop at the library's C interface, and at exact corners, before they're turned into doubles. The process still aborts if memory runs out, or if a caller goes around `manga::Book` and passes a `PageSide` or a `Refusal` that's none of their cases.
 
@@ -162,7 +163,7 @@ Random calls of every kind, on books of several pages and among saves and goings
 Example tests cover which formats are accepted, which reason a refusal gives, and the C++ class, including ids as keys across pages, and several threads that read one book at once. They also cover that a save follows SAVE-FORMAT.md, that the one in tests/version_1.save still opens, and that a save is refused if it's cut short, added to, changed in any one byte or forged, and isn't repaired.
 
 ## Speed
-A slide and reading the page back take about 15 microseconds on a B5 page of nine panels, and pushing a balloon adds a few. A turn takes as long as a slide. The search for its place is longest if it misses fitting between two parallel slanted cuts by less than a unit. On a page that's 1,000,000 units high, that takes about 25 milliseconds for each such balloon, and 3 more for each further cut that its panel is nested in. It takes less in proportion on a smaller page.
+A slide and reading the page back take about 15 microseconds on a B5 page of nine panels, and pushing a balloon adds a few. A turn takes as long as a slide. The search for a pushed balloon's place is longest if it misses fitting between two parallel slanted cuts by less than a unit. On a page that's 1,000,000 units high, that takes about 25 milliseconds for each such balloon, and 3 more for each further cut that its panel is nested in. It takes less in proportion on a smaller page.
 
 A volume of 200 pages, each of nine panels and eight balloons, saves to 420 KB in under a millisecond, and opens or goes back in about 10. The time and memory that opening takes depend on the bytes that are there, and not on the counts that they claim.
 
