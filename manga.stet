@@ -80,6 +80,9 @@ pub data Warnings {
   near_binding: List<BalloonId>,
   // Those whose halves don't face each other, in the order that they were added.
   split_pictures: List<Picture>,
+  // Those whose other side would be read first if they were drawn afresh, across the area that they
+  // now divide. They're listed page by page, in the order of the gutters.
+  backward_cuts: List<CutId>,
 }
 
 // A book that's bound on the right, and read from right to left.
@@ -593,7 +596,11 @@ export fn Book.warnings(self) -> Warnings {
     }
   }
 
-  Warnings { near_binding, split_pictures: @pictures.filter(picture => not facing.has(picture)) }
+  Warnings {
+    near_binding,
+    split_pictures: @pictures.filter(picture => not facing.has(picture)),
+    backward_cuts: [],
+  }
 }
 
 fn Book.near_binding(self, at: Size) -> List<BalloonId> {

@@ -9,7 +9,7 @@ test "going back undoes an inserted page, and then redoes it" {
   (later, warnings) = (book.save(), book.warnings())
 
   expect book.go_back(earlier) == [b, c]
-  expect book.warnings() == Warnings { near_binding: [], split_pictures: [] }
+  expect book.warnings() == Warnings { near_binding: [], split_pictures: [], backward_cuts: [] }
   expect book.panels(d) fails :unknown_page
   expect book.go_back(earlier) == []
 

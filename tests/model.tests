@@ -624,6 +624,7 @@ fn Run.expect_book_agreement(self) {
   expect @book.warnings() == manga.Warnings {
     near_binding,
     split_pictures: @pictures.filter(picture => not facing.has(picture)),
+    backward_cuts: [],
   }
 }
 

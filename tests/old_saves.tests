@@ -39,6 +39,7 @@ test "a save of version 1 opens as the book that it was" {
   expect book.warnings() == Warnings {
     near_binding: [balloon(2, 3)],
     split_pictures: [Picture { right: page(2), left: page(3) }],
+    backward_cuts: [CutId { page: page(1), number: 3 }],
   }
 }
 

@@ -27,7 +27,8 @@ test "a save has the next numbers in order of id, and the pages in reading order
 test "an opened book has the saved one's pages, balloons, warnings and format" {
   var (book, pages) = new_chapter()
   (a, b, c) = (pages[0], pages[1], pages[2])
-  expect reopened(book).warnings() == Warnings { near_binding: [], split_pictures: [] }
+  expect reopened(book).warnings()
+    == Warnings { near_binding: [], split_pictures: [], backward_cuts: [] }
 
   d = book.insert_page(1)
   opened = reopened(book)
@@ -35,8 +36,12 @@ test "an opened book has the saved one's pages, balloons, warnings and format" {
     == [(a, :left), (d, :right), (b, :left), (c, :right)]
   balloon = opened.panels(b)[0].balloons[0]
   expect balloon.oval == speech(1600, 700)
-  expect opened.warnings()
-    == Warnings { near_binding: [balloon.id], split_pictures: [Picture { right: b, left: c }] }
+  expect opened.warnings() == Warnings {
+    near_binding: [balloon.id],
+    split_pictures: [Picture { right: b, left: c }],
+    backward_cuts: [],
+  }
+
   expect opened.format() == b5 and opened.format().height == 2570
 }
 

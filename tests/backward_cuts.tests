@@ -1,0 +1,76 @@
+// The warning of cuts whose other side would be read first, if they were drawn afresh.
+
+import manga { Book }
+import ./helpers { at, b5, new_book, outlines }
+import ./save_helpers { reopened }
+
+test "two columns that are read from the left are warned of, until they're turned or cut afresh" {
+  var (book, panel) = new_book(b5)
+  split = book.cut(panel, at(0, 1200), at(1820, 1200))
+  (from, to) = (at(900, 2400), at(901, 170))
+  _ = book.turn(split.cut, from, to)
+  expect outlines(book, panel)[0].starts_with("120,170 ")
+  expect book.warnings().backward_cuts == [split.cut]
+  expect reopened(book).warnings().backward_cuts == [split.cut]
+
+  _ = book.turn(split.cut, at(0, 1300), at(1820, 1100))
+  expect book.warnings().backward_cuts == []
+  _ = book.turn(split.cut, from, to)
+  expect book.warnings().backward_cuts == [split.cut]
+
+  _ = book.cut(book.rejoin(split.first, split.second), from, to)
+  expect outlines(book, panel)[0].contains("1700,170")
+  expect book.warnings().backward_cuts == []
+}
+
+test "tiers that are read from the bottom are warned of page by page, and can't turn to level" {
+  var book = Book.new(b5)
+  (a, b) = (book.insert_page(0), book.insert_page(1))
+  cuts = [b, a].map(page => {
+    split = book.cut(book.panels(page)[0].id, at(900, 0), at(900, 2570))
+    _ = book.turn(split.cut, at(0, 1300), at(1820, 1100))
+    expect outlines(book, split.first)[0].contains("120,2400")
+    split.cut
+  })
+
+  expect book.warnings().backward_cuts == cuts.reversed()
+  for cut in cuts {
+    expect book.turn(cut, at(120, 1200), at(1700, 1200)) fails :backward_turn
+  }
+}
+
+test "a cut is warned of once it slides past the top right corner, or onto it at 45 degrees" {
+  var (book, panel) = new_book(b5)
+  _ = book.cut(panel, at(0, 800), at(1820, 800))
+  cut = book.cut(panel, at(600, 770), at(1200, 170)).cut
+  expect book.warnings().backward_cuts == []
+
+  for through in [at(1700, 300), at(1700, 170)] {
+    _ = book.slide(cut, through)
+    expect book.warnings().backward_cuts == [cut]
+  }
+
+  _ = book.slide(cut, at(1699, 170))
+  expect book.warnings().backward_cuts == []
+}
+
+test "a cut is warned of when another's gutter takes the top right corner across it" {
+  var (book, panel) = new_book(b5)
+  outer = book.cut(panel, at(0, 1200), at(1820, 1200))
+  inner = book.cut(outer.second, at(600, 2400), at(1700, 1400))
+  expect book.warnings().backward_cuts == []
+
+  // The corner is 30 below the outer cut, and a tie goes to the upper half.
+  (y, is_warned) = each((1370, false), (1371, true), (1500, true))
+  _ = book.slide(outer.cut, at(0, y))
+  expect book.warnings().backward_cuts == if is_warned { [inner.cut] } else { [] }
+}
+
+test "a page's cuts are warned of in the order of its gutters, and not as they were made" {
+  var (book, panel) = new_book(b5)
+  outer = book.cut(panel, at(0, 1200), at(1820, 1200)).cut
+  _ = book.turn(outer, at(900, 2400), at(901, 170))
+  inner = book.cut(panel, at(900, 1200), at(120, 1201)).cut
+  _ = book.turn(inner, at(500, 2400), at(501, 170))
+  expect book.warnings().backward_cuts == [inner, outer]
+}
