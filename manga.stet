@@ -580,6 +580,11 @@ export fn Book.warnings(self) -> Warnings {
     result.near_binding.has(id) == any at in 0..@pages.size { @has_in_zone(at, id) }
   }
 
+  // **Every cut that's read backwards,** and no other.
+  claim every id: CutId {
+    result.backward_cuts.has(id) == any each_page in @pages { each_page.has_backward_cut(id) }
+  }
+
   var near_binding = List<BalloonId>(), facing = Set<Picture>()
   for at, each_page in @pages {
     invariant every picture: Picture {

@@ -5,7 +5,7 @@ import ./cut { Border, Cut, Side }
 import ./geometry { Point, Shape }
 import ./ids { BalloonId, CutId, PageId, PanelId }
 import ./panel {
-  Panel, balloons_inside_stay_put, covering_loses_no_point, frame_has_room, leave_room,
+  Panel, area_within, balloons_inside_stay_put, covering_loses_no_point, frame_has_room, leave_room,
   own_balloons_are_settled,
 }
 import ./refusal { Refusal }
@@ -669,6 +669,17 @@ pub spec fn Page.is_parted_by(self, cut: Cut, at: Int) -> Bool {
   0 <= at < @panels.size - 1
     and @panels[at].borders.has(cut.border(:first))
     and @panels[at + 1].borders.has(cut.border(:second))
+}
+
+// The cut doesn't have the first side that a new one would get, across the area that it divides.
+pub spec fn Page.has_backward_cut(self, id: CutId) -> Bool {
+  any panel in @panels {
+    any depth, border in panel.borders {
+      border.cut.id == id
+        and area_within(panel.borders[..depth], @sheet) is some(area)
+        and not border.cut.has_first_side_for(area)
+    }
+  }
 }
 
 // Makes sure that nothing new on this page gets a lower number.

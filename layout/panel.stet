@@ -112,8 +112,13 @@ data Room { bounds: List<Bound>, shape: Shape, core: Corner }
 fn room_within(borders: [Border], sheet: Sheet) -> Room? {
   bounds = all_bounds(borders, sheet)
   core = try find_core(bounds, sheet)
-  shape = try sheet.frame.clipped(borders.map(border => border.bound()))
+  shape = try area_within(borders, sheet)
   Room { bounds, shape, core }
+}
+
+// Returns the frame, less what the borders take off, gutters included.
+pub fn area_within(borders: [Border], sheet: Sheet) -> Shape? {
+  sheet.frame.clipped(borders.map(border => border.bound()))
 }
 
 fn find_core(bounds: [Bound], sheet: Sheet) -> Corner? {

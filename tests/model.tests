@@ -16,7 +16,9 @@ const tolerance = 0.01
 // The points where x * p.x + y * p.y >= offset, for an (x, y) of length 1.
 data Line { x: F64, y: F64, offset: F64 }
 
-data Cut { id: CutId, x: F64, y: F64, through: Point, gutter: F64 }
+// (x, y) points to the side that's read first, and `step` leads from one point of the line to
+// another.
+data Cut { id: CutId, x: F64, y: F64, through: Point, step: Point, gutter: F64 }
 type Tree = leaf(PanelId, List<BalloonId>) | split(Cut, Tree, Tree)
 data Leaf { id: PanelId, balloons: List<BalloonId>, lines: List<Line> }
 
@@ -24,20 +26,27 @@ fn Line.distance(self, v: Vertex) -> F64 { @x * v.x + @y * v.y - @offset }
 fn Line.flipped(self) -> Line { Line { x: -@x, y: -@y, offset: -@offset } }
 fn vertex(point: Point) -> Vertex { Vertex { x: F64(point.x), y: F64(point.y) } }
 
-fn new_cut(id: CutId, panel: Leaf, from: Point, to: Point, paper: Format) -> Cut {
+fn new_cut(id: CutId, around: [Line], from: Point, to: Point, paper: Format) -> Cut {
   (dx, dy) = (F64(to.x - from.x), F64(to.y - from.y))
   is_level = dy.abs() <= dx.abs()
   length = (dx * dx + dy * dy).sqrt()
   var scale = (if is_level { dx / dx.abs() } else { dy / dy.abs() }) / length
   if dx * dy < 0.0 {
     distances =
-      top_right(panel).map(v => (dy * (v.x - F64(from.x)) - dx * (v.y - F64(from.y))) / length)
+      top_right(around).map(v => (dy * (v.x - F64(from.x)) - dx * (v.y - F64(from.y))) / length)
     if distances.all(away => away > 1e-6) { scale = 1.0 / length }
     if distances.all(away => away < -1e-6) { scale = -1.0 / length }
   }
 
   gutter = F64(if is_level { paper.row_gutter } else { paper.column_gutter })
-  Cut { id, x: dy * scale, y: -dx * scale, through: from, gutter }
+  Cut {
+    id,
+    x: dy * scale,
+    y: -dx * scale,
+    through: from,
+    step: at(to.x - from.x, to.y - from.y),
+    gutter,
+  }
 }
 
 // Rotates the cut by the smallest angle that lays it along the line. A quarter turn has two.
@@ -54,14 +63,15 @@ fn Cut.turned(self, from: Point, to: Point, paper: Format) -> Cut? {
     x: if dy == 0.0 { 0.0 } else { x },
     y: if dx == 0.0 { 0.0 } else { y },
     through: from,
+    step: at(to.x - from.x, to.y - from.y),
     gutter: F64(if dy.abs() <= dx.abs() { paper.row_gutter } else { paper.column_gutter }),
   }
 }
 
 fn Cut.has_upper_or_right_first(self) -> Bool { @y < 0.0 or @x > 0.0 }
 
-fn top_right(panel: Leaf) -> List<Vertex> {
-  all = corners(panel.lines, 0.0)
+fn top_right(lines: [Line]) -> List<Vertex> {
+  all = corners(lines, 0.0)
   all.filter(v => all.all(other => other.x - other.y < v.x - v.y + 1e-6))
 }
 
@@ -90,6 +100,17 @@ fn strips(tree: Tree, lines: [Line]) -> List<List<Line>> {
   strips(first, lines + [upper])
     + [lines + [upper.flipped(), lower.flipped()]]
     + strips(second, lines + [lower])
+}
+
+// Draws each cut afresh, and returns those that would then be read from the other side.
+fn backward_cuts(tree: Tree, lines: [Line], paper: Format) -> List<CutId> {
+  :split(cut, first, second) = tree else return []
+  to = at(cut.through.x + cut.step.x, cut.through.y + cut.step.y)
+  fresh = new_cut(cut.id, lines, cut.through, to, paper)
+  own: List<CutId> = if fresh.x * cut.x + fresh.y * cut.y < 0.0 { [cut.id] } else { [] }
+  backward_cuts(first, lines + [cut.side(1.0)], paper)
+    + own
+    + backward_cuts(second, lines + [cut.side(-1.0)], paper)
 }
 
 fn Tree.laid_out(self, paper: Format) -> List<Leaf> { leaves(self, frame_lines(paper.frame)) }
@@ -307,7 +328,7 @@ fn Run.cut(edit self) {
   (from, to) = @two_points()
   if from == to { return }
 
-  cut = new_cut(CutId { page: @page(), number: 0 }, leaf, from, to, @paper)
+  cut = new_cut(CutId { page: @page(), number: 0 }, leaf.lines, from, to, @paper)
   split = @book.cut(leaf.id, from, to) catch :would_squeeze(_) {
     half = Tree.leaf(leaf.id, [])
     expect not has_room(@tree().replacing(leaf.id, :split(cut, half, half)), @paper, tolerance)
@@ -316,6 +337,7 @@ fn Run.cut(edit self) {
 
   expect not @tree().has(split.second) and @tree().cuts().all(other => other.id != split.cut)
   expect not @gone_panels.has(split.second) and not @gone_cuts.has(split.cut)
+  expect not @book.warnings().backward_cuts.has(split.cut)
   upper = leaf.balloons.filter(id => {
     cut.side(1.0).distance(vertex(@ovals[id].centre)) + cut.gutter / 2.0 > -1e-8
   })
@@ -624,7 +646,9 @@ fn Run.expect_book_agreement(self) {
   expect @book.warnings() == manga.Warnings {
     near_binding,
     split_pictures: @pictures.filter(picture => not facing.has(picture)),
-    backward_cuts: [],
+    backward_cuts: @pages.flat_map(
+      page => backward_cuts(page.tree, frame_lines(@paper.frame), @paper)
+    ),
   }
 }
 
