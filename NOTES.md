@@ -9,7 +9,7 @@
 3. Reading order lists every panel once, taking the upper or right side of each cut first.
 4. Sliding or turning a cut never transfers a balloon to another panel.
 5. No cut or rejoin loses a balloon, and a balloon's centre is always inside its panel.
-6. I'm warned of every balloon near the binding, and of every two-page picture whose pages don't face each other, and of nothing else.
+6. I'm warned of every balloon near the binding, of every two-page picture whose pages don't face each other, of every cut that would be read the other way round if drawn afresh, and of nothing else.
 7. No call ends the drawing program or hangs it, unless memory runs out.
 8. When I cut a panel with a "/", the half on the side of its top right corner is read first.
 9. Sliding or turning a cut never changes the reading order.

@@ -413,6 +413,11 @@ export fn Book.cut(edit self, panel: PanelId, from: Point, to: Point) -> Split f
       and not (old self).has_used(result.second.page, result.second.number)
   }
 
+  // A cut that was just made is never warned of.
+  claim if succeeds {
+    every each_page in @pages { not each_page.has_backward_cut(result.cut) }
+  }
+
   claim if from.checked() returns start
       and to.checked() returns end
       and any each_page in old @pages { each_page.can_cut(panel, start, end) } {
@@ -564,7 +569,7 @@ export fn Book.remove_picture(edit self, picture: Picture) fails Refusal {
   _ = @pictures.remove(@pictures.find(picture) else fail :unknown_picture)
 }
 
-// Lists what would print badly with the pages in their present order.
+// Lists what would print or read badly, with the book as it stands.
 export fn Book.warnings(self) -> Warnings {
   // The halves face each other if the right one is on a right page, and the left one is next.
   claim every picture: Picture {
@@ -604,7 +609,7 @@ export fn Book.warnings(self) -> Warnings {
   Warnings {
     near_binding,
     split_pictures: @pictures.filter(picture => not facing.has(picture)),
-    backward_cuts: [],
+    backward_cuts: @pages.flat_map(each_page => each_page.backward_cuts()),
   }
 }
 

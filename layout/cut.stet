@@ -124,6 +124,53 @@ fn Cut.read_from_top_right(self, shape: Shape) -> Cut {
   if is_backward { @swapped() } else { self }
 }
 
+// Says whether the other side would be first, if the cut were drawn afresh across the shape.
+pub fn Cut.is_backward_across(self, shape: Shape) -> Bool {
+  claim result == not @has_first_side_for(shape)
+
+  if not @is_rising() { return false }
+  is_row = @a.abs() <= @b.abs()
+  by_angle = if is_row == (@b < 0) { self } else { @swapped() }
+  by_angle.read_from_top_right(shape) != self
+}
+
+// A cut is backward just if a new one through any two points of its line faces the other way.
+pub proof fn backward_means_redrawn_the_other_way(
+  cut: Cut,
+  shape: Shape,
+  from: Point,
+  to: Point,
+  sheet: Sheet,
+) {
+  require cut.is_parallel_to(cut.through, from), cut.is_parallel_to(from, to)
+  claim if Cut.new(cut.id, shape, from, to, sheet) is some(fresh) {
+    cut.is_backward_across(shape) == (fresh.a * cut.a + fresh.b * cut.b < 0)
+  }
+
+  fresh = Cut.new(cut.id, shape, from, to, sheet) else return
+  prove fresh.a * cut.b == fresh.b * cut.a
+  parallel_cuts_are_as_steep(cut, fresh)
+  spec way = (fresh.a * cut.a + fresh.b * cut.b).sign()
+  prove way != 0 and fresh.a.sign() == way * cut.a.sign() and fresh.b.sign() == way * cut.b.sign()
+  prove every spot: Spot { lean(fresh, spot).sign() == way * lean(cut, spot).sign() } by {
+    cuts_on_one_line_lean_alike(cut, fresh, spot)
+  }
+
+  corners = shape.top_right_corners()
+}
+
+proof fn cuts_on_one_line_lean_alike(one: Cut, other: Cut, spot: Spot) {
+  require one.a * other.b == one.b * other.a, one.is_parallel_to(one.through, other.through)
+  claim lean(other, spot).sign()
+    == (other.a * one.a + other.b * one.b).sign() * lean(one, spot).sign()
+
+  (x, y) = (spot.x - spot.w * other.through.x, spot.y - spot.w * other.through.y)
+  prove lean(other, spot) == 2 * (other.a * x + other.b * y)
+  prove lean(one, spot) == 2 * (one.a * x + one.b * y)
+  prove lean(other, spot) * (one.a * one.a + one.b * one.b)
+    == (other.a * one.a + other.b * one.b) * lean(one, spot)
+}
+
 // It's a "/".
 fn Cut.is_rising(self) -> Bool { (@a < 0 and @b < 0) or (@a > 0 and @b > 0) }
 

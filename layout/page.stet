@@ -6,7 +6,7 @@ import ./geometry { Point, Shape }
 import ./ids { BalloonId, CutId, PageId, PanelId }
 import ./panel {
   Panel, area_within, balloons_inside_stay_put, covering_loses_no_point, frame_has_room, leave_room,
-  own_balloons_are_settled,
+  own_balloons_are_settled, shape_is_its_area,
 }
 import ./refusal { Refusal }
 import ./sheet { Sheet }
@@ -167,6 +167,8 @@ pub fn Page.cut(edit self, id: PanelId, from: Point, to: Point) -> Split fails R
       and result.second == PanelId { page: @id, number: old @next_number }
   }
 
+  claim if succeeds { not @has_backward_cut(result.cut) }
+
   (at, number) = (@position(id), @unused_number())
   whole = @panels[at]
   cut = Cut.new(CutId { page: @id, number }, whole.shape, from, to, @sheet) else fail :no_line
@@ -183,6 +185,7 @@ pub fn Page.cut(edit self, id: PanelId, from: Point, to: Point) -> Split fails R
   proof cutting_keeps_balloons_distinct(before, @panels, at)
   proof tree.splitting_keeps_a_tree(paths_of(before.panels), paths_of(@panels), at, cut)
   @next_number += 1
+  proof new_cut_is_not_backward(before, self, at, cut)
   Split { cut: cut.id, first: id, second: new_id, moved }
 }
 
@@ -671,15 +674,43 @@ pub spec fn Page.is_parted_by(self, cut: Cut, at: Int) -> Bool {
     and @panels[at + 1].borders.has(cut.border(:second))
 }
 
-// The cut doesn't have the first side that a new one would get, across the area that it divides.
+// Lists the cuts whose other side would be first if they were drawn afresh, in the gutters' order.
+pub fn Page.backward_cuts(self) -> List<CutId> {
+  claim every id: CutId { result.has(id) == @has_backward_cut(id) }
+
+  proof cuts_follow_panels(self)
+  var backward = List<CutId>()
+  for at, panel in @panels {
+    invariant every id in backward { @has_backward_cut(id) }
+    invariant every done in @panels[..at] {
+      if done.borders.find_last_where(border => border.side == :first) is some(depth)
+          and is_backward_at(depth, done.borders, @sheet) {
+        backward.has(done.borders[depth].cut.id)
+      }
+    }
+
+    // The cut that parts a panel from the next is the innermost that has it on its first side.
+    depth = panel.borders.find_last_where(border => border.side == :first) else continue
+    cut = panel.borders[depth].cut
+    if cut.is_backward_across(panel.area_at(depth, @sheet)) { backward.push(cut.id) }
+  }
+
+  backward
+}
+
 pub spec fn Page.has_backward_cut(self, id: CutId) -> Bool {
   any panel in @panels {
     any depth, border in panel.borders {
-      border.cut.id == id
-        and area_within(panel.borders[..depth], @sheet) is some(area)
-        and not border.cut.has_first_side_for(area)
+      border.cut.id == id and is_backward_at(depth, panel.borders, @sheet)
     }
   }
+}
+
+// That cut doesn't have the first side that a new one would get, across the area that it divides.
+spec fn is_backward_at(depth: Int, borders: [Border], sheet: Sheet) -> Bool {
+  0 <= depth < borders.size
+    and area_within(borders[..depth], sheet) is some(area)
+    and not borders[depth].cut.has_first_side_for(area)
 }
 
 // Makes sure that nothing new on this page gets a lower number.

@@ -160,6 +160,21 @@ proof fn cut_has_one_place(page: Page, i: Int, depth: Int, j: Int, other: Int) {
   tree.cut_has_one_place(paths_of(page.panels), i, depth, j, other)
 }
 
+// Every cut is the one that parts some panel from the next.
+proof fn cuts_follow_panels(page: Page) {
+  claim every at, panel in page.panels {
+    every depth, border in panel.borders {
+      any earlier in page.panels {
+        earlier.borders.find_last_where(own => own.side == :first) == depth
+          and earlier.borders[depth].cut == border.cut
+          and earlier.borders[..depth] == panel.borders[..depth]
+      }
+    }
+  } by {
+    tree.cut_parts_neighbours(paths_of(page.panels), at, depth)
+  }
+}
+
 proof fn id_names_one_cut(page: Page) {
   claim every i, one in page.panels {
     every j, other in page.panels {
@@ -208,6 +223,27 @@ proof fn cutting_keeps_order(page: Page, after: [Panel], at: Int, cut: Cut) {
     }
 
     prove crosses_forward(before[x], before[y]) or (i == at and j == at + 1)
+  }
+}
+
+proof fn new_cut_is_not_backward(page: Page, after: Page, at: Int, cut: Cut) {
+  require tree.is_split(paths_of(page.panels), paths_of(after.panels), at, cut)
+  require cut.id.number == page.next_number, after.sheet == page.sheet
+  require cut.has_first_side_for(page.panels[at].shape)
+  claim not after.has_backward_cut(cut.id)
+
+  whole = page.panels[at]
+  shape_is_its_area(whole, page.sheet)
+  prove every k, own in after.panels {
+    every depth, border in own.borders {
+      if border.cut.id == cut.id { border.cut == cut and own.borders[..depth] == whole.borders }
+    }
+  } by {
+    was = if k <= at { k } else { k - 1 }
+    prove own.borders == paths_of(after.panels)[k]
+    prove page.panels[was].borders == paths_of(page.panels)[was]
+    prove every older in page.panels[was].borders { older.cut.id != cut.id }
+    prove if border.cut.id == cut.id { was == at and depth == whole.borders.size }
   }
 }
 

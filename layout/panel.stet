@@ -180,6 +180,22 @@ pub fn Panel.gutter_before(self, later: Panel, cut: Cut, sheet: Sheet) -> Shape 
   sheet.frame.clipped(bounds) else never
 }
 
+// Returns the area that the cut at this depth of the panel's borders divides.
+pub fn Panel.area_at(self, depth: Size, sheet: Sheet) -> Shape {
+  proved require @fits(sheet) and depth < @borders.size
+  claim area_within(@borders[..depth], sheet) == result
+
+  prove every bound in sheet.frame.bounds() { bound.surrounds(@core.spot()) } by {
+    core_is_well_inside(@core, bound, sheet)
+  }
+
+  prove every border in @borders { border.bound().surrounds(@core.spot()) } by {
+    core_is_well_inside(@core, border.bound(), sheet)
+  }
+
+  area_within(@borders[..depth], sheet) else never
+}
+
 fn all_bounds(borders: [Border], sheet: Sheet) -> List<Bound> {
   claim result == borders.map(border => border.bound()) + sheet.frame.bounds()
   claim every bound in sheet.frame.bounds() { result.has(bound) }

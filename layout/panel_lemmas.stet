@@ -134,6 +134,11 @@ proof fn crossing_is_in_the_gutter(cut: Cut, from: Corner, to: Corner, sheet: Sh
   prove first.depth_at(middle) + second.depth_at(middle) < 0
 }
 
+pub proof fn shape_is_its_area(panel: Panel, sheet: Sheet) {
+  require panel.fits(sheet)
+  claim area_within(panel.borders, sheet) == panel.shape
+}
+
 pub proof fn own_balloons_are_settled(panel: Panel, sheet: Sheet) {
   require panel.fits(sheet)
   claim panel.has_settled(panel.balloons, sheet)

@@ -27,7 +27,7 @@ pub spec fn reach_one_cut(depth: Int, path: [Border], other: [Border]) -> Bool {
 }
 
 // Every cut on a path is the one between some leaf and the next.
-proof fn cut_parts_neighbours(paths: [List<Border>], at: Int, depth: Int) {
+pub proof fn cut_parts_neighbours(paths: [List<Border>], at: Int, depth: Int) {
   require is_tree(paths), 0 <= at < paths.size, 0 <= depth < paths[at].size
   claim any next in 1..paths.size {
     meet_at(depth, paths[next - 1], paths[next])
