@@ -1,6 +1,6 @@
 # manga
 
-A library for C++ drawing programs that lays out the pages of a manga. It cuts panels along straight lines, slides, turns and rejoins cuts, and inserts pages. It keeps the gutters, the speech balloons and the right-to-left reading order consistent as it does, and warns of balloons near the binding and of two-page pictures that no longer face each other. A book can be saved as bytes, opened again, and taken back to a save. The drawing program keeps the artwork, and the saves.
+A library for C++ drawing programs that lays out the pages of a manga. It cuts panels along straight lines, slides, turns and rejoins cuts, and inserts pages. It keeps the gutters, the speech balloons and the right-to-left reading order consistent as it does, and warns of balloons near the binding, of two-page pictures that no longer face each other, and of cuts that are read backwards. A book can be saved as bytes, opened again, and taken back to a save. The drawing program keeps the artwork, and the saves.
 
 ## Using it
 ```cpp
@@ -56,7 +56,7 @@ hosts/cpp/demo.cpp builds the same way, and writes an SVG of two facing pages as
 | `panels(page)`, `gutters(page)` | Return outlines, which are convex and clockwise |
 | `reading_order()`, `list_pages()` | List all the panels, and all the pages with their sides |
 | `format()` | Returns the format that the book was started with |
-| `warnings()` | Lists the balloons near the binding, and the pictures whose pages don't face |
+| `warnings()` | Lists the balloons near the binding, the pictures whose pages don't face, and the cuts that are read backwards |
 | `save()` | Returns the whole book as bytes |
 | `Book::open(bytes)` | Makes the book that was saved |
 | `go_back(bytes)` | Makes this book read as a saved one did. Returns the pages to redraw |
@@ -117,6 +117,8 @@ For a "/", which rises to the right, it's the half on the same side of the line 
 
 The side is settled when the cut is made, and no later slide, turn, cut or rejoin changes it. To have it decided afresh, rejoin and cut again.
 
+So an edit can leave a "/" that's read backwards: its other side would be first if it were drawn afresh on its line, across the area that it now divides. That area is the frame, less what the cuts that it's nested in take off, gutters included. `warnings().backward_cuts` lists those cuts, page by page in the order of the gutters, also in a book that was opened.
+
 ## What's proved
 **Panels**
 - Panels stay inside the frame, and never overlap. Any two are on opposite sides of some cut, at least its gutter apart.
@@ -124,7 +126,7 @@ The side is settled when the cut is made, and no later slide, turn, cut or rejoi
 - A panel's outline is closed, convex and clockwise, and fills all the room that its cuts leave.
 - Every panel's borders leave room for a circle as wide as `smallest_panel`. A cut, a slide or a turn that leaves each panel that room is accepted, unless it's a quarter turn or a backward one. Across a slanted cut, that width and the gutter's are right to a millionth of their size.
 - `reading_order` lists every panel of the book once, page by page. Of the panels that a cut divides, all those on its first side come before the rest.
-- A cut's first side is its upper or right one. For a "/", that can be either side, however nearly upright or level it is. So a left panel can come before a right one, or a lower before an upper, especially after a turn.
+- A cut's first side is its upper or right one. For a "/", that can be either side, however nearly upright or level it is. So a left panel can come before a right one, or a lower before an upper, especially after a turn. It's warned of if a new cut there would be read the other way.
 - Every new cut gets the first side that "Which half is read first" gives it, ties included. So when a "/" is made, the half that's read second doesn't have the panel's top right corner, or has at most one of two that tie. A slide or a turn can give it that corner later.
 - Sliding or turning a cut never changes the reading order.
 - A turn puts the cut on the line through its two points, by less than a quarter turn, with the gutter for that slope. Each panel keeps its id and its side of the cut, and no other cut's line moves. Onto a parallel line, it does what a slide does. Swapping the points doesn't move the gutter's edges.
@@ -138,7 +140,7 @@ The side is settled when the cut is made, and no later slide, turn, cut or rejoi
 
 **The book**
 - A refused edit changes nothing. An edit to one page leaves the other pages, their order and the pictures alone. An inserted page is blank, and changes no other page or picture. Adding or removing a picture changes no page, and keeps the other pictures.
-- The warnings are exactly the balloons that reach into the binding zone, and the pictures whose pages don't face each other.
+- The warnings are exactly the balloons that reach into the binding zone, the pictures whose pages don't face each other, and the cuts that would be read the other way round if drawn afresh. A cut that was just made is never warned of.
 - No call panics, overflows or loops forever, whatever bytes it's given. A page that has used up its 2^63 ids refuses further cuts and balloons instead.
 
 **Saves**

@@ -51,6 +51,7 @@ struct Split {
 struct Warnings {
   std::vector<BalloonId> near_binding;
   std::vector<Picture> split_pictures;
+  std::vector<CutId> backward_cuts;
 };
 
 namespace detail {
@@ -204,7 +205,8 @@ class Book {
 
   Warnings warnings() const {
     detail::Owned found(manga_Book_warnings(&book_), manga_drop_Warnings);
-    return {detail::items(found.value.near_binding), detail::items(found.value.split_pictures)};
+    return {detail::items(found.value.near_binding), detail::items(found.value.split_pictures),
+            detail::items(found.value.backward_cuts)};
   }
 
  private:

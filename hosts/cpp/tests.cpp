@@ -80,6 +80,7 @@ void turn_a_cut() {
   EXPECT(book.reading_order() == (std::vector{split.first, split.second}));
   EXPECT(book.panels(page).at(0).balloons.at(0).oval.centre.x < 500);
   EXPECT(book.gutters(page).at(0).cut == split.cut && book.gutters(page).at(0).through.x == 600);
+  EXPECT(book.warnings().backward_cuts == std::vector{split.cut});
 
   auto save = book.save();
   EXPECT_REFUSED(book.turn(split.cut, {0, 400}, {1000, 600}), quarter_turn);
@@ -261,6 +262,7 @@ void a_long_book() {
   add_pages(book, 5000);
   EXPECT(book.reading_order().size() == 5000 * 9);
   EXPECT(book.warnings().near_binding.size() == 5000 * 4);
+  EXPECT(book.warnings().backward_cuts.empty());
   expect_to_reopen(book);
 }
 
@@ -284,6 +286,7 @@ void a_volume_takes_under_a_tenth_of_a_second() {
   EXPECT(seconds_for([&] { book.save(); }) < 0.1);
   EXPECT(seconds_for([&] { manga::Book::open(save); }) < 0.1);
   EXPECT(seconds_for([&] { book.go_back(save); }) < 0.1);
+  EXPECT(seconds_for([&] { book.warnings(); }) < 0.1);
 }
 
 // Each cut shaves the rim of what the last one left, so the middle panel ends up with 500 sides.
@@ -308,6 +311,7 @@ void deeply_nested_cuts_on_the_largest_page() {
     middle = is_middle_first ? splits.back().first : splits.back().second;
   }
 
+  EXPECT(book.warnings().backward_cuts.empty());
   book.slide(splits.front().cut, {900001, 0});
   book.turn(splits.front().cut, {899999, -manga_max_coordinate}, {900001, manga_max_coordinate});
   EXPECT(book.gutters(page).size() == 500);
