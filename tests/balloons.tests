@@ -1,5 +1,6 @@
 import manga { BalloonId, Book, Oval, PanelId }
-import ./helpers { at, cut_column, cut_row, new_book, oval }
+import ./helpers { at, b5, cut_column, cut_row, new_book, oval }
+import ./save_helpers { speech }
 
 fn ovals(book: Book, panel: PanelId) -> List<Oval> {
   layout = book.panels(panel.page).first_where(layout => layout.id == panel) else panic("it's gone")
@@ -108,4 +109,39 @@ test "a balloon is pushed no further into a narrow wedge than it has to be" {
   // The wedge's tip is at x = 759.4 now, and it's 20 high at x = 680.6.
   _ = book.slide(split.cut, at(800, 100))
   expect ovals(book, panel) == [Oval { ..small, centre: at(670, 110) }]
+}
+
+test "a small slide leaves a balloon near, though all of it would fit further along the wedge" {
+  var (book, panel) = new_book(b5)
+  cut = book.cut(panel, at(120, 320), at(1700, 700)).cut
+  id = book.add_balloon(panel, speech(300, 320))
+
+  // The centre has to move 8, so the limit is 388. The whole would move 1,109, and its half 264.
+  expect book.slide(cut, at(120, 300)) == [id]
+  expect ovals(book, panel) == [speech(558, 265)]
+}
+
+test "a new cut leaves a balloon near too" {
+  var (book, panel) = new_book(b5)
+  id = book.add_balloon(panel, speech(300, 355))
+  expect book.cut(panel, at(120, 320), at(1700, 700)).moved == [id]
+  expect ovals(book, panel) == [speech(475, 265)]
+}
+
+test "a turn passes over a size that fits nowhere, and then one that's too far" {
+  var (book, panel) = new_book(b5)
+  cut = book.cut(panel, at(0, 800), at(1820, 800)).cut
+  id = book.add_balloon(panel, speech(200, 400))
+
+  // The centre has to move 205, so the limit is 585. The half would move 748, and the quarter 378.
+  expect book.turn(cut, at(120, 200), at(1700, 600)) == [id]
+  expect ovals(book, panel) == [speech(531, 218)]
+}
+
+test "a long push that's needed still brings all of the balloon inside" {
+  var (book, panel) = new_book(b5)
+  cut = book.cut(panel, at(0, 1200), at(1820, 1200)).cut
+  id = book.add_balloon(panel, speech(900, 1100))
+  expect book.slide(cut, at(0, 600)) == [id]
+  expect ovals(book, panel) == [speech(900, 380)]
 }
