@@ -17,6 +17,9 @@ fn Balloon.kept_within(self, bounds: [Bound], frame: Rectangle) -> Balloon {
   claim result.is_within(bounds) and result.is_moved_from(self)
   claim result.is_settled(self, bounds, frame)
 
+  // **No balloon is thrown.**
+  claim stays_near(result.oval.centre, @oval, bounds, frame)
+
   if @is_within(bounds) { return self }
 
   var width: Extent = @oval.width, height: Extent = @oval.height
@@ -113,6 +116,17 @@ spec fn is_landing(
   width + height > 0
     and every other: Point { not fits(other, width, height, bounds, frame) }
     and is_landing(centre, start, width / 2, height / 2, bounds, frame)
+}
+
+// The balloon goes no further than it would have to, to any place that holds just its centre, plus
+// its own longer side.
+spec fn stays_near(centre: Point, before: Oval, bounds: [Bound], frame: Rectangle) -> Bool {
+  every other: Point {
+    if fits(other, 0, 0, bounds, frame) {
+      centre.distance(before.centre)
+        <= other.distance(before.centre) + max(before.width, before.height)
+    }
+  }
 }
 
 spec fn fits(centre: Point, width: Int, height: Int, bounds: [Bound], frame: Rectangle) -> Bool {

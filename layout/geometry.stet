@@ -196,6 +196,14 @@ pub fn Point.squared_distance(self, other: Point) -> Int {
   (@x - other.x) * (@x - other.x) + (@y - other.y) * (@y - other.y)
 }
 
+// Returns the distance, rounded up to a whole unit.
+pub fn Point.distance(self, other: Point) -> Int {
+  claim result >= 0 and result * result >= @squared_distance(other)
+  claim result == 0 or (result - 1) * (result - 1) < @squared_distance(other)
+
+  normal_length(@x - other.x, @y - other.y)
+}
+
 pub spec fn Rectangle.contains(self, point: Point) -> Bool {
   @left <= point.x <= @right and @top <= point.y <= @bottom
 }

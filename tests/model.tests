@@ -409,12 +409,17 @@ fn Run.expect_moved(edit self, moved: [BalloonId]) {
   }
 }
 
-// Looks along each row for a nearer place that holds as much of the balloon, or any that holds
-// more. On the largest page, it only tries the rows near the landing, and a sample of the rest.
+// Looks along each row for a nearer place that holds as much of the balloon, or any that holds more
+// and isn't too far. On the largest page, it only tries the rows near the landing, and a sample of
+// the rest.
 fn expect_landing(before: Oval, landing: Point, lines: [Line], paper: Format) {
   var rows = List<Int>()
   for y in 0..=paper.height by max(1, paper.height / 1000) { rows.push(y) }
   for y in landing.y - 30..=landing.y + 30 { rows.push(y) }
+
+  (least, most) = centres_move(before.centre, rows, lines)
+  longer_side = F64(max(before.width, before.height))
+  expect distance(landing, before.centre).ceil() <= most + longer_side
 
   var part_inside = before
   loop {
@@ -424,10 +429,30 @@ fn expect_landing(before: Oval, landing: Point, lines: [Line], paper: Format) {
       return
     }
 
-    expect places.is_empty() and part_inside.width + part_inside.height > 0
+    expect places.all(place => distance(place, before.centre).ceil() > least + longer_side)
+    expect part_inside.width + part_inside.height > 0
     part_inside.width /= 2
     part_inside.height /= 2
   }
+}
+
+// Returns the least and the most that the shortest move to a whole-number point inside can be, when
+// it's rounded up.
+fn centres_move(start: Point, rows: [Int], lines: [Line]) -> (F64, F64) {
+  v = vertex(start)
+  feet = lines.map(line => {
+    Vertex { x: v.x - line.distance(v) * line.x, y: v.y - line.distance(v) * line.y }
+  })
+
+  exact = (feet.filter(foot => is_inside(foot, lines, -1e-6)) + corners(lines, 0.0)).map(
+    near => ((near.x - v.x).powi(2) + (near.y - v.y).powi(2)).sqrt()
+  )
+  whole = rows
+    .filter_map(y => nearest_in_row(Oval { centre: start, width: 0, height: 0 }, y, lines))
+    .map(place => distance(place, start))
+  least = exact.min() else panic("a panel has corners")
+  most = whole.min() else panic("a panel has room around the landing")
+  ((least - tolerance).ceil(), most.ceil())
 }
 
 // Returns the nearest place in a row where the balloon surely fits. Only a slanted gutter is
