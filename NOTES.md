@@ -16,6 +16,7 @@
 10. A book that I save always opens again, as the same book, in this version and every later one.
 11. No bytes, however damaged or forged, give me a book that breaks a rule, or end the drawing program.
 12. Going back never lets something new take an id that was given out before.
+13. A pushed balloon never goes further than its centre had to, plus its own longer side, with distances rounded up.
 
 ## Other rules
 - A panel counts as squeezed away when it has no room for a circle as wide as the format's `smallest_panel`. A cut that misses its panel is refused in the same way.
@@ -28,7 +29,7 @@
 - A rejoin that would trim a corner is refused as `no_whole_border`, however small the sliver, and even if no third panel touches the cut. That can happen where two cuts fan out from one point of the frame, so that their gutters overlap.
 - An outline may start at any of its corners, and an edit may change which, even for a panel that keeps its shape.
 - A balloon counts as the box around it. It may stick out of its panel, but its centre may not.
-- A balloon stays put while its centre is in its panel. Otherwise it moves the shortest way that brings all of it inside: no whole-number position that holds it is nearer, so it may not leave a slanted cut at quite a right angle. If it's too large for that, its middle half, quarter and so on is brought inside. Sliding or turning the cut back doesn't bring it back.
+- A balloon stays put while its centre is in its panel. Otherwise it moves the shortest way that brings all of it inside: no whole-number position that holds it is nearer, so it may not leave a slanted cut at quite a right angle. If it's too large for that, or that's further than rule 13 allows, its middle half, quarter and so on is brought inside. How far its centre had to go is measured to a whole-number position too. Sliding or turning the cut back doesn't bring it back.
 - A balloon that a cut slides or turns over is pushed, and the caller is told. The push ignores other balloons, since letterers often overlap them on purpose. So two can land on the same spot, with no warning.
 - A balloon whose centre is exactly on a new cut goes to the side that's read first.
 - A panel's balloons stay in the order they were added, and a rejoin puts the earlier panel's first.

@@ -135,7 +135,8 @@ So an edit can leave a "/" that's read backwards: its other side would be first 
 **Balloons**
 - A balloon's id is in just one place in the book. Its centre is inside that panel, and in no other.
 - After a slide or a turn, every panel has the balloons that it had before. A cut gives each balloon to the half on its side of the line, and a rejoin keeps both panels' balloons and moves none.
-- A cut, a slide or a turn leaves a balloon where it is if its centre is still in its panel. Otherwise it lands on the nearest whole-number position that holds all of it, or failing that its middle half, quarter and so on.
+- A cut, a slide or a turn leaves a balloon where it is if its centre is still in its panel. Otherwise it lands on the nearest whole-number position that holds all of it, or if there's none or that's too far, its middle half, quarter and so on.
+- A pushed balloon never goes further than its centre had to, plus its own longer side, with both distances rounded up to whole units. Only a position beyond that counts as too far.
 - Adding, placing or removing a balloon does just that, and leaves all the others as they were. It's refused only for an unknown id, a number out of range, or a centre outside the panel.
 
 **The book**

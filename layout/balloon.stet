@@ -11,7 +11,8 @@ pub fn Balloon.is_within(self, bounds: [Bound]) -> Bool {
 }
 
 // Returns the balloon as it is if its centre is within the bounds. Otherwise it's moved the
-// shortest way that brings all of it inside, or if it's too large for that, its middle part.
+// shortest way that brings all of it inside, or if it's too large or that's too far, its middle
+// part.
 fn Balloon.kept_within(self, bounds: [Bound], frame: Rectangle) -> Balloon {
   proved require has_a_point(bounds, frame)
   claim result.is_within(bounds) and result.is_moved_from(self)
@@ -22,17 +23,27 @@ fn Balloon.kept_within(self, bounds: [Bound], frame: Rectangle) -> Balloon {
 
   if @is_within(bounds) { return self }
 
+  start = @oval.centre
+  closest = nearest_place(start, 0, 0, bounds, frame) else never
+  limit = closest.distance(start) + max(@oval.width, @oval.height)
+  proof geometry.distances_keep_their_order(start)
+  prove every centre: Point {
+    stays_near(centre, @oval, bounds, frame) == (centre.distance(start) <= limit)
+  }
+
   var width: Extent = @oval.width, height: Extent = @oval.height
   loop {
     invariant every centre: Point {
-      if is_landing(centre, @oval.centre, width, height, bounds, frame) {
-        is_landing(centre, @oval.centre, @oval.width, @oval.height, bounds, frame)
+      if centre.distance(start) <= limit
+          and is_landing(centre, @oval, width, height, bounds, frame) {
+        is_landing(centre, @oval, @oval.width, @oval.height, bounds, frame)
       }
     }
 
     decreases width + height
 
-    if nearest_place(@oval.centre, width, height, bounds, frame) is some(centre) {
+    if nearest_place(start, width, height, bounds, frame) is some(centre)
+        and centre.distance(start) <= limit {
       return Balloon { id: @id, oval: Oval { ..@oval, centre } }
     }
 
@@ -56,7 +67,7 @@ fn nearest_place(
 ) -> Point? {
   claim if result is some(centre) {
     fits(centre, width, height, bounds, frame)
-      and is_landing(centre, start, width, height, bounds, frame)
+      and is_nearest(centre, start, width, height, bounds, frame)
   } else {
     every centre: Point { not fits(centre, width, height, bounds, frame) }
   }
@@ -90,14 +101,15 @@ pub spec fn are_settled(
 // The balloon stayed put if it could, and otherwise landed where it should.
 spec fn Balloon.is_settled(self, before: Balloon, bounds: [Bound], frame: Rectangle) -> Bool {
   if every bound in bounds { bound.contains(before.oval.centre) } { return self == before }
-  is_landing(@oval.centre, before.oval.centre, before.oval.width, before.oval.height, bounds, frame)
+  stays_near(@oval.centre, before.oval, bounds, frame)
+    and is_landing(@oval.centre, before.oval, before.oval.width, before.oval.height, bounds, frame)
 }
 
-// No place where the box fits is nearer to the start. If it fits nowhere, that goes for its middle
-// half instead.
+// No place where the box fits is nearer to where the balloon was. If it fits nowhere, or only too
+// far away, that goes for its middle half instead.
 spec fn is_landing(
   centre: Point,
-  start: Point,
+  before: Oval,
   width: Extent,
   height: Extent,
   bounds: [Bound],
@@ -106,16 +118,29 @@ spec fn is_landing(
   decreases width + height
 
   if fits(centre, width, height, bounds, frame) {
-    return every other: Point {
-      if fits(other, width, height, bounds, frame) {
-        centre.squared_distance(start) <= other.squared_distance(start)
-      }
-    }
+    return is_nearest(centre, before.centre, width, height, bounds, frame)
   }
 
   width + height > 0
-    and every other: Point { not fits(other, width, height, bounds, frame) }
-    and is_landing(centre, start, width / 2, height / 2, bounds, frame)
+    and every other: Point {
+      not (fits(other, width, height, bounds, frame) and stays_near(other, before, bounds, frame))
+    }
+    and is_landing(centre, before, width / 2, height / 2, bounds, frame)
+}
+
+spec fn is_nearest(
+  centre: Point,
+  start: Point,
+  width: Int,
+  height: Int,
+  bounds: [Bound],
+  frame: Rectangle,
+) -> Bool {
+  every other: Point {
+    if fits(other, width, height, bounds, frame) {
+      centre.squared_distance(start) <= other.squared_distance(start)
+    }
+  }
 }
 
 // The balloon goes no further than it would have to, to any place that holds just its centre, plus

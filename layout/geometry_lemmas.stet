@@ -258,3 +258,14 @@ proof fn turns_add_up(start: Bearing, middle: Bearing, end: Bearing) {
   prove turn(start, end) * middle.out
     == turn(start, middle) * end.out + turn(middle, end) * start.out
 }
+
+// Rounding distances up never makes the nearer of two points the further.
+pub proof fn distances_keep_their_order(start: Point) {
+  claim every near: Point {
+    every far: Point {
+      if near.squared_distance(start) <= far.squared_distance(start) {
+        near.distance(start) <= far.distance(start)
+      }
+    }
+  }
+}

@@ -103,12 +103,20 @@ test "a balloon that only just fits its panel is brought all the way inside" {
 test "a balloon is pushed no further into a narrow wedge than it has to be" {
   var (book, panel) = new_book()
   split = book.cut(panel, at(0, 600), at(630, 440))
-  small = Oval { centre: at(890, 110), width: 20, height: 20 }
+  (start, landing) = each(
+    // Rounded up, the centre has to move 9, so the limit is 29. The whole would move 29, or 30.
+    (at(694, 125), at(670, 110)),
+    (at(695, 125), at(691, 111)),
+    // The centre has to move 132, and only a middle of 2 by 2 is within 152.
+    (at(890, 110), at(750, 101)),
+  )
+
+  small = Oval { centre: start, width: 20, height: 20 }
   _ = book.add_balloon(panel, small)
 
   // The wedge's tip is at x = 759.4 now, and it's 20 high at x = 680.6.
   _ = book.slide(split.cut, at(800, 100))
-  expect ovals(book, panel) == [Oval { ..small, centre: at(670, 110) }]
+  expect ovals(book, panel) == [Oval { ..small, centre: landing }]
 }
 
 test "a small slide leaves a balloon near, though all of it would fit further along the wedge" {
