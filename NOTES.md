@@ -35,7 +35,7 @@
 - A panel's balloons stay in the order they were added, and a rejoin puts the earlier panel's first.
 - The book is bound on the right. A balloon that only touches the binding zone isn't warned of.
 - Inserting a page moves nothing on the other pages, even those that change sides.
-- A two-page picture names its right page and its left page. It may be added while they don't face, and is then warned of. It doesn't change the reading order, which goes page by page.
+- A two-page picture names its right page and its left page. It may be added while they don't face, and is then warned of. It doesn't change the reading order, which goes page by page. Adding one that the book already has leaves it where it is in the list.
 - A save records which ids have been given out, also on pages that are gone. So after going back, a book saves to other bytes than the save it went back to, if it has given out an id that the save hadn't.
 - Going back lists a page if anything that `panels` or `gutters` returns for it differs, even just a gutter's `through` or the corner that an outline starts at. A page isn't listed for a picture, or for moving to another place on the same side.
 - The id of a panel, a cut or a balloon on a page that's gone is refused as `unknown_page`.

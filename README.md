@@ -53,6 +53,7 @@ hosts/cpp/demo.cpp builds the same way, and writes an SVG of two facing pages as
 | `rejoin(one, other)` | Joins two panels that are read one after the other, and have a whole cut to themselves |
 | `add_balloon`, `place_balloon`, `remove_balloon` | Edit a panel's balloons |
 | `add_picture`, `remove_picture` | Say which pairs of pages share a picture |
+| `list_pictures()` | Lists those pictures, in the order that they were added |
 | `panels(page)`, `gutters(page)` | Return outlines, which are convex and clockwise |
 | `reading_order()`, `list_pages()` | List all the panels, and all the pages with their sides |
 | `format()` | Returns the format that the book was started with |
@@ -161,7 +162,7 @@ Random calls of every kind, on books of several pages and among saves and goings
 - A cut, a slide or a turn lists just the balloons that it moved.
 - A refused turn gives the right reason, and `would_squeeze` names a panel that would be squeezed.
 - The id of a page, panel, cut or balloon that's gone is refused as unknown.
-- The warnings come in order.
+- The warnings come in order, and `list_pictures` gives the pictures in the order that they were added.
 
 Example tests cover which formats are accepted, which reason a refusal gives, and the C++ class, including ids as keys across pages, and several threads that read one book at once. They also cover that a save follows SAVE-FORMAT.md, that the one in tests/version_1.save still opens, and that a save is refused if it's cut short, added to, changed in any one byte or forged, and isn't repaired.
 

@@ -569,6 +569,13 @@ export fn Book.remove_picture(edit self, picture: Picture) fails Refusal {
   _ = @pictures.remove(@pictures.find(picture) else fail :unknown_picture)
 }
 
+// Lists the two-page pictures in the order that they were added.
+export fn Book.list_pictures(self) -> List<Picture> {
+  claim result == @pictures
+
+  @pictures
+}
+
 // Lists what would print or read badly, with the book as it stands.
 export fn Book.warnings(self) -> Warnings {
   // The halves face each other if the right one is on a right page, and the left one is next.

@@ -667,7 +667,7 @@ fn Run.expect_book_agreement(self) {
   }
 
   expect @book.list_pages().map(place => (place.id, place.side)) == places
-  expect @book.reading_order() == order
+  expect @book.reading_order() == order and @book.list_pictures() == @pictures
   expect @book.warnings() == manga.Warnings {
     near_binding,
     split_pictures: @pictures.filter(picture => not facing.has(picture)),

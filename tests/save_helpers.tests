@@ -20,6 +20,7 @@ fn eight_bytes(number: Int) -> List<u8> { List.filled_by(8, k => u8.wrap(number 
 pub fn expect_same_answers(book: Book, other: Book) {
   expect book.format() == other.format() and book.list_pages() == other.list_pages()
   expect book.reading_order() == other.reading_order() and book.warnings() == other.warnings()
+  expect book.list_pictures() == other.list_pictures()
   for page in book.list_pages() {
     expect book.panels(page.id) == other.panels(page.id)
     expect book.gutters(page.id) == other.gutters(page.id)

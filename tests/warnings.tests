@@ -76,6 +76,18 @@ test "a picture whose halves are the wrong way round is warned of" {
   expect book.warnings().split_pictures == [picture]
 }
 
+test "pictures are listed once each, in the order that they were added" {
+  var (book, pages) = book_of(4, :right)
+  pictures = [2, 0, 1].map(k => Picture { right: pages[k], left: pages[k + 1] })
+  for picture in pictures { book.add_picture(picture) }
+  book.add_picture(pictures[0])
+  expect book.list_pictures() == pictures
+
+  book.remove_picture(pictures[0])
+  book.add_picture(pictures[0])
+  expect book.list_pictures() == [pictures[1], pictures[2], pictures[0]]
+}
+
 test "a picture needs two of the book's pages" {
   var (book, pages) = book_of(1, :right)
   expect book.add_picture(Picture { right: pages[0], left: pages[0] }) fails :same_page

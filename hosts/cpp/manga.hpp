@@ -180,6 +180,11 @@ class Book {
     return detail::items(list.value);
   }
 
+  std::vector<Picture> list_pictures() const {
+    detail::Owned list(manga_Book_list_pictures(&book_), manga_drop_PictureList);
+    return detail::items(list.value);
+  }
+
   std::vector<Panel> panels(PageId page) const {
     detail::Owned list(checked(manga_Book_panels(&book_, &page)).ok, manga_drop_PanelLayoutList);
     std::vector<Panel> result;

@@ -115,6 +115,7 @@ void warnings_follow_the_pages() {
   book.insert_page(0);
   manga::Picture picture{book.insert_page(1), book.insert_page(2)};
   book.add_picture(picture);
+  EXPECT(book.list_pictures() == std::vector{picture});
   auto balloon = book.add_balloon(first_panel(book, picture.right), {{900, 500}, 100, 100});
   EXPECT(book.warnings().near_binding.empty() && book.warnings().split_pictures.empty());
 
@@ -126,6 +127,7 @@ void warnings_follow_the_pages() {
 
   book.place_balloon(balloon, {{500, 500}, 100, 100});
   book.remove_picture(picture);
+  EXPECT(book.list_pictures().empty());
   EXPECT(book.warnings().near_binding.empty() && book.warnings().split_pictures.empty());
 
   book.remove_balloon(balloon);
