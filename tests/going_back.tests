@@ -126,6 +126,48 @@ test "a page is listed if just a balloon's size or a gutter's point differs" {
   expect book.go_back(bytes) == [page]
 }
 
+test "going back lists the pages of each picture that it adds or takes away, if they're there" {
+  var book = Book.new(b5)
+  (a, b, c) = (book.insert_page(0), book.insert_page(1), book.insert_page(2))
+  (ab, bc) = (Picture { right: a, left: b }, Picture { right: b, left: c })
+  without = book.save()
+  book.add_picture(bc)
+  with_one = book.save()
+
+  expect book.go_back(without) == [b, c] and book.list_pictures() == []
+  expect book.go_back(with_one) == [b, c] and book.list_pictures() == [bc]
+  expect book.go_back(with_one) == []
+
+  book.add_picture(ab)
+  expect book.list_pictures() == [bc, ab] and reopened(book).list_pictures() == [bc, ab]
+  expect book.go_back(with_one) == [a, b]
+
+  d = book.insert_page(3)
+  book.add_picture(Picture { right: c, left: d })
+  expect book.go_back(with_one) == [c]
+}
+
+test "pages whose pictures change are listed once each, in reading order" {
+  var (book, pages) = new_chapter()
+  bytes = book.save()
+  book.remove_picture(Picture { right: pages[1], left: pages[2] })
+  book.add_picture(Picture { right: pages[2], left: pages[1] })
+  expect book.go_back(bytes) == pages[1..]
+
+  book.add_picture(Picture { right: pages[2], left: pages[0] })
+  _ = book.add_balloon(book.panels(pages[2])[0].id, speech(900, 900))
+  expect book.go_back(bytes) == [pages[0], pages[2]]
+}
+
+test "going back restores the order of the pictures, and lists no page for that" {
+  var (book, pages) = new_chapter()
+  book.add_picture(Picture { right: pages[0], left: pages[1] })
+  (bytes, pictures) = (book.save(), book.list_pictures())
+  book.remove_picture(pictures[0])
+  book.add_picture(pictures[0])
+  expect book.go_back(bytes) == [] and book.list_pictures() == pictures
+}
+
 test "200 pages open, and go back, with the same panels in the same order" {
   var book = Book.new(b5)
   for position in 0..200 {
