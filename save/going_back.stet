@@ -23,7 +23,8 @@ spec fn lists_changes(ids: [PageId], before: Book, after: Book) -> Bool {
     .map(at => after.pages[at].id)
 }
 
-// The earlier book had the page that's at this position, on the same side, and it read back alike.
+// The earlier book had the page that's at this position, on the same side and with the same
+// pictures, and it read back alike.
 spec fn is_drawn_in(before: Book, after: Book, at: Int) -> Bool {
   opaque
 
@@ -32,6 +33,15 @@ spec fn is_drawn_in(before: Book, after: Book, at: Int) -> Bool {
       and (at - was_at) % 2 == 0
       and panels_of(was) == panels_of(after.pages[at])
       and gutters_of(was) == gutters_of(after.pages[at])
+      and has_same_pictures(was.id, before, after)
+  }
+}
+
+spec fn has_same_pictures(id: PageId, before: Book, after: Book) -> Bool {
+  every picture: Picture {
+    if picture.right == id or picture.left == id {
+      before.pictures.has(picture) == after.pictures.has(picture)
+    }
   }
 }
 

@@ -614,6 +614,7 @@ fn Run.go_back(edit self) {
     not places.has(place)
       or save.book.panels(place.id) != @book.panels(place.id)
       or save.book.gutters(place.id) != @book.gutters(place.id)
+      or pictures_on(place.id, save.pictures) != pictures_on(place.id, @pictures)
   })
 
   expect @book.go_back(save.bytes) == changed.map(place => place.id)
@@ -624,6 +625,10 @@ fn Run.go_back(edit self) {
   @gone_cuts = not_in_use(@gone_cuts + cut_ids(@pages), cut_ids(save.pages))
   @gone_balloons = not_in_use(@gone_balloons + @ovals.keys(), save.ovals.keys())
   (@pages, @ovals, @pictures, @open) = (save.pages, save.ovals, save.pictures, 0)
+}
+
+fn pictures_on(page: PageId, pictures: [Picture]) -> Set<Picture> {
+  Set.of(pictures.filter(picture => picture.right == page or picture.left == page))
 }
 
 fn not_in_use<Id: Equal + Copy>(ids: [Id], in_use: [Id]) -> List<Id> {
