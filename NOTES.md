@@ -17,6 +17,7 @@
 11. No bytes, however damaged or forged, give me a book that breaks a rule, or end the drawing program.
 12. Going back never lets something new take an id that was given out before.
 13. A pushed balloon never goes further than its centre had to, plus its own longer side, with distances rounded up.
+14. Going back lists just the pages that are new, or whose side, panels, balloons, gutters or pictures changed.
 
 ## Other rules
 - A panel counts as squeezed away when it has no room for a circle as wide as the format's `smallest_panel`. A cut that misses its panel is refused in the same way.
@@ -37,7 +38,7 @@
 - Inserting a page moves nothing on the other pages, even those that change sides.
 - A two-page picture names its right page and its left page. It may be added while they don't face, and is then warned of. It doesn't change the reading order, which goes page by page. Adding one that the book already has leaves it where it is in the list.
 - A save records which ids have been given out, also on pages that are gone. So after going back, a book saves to other bytes than the save it went back to, if it has given out an id that the save hadn't.
-- Going back lists a page if anything that `panels` or `gutters` returns for it differs, even just a gutter's `through` or the corner that an outline starts at. A page isn't listed for a picture, or for moving to another place on the same side.
+- Going back lists a page if anything that `panels` or `gutters` returns for it differs, even just a gutter's `through` or the corner that an outline starts at. A page isn't listed for moving to another place on the same side, even if that splits its picture, or for a change in the order of the pictures.
 - The id of a panel, a cut or a balloon on a page that's gone is refused as `unknown_page`.
 - A save that's damaged is refused as that, even if it also has a later version number or another format.
 - A forged save is accepted if its book breaks no rule, even if no calls could have made that book. So a "/" may have either side first. And if it says that a page has used up its ids, going back to it leaves that page without any for good.

@@ -101,7 +101,9 @@ try {
 ```
 A save is the same on any machine, and every later version of the library will open it. SAVE-FORMAT.md gives its layout. An opened book is the saved one, down to the ids that it will give out next.
 
-`go_back` takes a save that's earlier or later. It lists, in reading order, the pages that weren't in the book just before, and those whose side, panels, balloons or gutters now read back differently. Nothing new ever gets an id that this book or the saved one gave out, so artwork can be kept by id, also for what was undone.
+`go_back` takes a save that's earlier or later. It lists, in reading order, the pages that weren't in the book just before, those whose side, panels, balloons or gutters now read back differently, and those of each picture that it adds or takes away. A page that's gone isn't listed, so ask `list_pages()` again after going back.
+
+Nothing new ever gets an id that this book or the saved one gave out, so artwork can be kept by id, also for what was undone.
 
 | Refusal | When |
 |-|-|
@@ -148,7 +150,7 @@ So an edit can leave a "/" that's read backwards: its other side would be first 
 **Saves**
 - In this version of the library, a save always opens again as the very same book, so later calls answer alike and it saves to the same bytes.
 - Any book that opens, from whatever bytes, keeps the rules above on where panels and balloons lie, and on reading each cut's first side first. Its pictures each name two of its pages, and it will never give out an id that it holds. Opening checks those rules on every call, and it's proved that the checks are enough.
-- Going back to a save of the same format is accepted, and gives the saved book's pages, panels, cuts, balloons and pictures, with their ids. It lists just the pages that are new or read back differently, in reading order. A save of another format is refused, and a refusal changes nothing.
+- Going back to a save of the same format is accepted, and gives the saved book's pages, panels, cuts, balloons and pictures, with their ids. It lists just the pages that are new, read back differently, or gain or lose a picture, once each and in reading order. A save of another format is refused, and a refusal changes nothing.
 - A new page, panel, cut or balloon never gets an id that the book has given out. No call frees an id, and going back adds all those that the saved book had given out. A book from `open` knows only the ids that were given out before its save.
 
 A rejoin is refused unless the joined panel covers both of the old ones, and every other panel keeps its shape. That's checked on every call, and it's proved that no rejoin skips the check. Which rejoins are accepted is only tested.

@@ -62,7 +62,8 @@ fn greater_of_each(numbers: [Int], others: [Int]) -> List<Int> {
   })
 }
 
-// Lists the pages that the other book lacks, or that read back differently there.
+// Lists the pages that the other book lacks, or that read back differently or have other pictures
+// there.
 fn Book.pages_changed_from(self, other: Book) -> List<PageId> {
   proved require has_same_format(other, self)
   claim lists_changes(result, other, self)
@@ -75,6 +76,8 @@ fn Book.pages_changed_from(self, other: Book) -> List<PageId> {
     positions[each_page.id] = at
   }
 
+  gaining = pages_of_extra(@pictures, other.pictures)
+  losing = pages_of_extra(other.pictures, @pictures)
   var changed = List<PageId>()
   for at, each_page in @pages {
     invariant changed
@@ -83,11 +86,31 @@ fn Book.pages_changed_from(self, other: Book) -> List<PageId> {
     is_unchanged = positions.get(each_page.id) is some(other_at)
       and other.side_at(other_at) == @side_at(at)
       and read_alike(other.pages[other_at], each_page)
+      and not (gaining.has(each_page.id) or losing.has(each_page.id))
     prove is_unchanged == is_drawn_in(other, self, at)
     if not is_unchanged { changed.push(each_page.id) }
   }
 
   changed
+}
+
+// Returns the pages of each picture that the others lack.
+fn pages_of_extra(pictures: [Picture], others: [Picture]) -> Set<PageId> {
+  claim every id: PageId {
+    result.has(id) == any picture in pictures {
+      (picture.right == id or picture.left == id) and not others.has(picture)
+    }
+  }
+
+  known = Set.of(others)
+  var ids = Set<PageId>()
+  for picture in pictures {
+    if known.has(picture) { continue }
+    ids.add(picture.right)
+    ids.add(picture.left)
+  }
+
+  ids
 }
 
 // This compares what a caller sees, since pages whose cuts are nested differently can look alike.

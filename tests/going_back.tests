@@ -105,7 +105,9 @@ test "a page that reads back as it did isn't listed, whatever else has happened"
   var (book, pages) = new_chapter()
   bytes = book.save()
   _ = (book.insert_page(0), book.insert_page(0))
-  book.remove_picture(Picture { right: pages[1], left: pages[2] })
+  picture = Picture { right: pages[1], left: pages[2] }
+  book.remove_picture(picture)
+  book.add_picture(picture)
   panel = book.panels(pages[0])[0].id
   book.remove_balloon(book.add_balloon(panel, speech(900, 900)))
   _ = book.rejoin(panel, book.cut(panel, at(0, 800), at(1820, 800)).second)
