@@ -1,5 +1,5 @@
 import manga { CutId }
-import ./helpers { at, cut_column, cut_row, describe, new_book, outlines }
+import ./helpers { at, b5, cut_column, cut_row, describe, new_book, outlines }
 
 test "a gutter runs as far as the panel that was cut" {
   var (book, panel) = new_book()
@@ -49,6 +49,16 @@ test "a slide that would squeeze a panel away is refused, and names the panel" {
   expect book.panels(panel.page) == before
 
   _ = book.slide(upper.cut, at(0, 830))
+}
+
+test "a squeezed panel's id is in the reason, and not in its text" {
+  var (book, panel) = new_book(b5)
+  rows = book.cut(panel, at(0, 800), at(1820, 800))
+  _ = book.cut(panel, at(900, 0), at(900, 2570))
+  expect book.reading_order()[2] == rows.second
+  expect book.slide(rows.cut, at(0, 2350)) fails reason
+    and reason == :would_squeeze(rows.second)
+    and manga.explain(reason) == "that would squeeze a panel away"
 }
 
 test "a slide needs a cut and a point in range" {
