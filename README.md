@@ -28,7 +28,7 @@ int main() {
     book.slide(split.cut, {0, 1200});
     book.slide(split.cut, {0, 100});
   } catch (const manga::Refused &refused) {
-    std::cout << refused.what() << '\n';  // that would squeeze panel 1 away
+    std::cout << refused.what() << '\n';  // that would squeeze a panel away
   }
 
   for (const auto &panel : book.panels(page)) {  // In reading order

@@ -32,7 +32,7 @@ pub Refusal is Shown {
       :unknown_balloon => "the page has no such balloon"
       :unknown_picture => "the book has no such two-page picture"
       :no_line => "a cut needs two different points"
-      :would_squeeze(panel) => "that would squeeze panel {panel.number} away"
+      :would_squeeze(_) => "that would squeeze a panel away"
       :not_consecutive => "the panels aren't read one after the other on one page"
       :no_whole_border => "the panels don't have a whole border to themselves"
       :outside_panel => "a balloon's centre has to be inside its panel"

@@ -15,7 +15,7 @@ compile demo
 dist/demo > dist/demo.svg 2> dist/demo.log
 diff - dist/demo.log <<'END'
 The slide pushed 1 balloon(s).
-Refused: that would squeeze panel 2 away.
+Refused: that would squeeze a panel away.
 After a new first page: 1 balloon(s) near the binding, 1 split picture(s).
 END
 [ "$(grep -c '<polygon' dist/demo.svg)" = 17 ]

@@ -101,7 +101,7 @@ void refusals_leave_the_book_usable() {
   auto squeezed = refusal([&] { book.slide(split.cut, {10, 0}); });
   EXPECT(squeezed.reason.kind == manga_Refusal_would_squeeze);
   EXPECT(squeezed.reason.would_squeeze == split.second);
-  EXPECT(std::string(squeezed.what()) == "that would squeeze panel 2 away");
+  EXPECT(std::string(squeezed.what()) == "that would squeeze a panel away");
 
   EXPECT_REFUSED(book.slide(split.cut, {INT64_MAX, INT64_MIN}), out_of_range);
   EXPECT_REFUSED(book.insert_page(INT64_MIN), out_of_range);
