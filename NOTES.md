@@ -1,7 +1,7 @@
 # Notes
 
 ## Open questions
-- Is it right to refuse a turn that would leave the left or lower side of a cut first? The ticket on turning keeps each panel on its side and in its place in the reading order, and has no such refusal. But a "/" that's read from its upper left can turn to upright or beyond, and one that's read from its lower right to level or beyond. That would break rule 3, and a save of version 1 can't hold such a cut (rule 10). So those turns are refused, as `backward_turn`. Allowing them means giving up either rule 3, or the panels' sides or order.
+- Should the cure for a backward cut keep each panel's id on its own side? Rejoining and cutting again gives the first panel's id to the half that's now read first, and that's across the line from where it was. So artwork that's kept by id changes sides unless the drawing program moves it, as README.md says. Keeping the ids in place would take a new call that swaps a cut's reading order.
 
 ## Rules that must always hold
 1. Panels never overlap, and there's always a gutter between them.
@@ -18,6 +18,7 @@
 12. Going back never lets something new take an id that was given out before.
 13. A pushed balloon never goes further than its centre had to, plus its own longer side, with distances rounded up.
 14. Going back lists just the pages that are new, or whose side, panels, balloons, gutters or pictures changed.
+15. A turn is refused if the side that's read first would be neither the upper nor the right one.
 
 ## Other rules
 - A panel counts as squeezed away when it has no room for a circle as wide as the format's `smallest_panel`. A cut that misses its panel is refused in the same way.

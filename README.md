@@ -78,7 +78,7 @@ The cut takes the gutter that a new cut along that line would get, and the gutte
 |-|-|
 | `unknown_cut`, `out_of_range`, `no_line`, `would_squeeze` | As for a slide or a cut |
 | `quarter_turn` | The line is at exactly a right angle to the cut, so there's no shorter way round. Turn it in two steps |
-| `backward_turn` | The side that's read first would be neither the upper nor the right one. That's when a "/" that's read from its upper left turns to upright or beyond, or one that's read from its lower right turns to level or beyond. Turn it the other way round, in steps |
+| `backward_turn` | The side that's read first would be neither the upper nor the right one. That's when a "/" that's read from its upper left turns to upright or beyond, or one that's read from its lower right turns to level or beyond. Rejoin its panels and cut again, and the second panel then gets a new id. See "Which half is read first" |
 
 ## Saving and undoing
 These lines go on from the first example.
@@ -118,9 +118,11 @@ A level cut is read upper half first, and an upright one right half first. If a 
 
 For a "/", which rises to the right, it's the half on the same side of the line as the panel's top right corner. That's the corner, of the panel's own outline just before the cut, whose x minus y is greatest. If the line runs through such a corner, or between two that tie, the upper half is first up to 45° from level, and the right half beyond.
 
-The side is settled when the cut is made, and no later slide, turn, cut or rejoin changes it. To have it decided afresh, rejoin and cut again.
+The side is settled when the cut is made, and no later slide, turn, cut or rejoin changes it.
 
 So an edit can leave a "/" that's read backwards: its other side would be first if it were drawn afresh on its line, across the area that it now divides. That area is the frame, less what the cuts that it's nested in take off, gutters included. `warnings().backward_cuts` lists those cuts, page by page in the order of the gutters, also in a book that was opened.
+
+To cure that warning, or to get a line that's refused as a `backward_turn`, rejoin the cut's two panels and cut again. If other cuts divide either side, rejoin those first. The second panel then gets a new id, and so does the cut. The first panel's id goes to the half that's now read first, which is on the other side of the line, so move any artwork that's kept by id. Each balloon goes to the half that its centre is in.
 
 ## What's proved
 **Panels**

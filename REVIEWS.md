@@ -43,3 +43,6 @@ These go on from the eight above, and start from the same blank page. The docume
 12. **Pages that look the same can turn differently.** Make three tiers, with cuts at y = 800 and y = 1600, and turn the upper cut onto (120,800) and (1700,2000). If the upper cut was made first, it crosses the whole page and shortens the lower. If it was made second, it stops at the lower. The bottom tier loses a corner in the one case, and is untouched in the other.
 13. **A refusal's text can seem to name the wrong panel.** On the ticket's tier page, slide the first cut to (0,2350). The text says "that would squeeze panel 2 away", but that's the id's number, and the panel is read third. The demo labels panels by reading order, so an artist would look at the wrong one.
 14. **The frame isn't mirrored on facing pages.** Give the frame a left of 60 and a right of 1600, for a wide margin at a left page's binding. On a right page the narrow margin is at the binding, and the panels reach 120 into its zone. Only balloons are warned of.
+
+## What the owner decided
+Cases 1, 7, 10 and 13 are mended: a cut that's read backwards is warned of, going back lists a picture's pages, a pushed balloon stays near, and the refusal's text has no number. A page that's gone (case 7) is still not listed. The refusal in case 2 is a rule now, and README.md has other advice for it. The other cases stay as they are.

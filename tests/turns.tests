@@ -131,7 +131,6 @@ test "a turn is saved, undone and redone" {
   expect outlines(book, panel, places: 1)[0] == "1350,170 1700,170 1700,770 550,770"
 }
 
-// NOTES.md asks the owner about this test and the next.
 test "a cut that's read from its upper left can't turn to upright or beyond" {
   var (book, panel, cut) = halved_page()
   _ = book.turn(cut, at(1400, 170), at(400, 2400))
@@ -160,4 +159,22 @@ test "a backward turn that would also squeeze a panel away names that panel" {
   (y, place) = each((700, 0), (200, 1))
   squeezed = book.reading_order()[place]
   expect book.turn(column, at(0, y), at(1820, y)) fails :would_squeeze(squeezed)
+}
+
+// This is what README.md advises.
+test "a border that can't turn upright is straightened by rejoining and cutting again" {
+  var (book, panel) = new_book(b5)
+  before = book.cut(panel, at(0, 1200), at(1820, 1200))
+  _ = book.turn(before.cut, at(900, 2400), at(901, 170))
+  left = book.add_balloon(before.first, speech(400, 900))
+  right = book.add_balloon(before.second, speech(1400, 900))
+  (from, to) = (at(900, 2400), at(900, 170))
+  expect book.turn(before.cut, from, to) fails :backward_turn
+
+  after = book.cut(book.rejoin(before.first, before.second), from, to)
+  expect after.moved == [] and book.warnings().backward_cuts == []
+  expect after.first == before.first and after.second != before.second and after.cut != before.cut
+  expect outlines(book, panel, places: 1)[0] == "912.5,170 1700,170 1700,2400 912.5,2400"
+  expect book.panels(panel.page).map(half => half.balloons.map(balloon => balloon.id))
+    == [[right], [left]]
 }
