@@ -27,9 +27,6 @@ fn Balloon.kept_within(self, bounds: [Bound], frame: Rectangle) -> Balloon {
   closest = nearest_place(start, 0, 0, bounds, frame) else never
   limit = closest.distance(start) + max(@oval.width, @oval.height)
   proof geometry.distances_keep_their_order(start)
-  prove every centre: Point {
-    stays_near(centre, @oval, bounds, frame) == (centre.distance(start) <= limit)
-  }
 
   var width: Extent = @oval.width, height: Extent = @oval.height
   loop {

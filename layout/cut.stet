@@ -134,43 +134,6 @@ pub fn Cut.is_backward_across(self, shape: Shape) -> Bool {
   by_angle.read_from_top_right(shape) != self
 }
 
-// A cut is backward just if a new one through any two points of its line faces the other way.
-pub proof fn backward_means_redrawn_the_other_way(
-  cut: Cut,
-  shape: Shape,
-  from: Point,
-  to: Point,
-  sheet: Sheet,
-) {
-  require cut.is_parallel_to(cut.through, from), cut.is_parallel_to(from, to)
-  claim if Cut.new(cut.id, shape, from, to, sheet) is some(fresh) {
-    cut.is_backward_across(shape) == (fresh.a * cut.a + fresh.b * cut.b < 0)
-  }
-
-  fresh = Cut.new(cut.id, shape, from, to, sheet) else return
-  prove fresh.a * cut.b == fresh.b * cut.a
-  parallel_cuts_are_as_steep(cut, fresh)
-  spec way = (fresh.a * cut.a + fresh.b * cut.b).sign()
-  prove way != 0 and fresh.a.sign() == way * cut.a.sign() and fresh.b.sign() == way * cut.b.sign()
-  prove every spot: Spot { lean(fresh, spot).sign() == way * lean(cut, spot).sign() } by {
-    cuts_on_one_line_lean_alike(cut, fresh, spot)
-  }
-
-  corners = shape.top_right_corners()
-}
-
-proof fn cuts_on_one_line_lean_alike(one: Cut, other: Cut, spot: Spot) {
-  require one.a * other.b == one.b * other.a, one.is_parallel_to(one.through, other.through)
-  claim lean(other, spot).sign()
-    == (other.a * one.a + other.b * one.b).sign() * lean(one, spot).sign()
-
-  (x, y) = (spot.x - spot.w * other.through.x, spot.y - spot.w * other.through.y)
-  prove lean(other, spot) == 2 * (other.a * x + other.b * y)
-  prove lean(one, spot) == 2 * (one.a * x + one.b * y)
-  prove lean(other, spot) * (one.a * one.a + one.b * one.b)
-    == (other.a * one.a + other.b * one.b) * lean(one, spot)
-}
-
 // It's a "/".
 fn Cut.is_rising(self) -> Bool { (@a < 0 and @b < 0) or (@a > 0 and @b > 0) }
 
@@ -338,6 +301,44 @@ pub proof fn reader_never_starts_in_second_half(cut: Cut, shape: Shape) {
   } by {
     sides_are_apart(cut, corner)
   }
+}
+
+// A cut is backward just if a new one through any two points of its line faces the other way.
+pub proof fn backward_means_redrawn_the_other_way(
+  cut: Cut,
+  shape: Shape,
+  from: Point,
+  to: Point,
+  sheet: Sheet,
+) {
+  require cut.is_parallel_to(cut.through, from), cut.is_parallel_to(from, to)
+  claim if Cut.new(cut.id, shape, from, to, sheet) is some(fresh) {
+    cut.is_backward_across(shape) == (fresh.a * cut.a + fresh.b * cut.b < 0)
+  }
+
+  fresh = Cut.new(cut.id, shape, from, to, sheet) else return
+  prove fresh.a * cut.b == fresh.b * cut.a
+  parallel_cuts_are_as_steep(cut, fresh)
+  spec way = (fresh.a * cut.a + fresh.b * cut.b).sign()
+  prove way != 0 and fresh.a.sign() == way * cut.a.sign() and fresh.b.sign() == way * cut.b.sign()
+  prove every spot: Spot { lean(fresh, spot).sign() == way * lean(cut, spot).sign() } by {
+    cuts_on_one_line_lean_alike(cut, fresh, spot)
+  }
+
+  // Some corner decides, so the two can't both have all of them on their first sides.
+  prove not shape.top_right_corners().is_empty()
+}
+
+proof fn cuts_on_one_line_lean_alike(one: Cut, other: Cut, spot: Spot) {
+  require one.a * other.b == one.b * other.a, one.is_parallel_to(one.through, other.through)
+  claim lean(other, spot).sign()
+    == (other.a * one.a + other.b * one.b).sign() * lean(one, spot).sign()
+
+  (x, y) = (spot.x - spot.w * other.through.x, spot.y - spot.w * other.through.y)
+  prove lean(other, spot) == 2 * (other.a * x + other.b * y)
+  prove lean(one, spot) == 2 * (one.a * x + one.b * y)
+  prove lean(other, spot) * (one.a * one.a + one.b * one.b)
+    == (other.a * one.a + other.b * one.b) * lean(one, spot)
 }
 
 // What's on the first side of a cut is above it or to its right. Unless the cut is a "/", it's

@@ -240,10 +240,7 @@ proof fn new_cut_is_not_backward(page: Page, after: Page, at: Int, cut: Cut) {
     }
   } by {
     was = if k <= at { k } else { k - 1 }
-    prove own.borders == paths_of(after.panels)[k]
     prove page.panels[was].borders == paths_of(page.panels)[was]
-    prove every older in page.panels[was].borders { older.cut.id != cut.id }
-    prove if border.cut.id == cut.id { was == at and depth == whole.borders.size }
   }
 }
 
