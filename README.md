@@ -171,8 +171,8 @@ Random calls of every kind, on books of several pages and among saves and goings
 Example tests cover which formats are accepted, which reason a refusal gives, and the C++ class, including ids as keys across pages, and several threads that read one book at once. They also cover that a save follows SAVE-FORMAT.md, that the one in tests/version_1.save still opens, and that a save is refused if it's cut short, added to, changed in any one byte or forged, and isn't repaired.
 
 ## Speed
-A slide and reading the page back take about 15 microseconds on a B5 page of nine panels, and pushing a balloon adds a few. A turn takes as long as a slide. The search for a pushed balloon's place is longest if it misses fitting between two parallel slanted cuts by less than a unit. On a page that's 1,000,000 units high, that takes about 25 milliseconds for each such balloon, and 3 more for each further cut that its panel is nested in. It takes less in proportion on a smaller page.
+A slide and reading the page back take about 15 microseconds on a B5 page of nine panels, and pushing a balloon adds a few. A turn takes as long as a slide. The search for a pushed balloon's place is longest if it misses fitting between two slanted cuts that are parallel, or nearly so, by less than a unit. On a page that's 1,000,000 units high, that takes up to about 200 milliseconds for each such balloon, and more for each further cut that its panel is nested in. It takes less in proportion on a smaller page.
 
-A volume of 200 pages, each of nine panels and eight balloons, saves to 420 KB in under a millisecond, and opens or goes back in about 10. The time and memory that opening takes depend on the bytes that are there, and not on the counts that they claim.
+A volume of 200 pages, each of nine panels and eight balloons, saves to 420 KB in under a millisecond, and opens or goes back in about 10. Its warnings take about 1. The time and memory that opening takes depend on the bytes that are there, and not on the counts that they claim.
 
-An edit's time can grow with the cube of how deeply the cuts are nested. Around a panel of 125 sides, a slide, a turn or a rejoin takes about 20 milliseconds, and around one of 500 sides, a second. Opening or going back takes about as long for each such page, and the second one saves to 6 MB.
+An edit's time can grow with the cube of how deeply the cuts are nested. Around a panel of 125 sides, a slide, a turn or a rejoin takes about 20 milliseconds, and around one of 500 sides, a second. Opening, going back or listing the warnings takes about as long for each such page, and the second one saves to 6 MB.
