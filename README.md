@@ -122,7 +122,7 @@ The side is settled when the cut is made, and no later slide, turn, cut or rejoi
 
 So an edit can leave a "/" that's read backwards: its other side would be first if it were drawn afresh on its line, across the area that it now divides. That area is the frame, less what the cuts that it's nested in take off, gutters included. `warnings().backward_cuts` lists those cuts, page by page in the order of the gutters, also in a book that was opened.
 
-To cure that warning, or to get a line that's refused as a `backward_turn`, rejoin the cut's two panels and cut again. If other cuts divide either side, rejoin those first. The second panel then gets a new id, and so does the cut. The first panel's id goes to the half that's now read first, which is on the other side of the line, so move any artwork that's kept by id. Each balloon goes to the half that its centre is in.
+To cure that warning, or to get a line that's refused as a `backward_turn`, rejoin the cut's two panels and cut again. If other cuts are in the way of that, rejoin those first. The second panel then gets a new id, and so does the cut. The first panel's id goes to the half that's now read first, which is on the other side of the line, so move any artwork that's kept by id. Each balloon goes to the half that its centre is in.
 
 ## What's proved
 **Panels**
