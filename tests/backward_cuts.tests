@@ -1,7 +1,7 @@
 // The warning of cuts whose other side would be read first, if they were drawn afresh.
 
-import manga { Book }
-import ./helpers { at, b5, new_book, outlines }
+import manga { Book, Warnings }
+import ./helpers { at, b5, new_book, no_warnings, outlines }
 import ./save_helpers { reopened }
 
 test "two columns that are read from the left are warned of, until they're turned or cut afresh" {
@@ -73,4 +73,16 @@ test "a page's cuts are warned of in the order of its gutters, and not as they w
   inner = book.cut(panel, at(900, 1200), at(120, 1201)).cut
   _ = book.turn(inner, at(500, 2400), at(501, 170))
   expect book.warnings().backward_cuts == [inner, outer]
+}
+
+test "going back to a save in which a cut was read backwards warns of it again" {
+  var (book, panel) = new_book(b5)
+  cut = book.cut(panel, at(0, 1200), at(1820, 1200)).cut
+  _ = book.turn(cut, at(900, 2400), at(901, 170))
+  bytes = book.save()
+  _ = book.turn(cut, at(0, 1300), at(1820, 1100))
+  expect book.warnings() == no_warnings
+
+  expect book.go_back(bytes) == [panel.page]
+  expect book.warnings() == Warnings { ..no_warnings, backward_cuts: [cut] }
 }

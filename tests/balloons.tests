@@ -1,5 +1,5 @@
 import manga { BalloonId, Book, Oval, PanelId }
-import ./helpers { at, b5, cut_column, cut_row, new_book, oval }
+import ./helpers { at, b5, cut_column, cut_row, new_book, no_warnings, oval }
 import ./save_helpers { speech }
 
 fn ovals(book: Book, panel: PanelId) -> List<Oval> {
@@ -152,4 +152,17 @@ test "a long push that's needed still brings all of the balloon inside" {
   id = book.add_balloon(panel, speech(900, 1100))
   expect book.slide(cut, at(0, 600)) == [id]
   expect ovals(book, panel) == [speech(900, 380)]
+}
+
+test "two pushed balloons can land on one spot, unwarned, and stay there when the cut slides back" {
+  var (book, panel) = new_book(b5)
+  cut = book.cut(panel, at(0, 1200), at(1820, 1200)).cut
+  ids = [700, 1050].map(y => book.add_balloon(panel, Oval { ..speech(900, y), height: 300 }))
+  landed = Oval { ..speech(900, 420), height: 300 }
+
+  expect book.slide(cut, at(0, 600)) == ids
+  expect ovals(book, panel) == [landed, landed] and book.warnings() == no_warnings
+
+  expect book.slide(cut, at(0, 1200)) == []
+  expect ovals(book, panel) == [landed, landed]
 }

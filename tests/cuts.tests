@@ -1,5 +1,5 @@
 import manga { PanelId }
-import ./helpers { at, cut_column, cut_row, new_book, outlines }
+import ./helpers { at, b5, cut_column, cut_row, new_book, outlines }
 
 test "a level cut leaves a row gutter, and the upper panel is read first" {
   var (book, panel) = new_book()
@@ -34,6 +34,13 @@ test "passing 45 degrees changes a rising cut's first side only if it meets the 
   var (book, panel) = new_book()
   _ = book.cut(panel, at(100, start), at(900, start - rise))
   expect outlines(book, panel)[0].starts_with("100,100 ") == not (is_steep and meets_corner)
+}
+
+test "a corner that's cut off the top right is read first, and so keeps the panel's id" {
+  var (book, panel) = new_book(b5)
+  split = book.cut(panel, at(1300, 170), at(1700, 570))
+  expect outlines(book, panel, places: 1)[0] == "1342.4,170 1700,170 1700,527.6"
+  expect book.reading_order() == [panel, split.second] and split.second != panel
 }
 
 test "everything on the first side of a cut is read before its second side" {

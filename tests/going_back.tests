@@ -1,5 +1,5 @@
 import manga { Balloon, Book, Format, Oval, Picture, Warnings }
-import ./helpers { at, b5, new_book, outlines }
+import ./helpers { at, b5, new_book, no_warnings, outlines }
 import ./save_helpers { expect_same_answers, new_chapter, reopened, speech }
 
 test "going back undoes an inserted page, and then redoes it" {
@@ -159,6 +159,20 @@ test "pages whose pictures change are listed once each, in reading order" {
   book.add_picture(Picture { right: pages[2], left: pages[0] })
   _ = book.add_balloon(book.panels(pages[2])[0].id, speech(900, 900))
   expect book.go_back(bytes) == [pages[0], pages[2]]
+}
+
+test "going back doesn't list a page that keeps its side, though its picture is split or mended" {
+  var book = Book.new(b5)
+  (_, b, c) = (book.insert_page(0), book.insert_page(1), book.insert_page(2))
+  picture = Picture { right: b, left: c }
+  book.add_picture(picture)
+  facing = book.save()
+  (d, e) = (book.insert_page(2), book.insert_page(3))
+  parted = book.save()
+
+  expect book.go_back(facing) == [] and book.warnings() == no_warnings
+  expect book.go_back(parted) == [d, e]
+  expect book.warnings() == Warnings { ..no_warnings, split_pictures: [picture] }
 }
 
 test "going back restores the order of the pictures, and lists no page for that" {

@@ -1,4 +1,4 @@
-import manga { Book, Format, Frame, Oval, PanelId, Point, Split, Vertex }
+import manga { Book, Format, Frame, Oval, PanelId, Point, Split, Vertex, Warnings }
 
 pub const format = Format {
   width: 1000,
@@ -21,6 +21,8 @@ pub const b5 = Format {
   binding_zone: 180,
   first_page: :left,
 }
+
+pub const no_warnings = Warnings { near_binding: [], split_pictures: [], backward_cuts: [] }
 
 // Returns a book of one page, and that page's only panel.
 pub fn new_book(paper: Format = format) -> (Book, PanelId) {

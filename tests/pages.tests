@@ -1,5 +1,5 @@
 import manga { Book, Format, Frame, PageId }
-import ./helpers { format, new_book, outlines }
+import ./helpers { b5, format, new_book, no_warnings, outlines }
 
 test "a new page has one panel, which fills the frame" {
   (book, panel) = new_book()
@@ -20,6 +20,17 @@ test "a book can start on a right page" {
   var book = Book.new(Format { ..format, first_page: :right })
   for at in 0..2 { _ = book.insert_page(at) }
   expect book.list_pages().map(page => page.side) == [:right, :left]
+}
+
+test "the frame isn't mirrored on facing pages, and a panel near the binding isn't warned of" {
+  var book = Book.new(Format { ..b5, frame: Frame { ..b5.frame, left: 60, right: 1600 } })
+  for position in 0..2 { _ = book.insert_page(position) }
+  expect book.list_pages().map(page => page.side) == [:left, :right]
+  for panel in book.reading_order() {
+    expect outlines(book, panel, places: 1) == ["60,170 1600,170 1600,2400 60,2400"]
+  }
+
+  expect book.warnings() == no_warnings
 }
 
 test "a position or a page that the book doesn't have is refused" {

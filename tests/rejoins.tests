@@ -1,4 +1,4 @@
-import ./helpers { at, cut_column, cut_row, describe, new_book, outlines }
+import ./helpers { at, b5, cut_column, cut_row, describe, new_book, outlines }
 
 test "rejoining undoes a cut, whichever half is named first" {
   var (book, panel) = new_book()
@@ -69,4 +69,20 @@ test "only panels that are read one after the other on one page can be joined" {
   expect book.rejoin(panel, panel) fails :not_consecutive
   expect book.rejoin(upper.first, lower.second) fails :not_consecutive
   expect book.rejoin(lower.second, book.panels(next_page)[0].id) fails :not_consecutive
+}
+
+test "a strip that's read before both of its neighbours is rejoined with them in reading order" {
+  var (book, strip) = new_book(b5)
+  top_left = book.cut(strip, at(120, 700), at(1000, 170)).second
+  bottom_right = book.cut(strip, at(1200, 2400), at(1700, 1500)).second
+  expect book.reading_order() == [strip, bottom_right, top_left]
+  shapes = outlines(book, strip)
+  expect book.panels(strip.page).map(panel => panel.outline.size) == [6, 3, 3]
+  expect shapes[1].contains("1700,2400") and shapes[2].starts_with("120,170 ")
+  expect book.rejoin(strip, top_left) fails :not_consecutive
+
+  expect book.rejoin(strip, bottom_right) == strip
+  expect book.rejoin(strip, top_left) == strip
+  expect book.reading_order() == [strip]
+  expect outlines(book, strip) == ["120,170 1700,170 1700,2400 120,2400"]
 }

@@ -44,6 +44,29 @@ test "an upright cut that's turned nearer to level takes the row gutter, and kee
   ]
 }
 
+test "a turned cut shortens one that was made after it, and stops at one that was made before" {
+  var (book, panel) = new_book(b5)
+  is_upper_first = each(true, false)
+  upper = if is_upper_first {
+    split = book.cut(panel, at(0, 800), at(1820, 800))
+    _ = book.cut(split.second, at(0, 1600), at(1820, 1600))
+    split.cut
+  } else {
+    _ = book.cut(panel, at(0, 1600), at(1820, 1600))
+    book.cut(panel, at(0, 800), at(1820, 800)).cut
+  }
+
+  _ = book.turn(upper, at(120, 800), at(1700, 2000))
+  tiers = outlines(book, panel, places: 1)
+  expect tiers[1] == "120,837.7 1084.2,1570 120,1570"
+  if is_upper_first {
+    expect tiers[2] == "120,1630 1163.2,1630 1700,2037.7 1700,2400 120,2400"
+  } else {
+    expect tiers[0] == "120,170 1700,170 1700,1570 1183.4,1570 120,762.3"
+    expect tiers[2] == "120,1630 1700,1630 1700,2400 120,2400"
+  }
+}
+
 test "a turn pushes just the balloons that it passes, within their own panel" {
   var (book, panel, cut) = halved_page()
   passed = book.add_balloon(panel, speech(400, 900))
