@@ -1,12 +1,14 @@
 // The warning of cuts whose other side would be read first, if they were drawn afresh.
 
 import manga { Book, Warnings }
-import ./helpers { at, b5, new_book, no_warnings, outlines }
+import ./helpers {
+  at, b5, cut_column, cut_row, halved_page, new_book, no_warnings, outlines, tier_page,
+}
 import ./save_helpers { reopened }
 
 test "two columns that are read from the left are warned of, until they're turned or cut afresh" {
   var (book, panel) = new_book(b5)
-  split = book.cut(panel, at(0, 1200), at(1820, 1200))
+  split = cut_row(edit book, panel, 1200)
   (from, to) = (at(900, 2400), at(901, 170))
   _ = book.turn(split.cut, from, to)
   expect outlines(book, panel)[0].starts_with("120,170 ")
@@ -27,7 +29,7 @@ test "tiers that are read from the bottom are warned of page by page, and can't 
   var book = Book.new(b5)
   (a, b) = (book.insert_page(0), book.insert_page(1))
   cuts = [b, a].map(page => {
-    split = book.cut(book.panels(page)[0].id, at(900, 0), at(900, 2570))
+    split = cut_column(edit book, book.panels(page)[0].id, 900)
     _ = book.turn(split.cut, at(0, 1300), at(1820, 1100))
     expect outlines(book, split.first)[0].contains("120,2400")
     split.cut
@@ -40,8 +42,7 @@ test "tiers that are read from the bottom are warned of page by page, and can't 
 }
 
 test "a cut is warned of once it slides past the top right corner, or onto it at 45 degrees" {
-  var (book, panel) = new_book(b5)
-  _ = book.cut(panel, at(0, 800), at(1820, 800))
+  var (book, panel, _) = tier_page()
   cut = book.cut(panel, at(600, 770), at(1200, 170)).cut
   expect book.warnings().backward_cuts == []
 
@@ -56,7 +57,7 @@ test "a cut is warned of once it slides past the top right corner, or onto it at
 
 test "a cut is warned of when another's gutter takes the top right corner across it" {
   var (book, panel) = new_book(b5)
-  outer = book.cut(panel, at(0, 1200), at(1820, 1200))
+  outer = cut_row(edit book, panel, 1200)
   inner = book.cut(outer.second, at(600, 2400), at(1700, 1400))
   expect book.warnings().backward_cuts == []
 
@@ -67,8 +68,7 @@ test "a cut is warned of when another's gutter takes the top right corner across
 }
 
 test "a page's cuts are warned of in the order of its gutters, and not as they were made" {
-  var (book, panel) = new_book(b5)
-  outer = book.cut(panel, at(0, 1200), at(1820, 1200)).cut
+  var (book, panel, outer) = halved_page()
   _ = book.turn(outer, at(900, 2400), at(901, 170))
   inner = book.cut(panel, at(900, 1200), at(120, 1201)).cut
   _ = book.turn(inner, at(500, 2400), at(501, 170))
@@ -76,8 +76,7 @@ test "a page's cuts are warned of in the order of its gutters, and not as they w
 }
 
 test "going back to a save in which a cut was read backwards warns of it again" {
-  var (book, panel) = new_book(b5)
-  cut = book.cut(panel, at(0, 1200), at(1820, 1200)).cut
+  var (book, panel, cut) = halved_page()
   _ = book.turn(cut, at(900, 2400), at(901, 170))
   bytes = book.save()
   _ = book.turn(cut, at(0, 1300), at(1820, 1100))

@@ -1,6 +1,6 @@
 import manga { Book, Refusal }
-import ./helpers { at, oval }
-import ./save_helpers { b5_numbers, enveloped, forge, new_chapter, reopened, speech, with_checksum }
+import ./helpers { cut_row, oval, speech }
+import ./save_helpers { b5_numbers, enveloped, forge, new_chapter, reopened, with_checksum }
 
 // The parts of a save, as SAVE-FORMAT.md lists them. They start out as those of `chapter()`.
 data Forgery {
@@ -248,7 +248,7 @@ test "a page that has one id left gives it out, and then refuses more" {
   panel = book.reading_order()[0]
   _ = book.add_balloon(panel, speech(900, 900))
   expect reopened(book).add_balloon(panel, oval(900, 900)) fails :out_of_range
-  expect book.cut(panel, at(0, 800), at(1820, 800)) fails :out_of_range
+  expect cut_row(edit book, panel, 800) fails :out_of_range
 }
 
 test "a forgery of any one number is damaged, or else opens unrepaired" {

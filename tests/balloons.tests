@@ -1,6 +1,7 @@
 import manga { BalloonId, Book, Oval, PanelId }
-import ./helpers { at, b5, cut_column, cut_row, new_book, no_warnings, oval }
-import ./save_helpers { speech }
+import ./helpers {
+  at, b5, cut_column, cut_row, halved_page, new_book, no_warnings, oval, speech, tier_page,
+}
 
 fn ovals(book: Book, panel: PanelId) -> List<Oval> {
   layout = book.panels(panel.page).first_where(layout => layout.id == panel) else panic("it's gone")
@@ -137,8 +138,7 @@ test "a new cut leaves a balloon near too" {
 }
 
 test "a turn passes over a size that fits nowhere, and then one that's too far" {
-  var (book, panel) = new_book(b5)
-  cut = book.cut(panel, at(0, 800), at(1820, 800)).cut
+  var (book, panel, cut) = tier_page()
   id = book.add_balloon(panel, speech(200, 400))
 
   // The centre has to move 205, so the limit is 585. The half would move 748, and the quarter 378.
@@ -147,16 +147,14 @@ test "a turn passes over a size that fits nowhere, and then one that's too far" 
 }
 
 test "a long push that's needed still brings all of the balloon inside" {
-  var (book, panel) = new_book(b5)
-  cut = book.cut(panel, at(0, 1200), at(1820, 1200)).cut
+  var (book, panel, cut) = halved_page()
   id = book.add_balloon(panel, speech(900, 1100))
   expect book.slide(cut, at(0, 600)) == [id]
   expect ovals(book, panel) == [speech(900, 380)]
 }
 
 test "two pushed balloons can land on one spot, unwarned, and stay there when the cut slides back" {
-  var (book, panel) = new_book(b5)
-  cut = book.cut(panel, at(0, 1200), at(1820, 1200)).cut
+  var (book, panel, cut) = halved_page()
   ids = [700, 1050].map(y => book.add_balloon(panel, Oval { ..speech(900, y), height: 300 }))
   landed = Oval { ..speech(900, 420), height: 300 }
 

@@ -1,6 +1,6 @@
 import manga { Balloon, Book, Format, Oval, Picture, Warnings }
-import ./helpers { at, b5, new_book, no_warnings, outlines }
-import ./save_helpers { expect_same_answers, new_chapter, reopened, speech }
+import ./helpers { at, b5, cut_row, halved_page, new_book, no_warnings, outlines, speech }
+import ./save_helpers { expect_same_answers, new_chapter, reopened }
 
 test "going back undoes an inserted page, and then redoes it" {
   var (book, pages) = new_chapter()
@@ -9,7 +9,7 @@ test "going back undoes an inserted page, and then redoes it" {
   (later, warnings) = (book.save(), book.warnings())
 
   expect book.go_back(earlier) == [b, c]
-  expect book.warnings() == Warnings { near_binding: [], split_pictures: [], backward_cuts: [] }
+  expect book.warnings() == no_warnings
   expect book.panels(d) fails :unknown_page
   expect book.go_back(earlier) == []
 
@@ -20,9 +20,8 @@ test "going back undoes an inserted page, and then redoes it" {
 }
 
 test "going back returns a pushed balloon to where it was" {
-  var (book, panel) = new_book(b5)
+  var (book, panel, cut) = halved_page()
   _ = book.insert_page(1)
-  cut = book.cut(panel, at(0, 1200), at(1820, 1200)).cut
   balloon = book.add_balloon(panel, speech(900, 900))
   bytes = book.save()
   expect book.slide(cut, at(0, 700)) == [balloon]
@@ -39,7 +38,7 @@ test "no id is given out again, though its page goes, is saved over and returns"
   page = book.insert_page(1)
   with_page = book.save()
   panel = book.panels(page)[0].id
-  split = book.cut(panel, at(0, 1200), at(1820, 1200))
+  split = cut_row(edit book, panel, 1200)
   balloon = book.add_balloon(panel, speech(900, 900))
   expect book.go_back(without_page) == []
 
@@ -49,7 +48,7 @@ test "no id is given out again, though its page goes, is saved over and returns"
   expect opened.go_back(with_page) == [page]
   expect opened.panels(page).map(blank => (blank.id, blank.balloons.size)) == [(panel, 0)]
 
-  new_split = opened.cut(panel, at(0, 1200), at(1820, 1200))
+  new_split = cut_row(edit opened, panel, 1200)
   expect new_split.cut != split.cut and new_split.second != split.second
   expect opened.add_balloon(panel, speech(900, 900)) != balloon
   expect not [first.page, page, another].has(opened.insert_page(0))
@@ -110,7 +109,7 @@ test "a page that reads back as it did isn't listed, whatever else has happened"
   book.add_picture(picture)
   panel = book.panels(pages[0])[0].id
   book.remove_balloon(book.add_balloon(panel, speech(900, 900)))
-  _ = book.rejoin(panel, book.cut(panel, at(0, 800), at(1820, 800)).second)
+  _ = book.rejoin(panel, cut_row(edit book, panel, 800).second)
   expect book.go_back(bytes) == []
 }
 

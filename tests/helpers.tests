@@ -1,4 +1,4 @@
-import manga { Book, Format, Frame, Oval, PanelId, Point, Split, Vertex, Warnings }
+import manga { Book, CutId, Format, Frame, Oval, PanelId, Point, Split, Vertex, Warnings }
 
 pub const format = Format {
   width: 1000,
@@ -36,12 +36,34 @@ pub fn at(x: Int, y: Int) -> Point { Point { x, y } }
 
 pub fn oval(x: Int, y: Int) -> Oval { Oval { centre: at(x, y), width: 99, height: 199 } }
 
+pub fn speech(x: Int, y: Int) -> Oval { Oval { centre: at(x, y), width: 240, height: 380 } }
+
 pub fn cut_row(edit book: Book, panel: PanelId, y: Int) -> Split {
-  book.cut(panel, at(0, y), at(1000, y))
+  book.cut(panel, at(0, y), at(book.format().width, y))
 }
 
 pub fn cut_column(edit book: Book, panel: PanelId, x: Int) -> Split {
-  book.cut(panel, at(x, 0), at(x, 1400))
+  book.cut(panel, at(x, 0), at(x, book.format().height))
+}
+
+// Returns a B5 book whose page is cut level at y = 1200, its upper panel, and the cut.
+pub fn halved_page() -> (Book, PanelId, CutId) { page_cut_at(1200) }
+
+// The same with the cut at y = 800, so that the upper panel is a tier from (120, 170) to
+// (1700, 770).
+pub fn tier_page() -> (Book, PanelId, CutId) { page_cut_at(800) }
+
+// The same with that tier cut upright at x = 900. That cut is returned last.
+pub fn divided_tier_page() -> (Book, PanelId, CutId, CutId) {
+  var (book, tier, row) = tier_page()
+  column = cut_column(edit book, tier, 900).cut
+  (book, tier, row, column)
+}
+
+fn page_cut_at(y: Int) -> (Book, PanelId, CutId) {
+  var (book, panel) = new_book(b5)
+  cut = cut_row(edit book, panel, y).cut
+  (book, panel, cut)
 }
 
 // Writes the corners to that many decimal places, starting from the topmost and then leftmost.

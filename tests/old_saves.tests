@@ -2,8 +2,8 @@
 // it. A new version adds a file of its own.
 
 import manga { Balloon, BalloonId, Book, CutId, PageId, PanelId, Picture, Warnings }
-import ./helpers { at, b5, outlines }
-import ./save_helpers { reopened, speech }
+import ./helpers { at, b5, cut_row, outlines, speech }
+import ./save_helpers { reopened }
 
 // It has cuts of every slope, and a "/" that has slid past the corner that decided its first side.
 // A fifth page, and balloon 6 of the first, were undone before it was saved.
@@ -47,6 +47,5 @@ test "a book that goes back to a save of version 1 passes over the ids that were
   var book = Book.new(b5)
   expect book.go_back(version_1) == [1, 4, 2, 3].map(page)
   expect book.insert_page(0) == page(6)
-  expect book.cut(panel(1, 4), at(0, 2000), at(1820, 2000)).cut
-    == CutId { page: page(1), number: 7 }
+  expect cut_row(edit book, panel(1, 4), 2000).cut == CutId { page: page(1), number: 7 }
 }

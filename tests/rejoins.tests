@@ -49,7 +49,6 @@ test "panels that only meet at a corner can't be joined" {
   expect book.rejoin(upper.second, lower.first) fails :no_whole_border
 }
 
-// NOTES.md asks the owner whether this should be allowed.
 test "where two cuts fan out from one point, a rejoin that would trim a corner is refused" {
   var (book, panel) = new_book()
   level = cut_row(edit book, panel, 700)

@@ -1,17 +1,10 @@
 // Which half of a "/" cut is read first.
 
-import manga { Book, Format, Frame, Oval, PanelId }
-import ./helpers { at, b5, new_book, outlines }
-
-// Returns a book, and a panel that runs from (120, 170) to (1700, 770).
-fn new_tier() -> (Book, PanelId) {
-  var (book, panel) = new_book(b5)
-  tier = book.cut(panel, at(0, 800), at(1820, 800)).first
-  (book, tier)
-}
+import manga { Oval }
+import ./helpers { at, b5, cut_column, cut_row, new_book, outlines, tier_page }
 
 test "a tier that's divided at 45 degrees is read right half first" {
-  var (book, tier) = new_tier()
+  var (book, tier, _) = tier_page()
   (from, to) = each((at(600, 770), at(1200, 170)), (at(1200, 170), at(600, 770)))
   split = book.cut(tier, from, to)
   expect outlines(book, tier, places: 1)[..2]
@@ -21,7 +14,7 @@ test "a tier that's divided at 45 degrees is read right half first" {
 
 test "a narrow column that's crossed at 48 degrees is read upper half first" {
   var (book, panel) = new_book(b5)
-  column = book.cut(panel, at(1300, 0), at(1300, 2570)).first
+  column = cut_column(edit book, panel, 1300).first
   _ = book.cut(column, at(1300, 1500), at(1700, 1050))
   expect outlines(book, column, places: 1)[0] == "1312.5,170 1700,170 1700,1031.2 1312.5,1467.1"
 }
@@ -36,7 +29,7 @@ test "a triangle that's cut off the top left or the bottom right is read second"
 test "the top right corner is one of the panel's own, and not that of the box around it" {
   var (book, panel) = new_book(b5)
   lower = book.cut(panel, at(120, 500), at(1700, 900)).second
-  middle = book.cut(lower, at(0, 1500), at(1820, 1500)).first
+  middle = cut_row(edit book, lower, 1500).first
   _ = book.cut(middle, at(700, 1470), at(1600, 900))
   expect outlines(book, middle, places: 1)[1] == "1633.7,914.2 1700,930.9 1700,1470 756.1,1470"
 }
@@ -48,13 +41,13 @@ test "a steep cut through the top right corner is read right half first" {
 }
 
 test "a shallow cut through the top right corner is read upper half first" {
-  var (book, tier) = new_tier()
+  var (book, tier, _) = tier_page()
   _ = book.cut(tier, at(120, 770), at(1700, 170))
   expect outlines(book, tier)[0].starts_with("120,170 ")
 }
 
 test "a corner that's in the new gutter, but not on its line, still decides" {
-  var (book, tier) = new_tier()
+  var (book, tier, _) = tier_page()
   _ = book.cut(tier, at(120, 770), at(1699, 170))
   expect outlines(book, tier)[1].starts_with("120,170 ")
 }
@@ -76,7 +69,7 @@ test "two corners that tie decide if they're on the same side" {
 }
 
 test "a balloon on the line goes to the half with the top right corner" {
-  var (book, tier) = new_tier()
+  var (book, tier, _) = tier_page()
   id = book.add_balloon(tier, Oval { centre: at(900, 470), width: 100, height: 100 })
   expect book.cut(tier, at(600, 770), at(1200, 170)).moved == [id]
   expect book.panels(tier.page)[0].balloons.map(balloon => balloon.id) == [id]
@@ -84,7 +77,7 @@ test "a balloon on the line goes to the half with the top right corner" {
 }
 
 test "a slide keeps the side that's first, and cutting again decides it afresh" {
-  var (book, tier) = new_tier()
+  var (book, tier, _) = tier_page()
   split = book.cut(tier, at(600, 770), at(1200, 170))
   order = book.reading_order()
   _ = book.slide(split.cut, at(1700, 300))

@@ -1,6 +1,6 @@
 import crc
-import manga { Book, Oval, PageId, Picture }
-import ./helpers { at, b5 }
+import manga { Book, PageId, Picture }
+import ./helpers { at, b5, speech }
 
 pub const b5_numbers: List<Int> = [1820, 2570, 120, 170, 1700, 2400, 60, 25, 150, 180, 0]
 
@@ -35,8 +35,6 @@ pub fn reopened(book: Book) -> Book {
   expect opened.save() == bytes
   opened
 }
-
-pub fn speech(x: Int, y: Int) -> Oval { Oval { centre: at(x, y), width: 240, height: 380 } }
 
 // Returns a book of pages A, B and C. B and C share a picture, and B has a cut, and a balloon that
 // sticks out of its upper panel.

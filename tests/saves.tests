@@ -1,10 +1,9 @@
 import manga { Book, Picture, Warnings }
-import ./helpers { at, b5, new_book, outlines }
-import ./save_helpers { b5_numbers, forge, new_chapter, reopened, speech }
+import ./helpers { at, b5, cut_row, new_book, no_warnings, outlines, speech, tier_page }
+import ./save_helpers { b5_numbers, forge, new_chapter, reopened }
 
 test "a save is laid out as the example in SAVE-FORMAT.md is" {
-  var (book, panel) = new_book(b5)
-  _ = book.cut(panel, at(0, 800), at(1820, 800))
+  var (book, panel, _) = tier_page()
   _ = book.add_balloon(panel, speech(900, 500))
 
   upper = [1, 1, 2, 0, -3_996_720, 0, 800, 0, 1, 3, 900, 500, 240, 380]
@@ -27,8 +26,7 @@ test "a save has the next numbers in order of id, and the pages in reading order
 test "an opened book has the saved one's pages, balloons, warnings and format" {
   var (book, pages) = new_chapter()
   (a, b, c) = (pages[0], pages[1], pages[2])
-  expect reopened(book).warnings()
-    == Warnings { near_binding: [], split_pictures: [], backward_cuts: [] }
+  expect reopened(book).warnings() == no_warnings
 
   d = book.insert_page(1)
   opened = reopened(book)
@@ -46,8 +44,7 @@ test "an opened book has the saved one's pages, balloons, warnings and format" {
 }
 
 test "opening decides no cut's first side afresh, and later calls answer alike" {
-  var (book, panel) = new_book(b5)
-  _ = book.cut(panel, at(0, 800), at(1820, 800))
+  var (book, panel, _) = tier_page()
   cut = book.cut(panel, at(600, 770), at(1200, 170)).cut
   _ = book.slide(cut, at(1700, 300))
   var opened = reopened(book)
@@ -63,8 +60,8 @@ test "opening decides no cut's first side afresh, and later calls answer alike" 
 
 test "what was rejoined or removed before a save stays gone, and its id stays used" {
   var (book, panel) = new_book(b5)
-  first = book.cut(panel, at(0, 800), at(1820, 800))
-  second = book.cut(first.second, at(0, 1600), at(1820, 1600))
+  first = cut_row(edit book, panel, 800)
+  second = cut_row(edit book, first.second, 1600)
   _ = book.rejoin(panel, first.second)
   removed = book.add_balloon(panel, speech(900, 500))
   book.remove_balloon(removed)

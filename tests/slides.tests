@@ -53,8 +53,8 @@ test "a slide that would squeeze a panel away is refused, and names the panel" {
 
 test "a squeezed panel's id is in the reason, and not in its text" {
   var (book, panel) = new_book(b5)
-  rows = book.cut(panel, at(0, 800), at(1820, 800))
-  _ = book.cut(panel, at(900, 0), at(900, 2570))
+  rows = cut_row(edit book, panel, 800)
+  _ = cut_column(edit book, panel, 900)
   expect book.reading_order()[2] == rows.second
   expect book.slide(rows.cut, at(0, 2350)) fails reason
     and reason == :would_squeeze(rows.second)

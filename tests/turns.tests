@@ -1,23 +1,9 @@
-import manga { Book, CutId, PageId, PanelId }
-import ./helpers { at, b5, new_book, outlines }
-import ./save_helpers { expect_same_answers, reopened, speech }
-
-// Returns a book, its first panel, the cut under the top tier, and the cut that divides that tier.
-fn tier_page() -> (Book, PanelId, CutId, CutId) {
-  var (book, panel) = new_book(b5)
-  row = book.cut(panel, at(0, 800), at(1820, 800)).cut
-  column = book.cut(panel, at(900, 0), at(900, 2570)).cut
-  (book, panel, row, column)
-}
-
-fn halved_page() -> (Book, PanelId, CutId) {
-  var (book, panel) = new_book(b5)
-  cut = book.cut(panel, at(0, 1200), at(1820, 1200)).cut
-  (book, panel, cut)
-}
+import manga { CutId, PageId }
+import ./helpers { at, b5, cut_row, divided_tier_page, halved_page, new_book, outlines, speech }
+import ./save_helpers { expect_same_answers, reopened }
 
 test "a turn keeps the ids, and only its gutter's point depends on the order of the two" {
-  var (book, panel, row, column) = tier_page()
+  var (book, panel, row, column) = divided_tier_page()
   (order, level) = (book.reading_order(), outlines(book, panel, places: 1))
   (from, to) = each((at(0, 900), at(1820, 750)), (at(1820, 750), at(0, 900)))
   expect book.turn(row, from, to) == []
@@ -35,7 +21,7 @@ test "a turn keeps the ids, and only its gutter's point depends on the order of 
 }
 
 test "an upright cut that's turned nearer to level takes the row gutter, and keeps its sides" {
-  var (book, panel, _, column) = tier_page()
+  var (book, panel, _, column) = divided_tier_page()
   _ = book.turn(column, at(500, 770), at(1300, 170))
   expect outlines(book, panel, places: 1) == [
     "1350,170 1700,170 1700,770 550,770",
@@ -48,12 +34,12 @@ test "a turned cut shortens one that was made after it, and stops at one that wa
   var (book, panel) = new_book(b5)
   is_upper_first = each(true, false)
   upper = if is_upper_first {
-    split = book.cut(panel, at(0, 800), at(1820, 800))
-    _ = book.cut(split.second, at(0, 1600), at(1820, 1600))
+    split = cut_row(edit book, panel, 800)
+    _ = cut_row(edit book, split.second, 1600)
     split.cut
   } else {
-    _ = book.cut(panel, at(0, 1600), at(1820, 1600))
-    book.cut(panel, at(0, 800), at(1820, 800)).cut
+    _ = cut_row(edit book, panel, 1600)
+    cut_row(edit book, panel, 800).cut
   }
 
   _ = book.turn(upper, at(120, 800), at(1700, 2000))
@@ -85,7 +71,7 @@ test "a turned cut has the row gutter up to 45 degrees, and the column gutter be
 }
 
 test "a refused turn gives its reason, and changes nothing" {
-  var (book, panel, row, _) = tier_page()
+  var (book, panel, row, _) = divided_tier_page()
   before = book.save()
   (from, to) = (at(0, 900), at(1820, 100))
   expect book.turn(row, from, at(1820, -400)) fails :would_squeeze(panel)
@@ -139,7 +125,7 @@ test "a turn onto a parallel line is exactly a slide, however far apart its poin
 }
 
 test "a turn is saved, undone and redone" {
-  var (book, panel, _, column) = tier_page()
+  var (book, panel, _, column) = divided_tier_page()
   _ = book.insert_page(1)
   upright = book
   _ = book.turn(column, at(500, 770), at(1300, 170))
@@ -166,7 +152,7 @@ test "a cut that's read from its upper left can't turn to upright or beyond" {
 }
 
 test "a cut that's read from its lower right can't turn to level or beyond" {
-  var (book, panel, _, column) = tier_page()
+  var (book, panel, _, column) = divided_tier_page()
   _ = book.turn(column, at(500, 770), at(1300, 170))
   before = book.save()
   expect book.turn(column, at(120, 470), at(1700, each(470, 471, 600))) fails :backward_turn
@@ -177,7 +163,7 @@ test "a cut that's read from its lower right can't turn to level or beyond" {
 }
 
 test "a backward turn that would also squeeze a panel away names that panel" {
-  var (book, _, _, column) = tier_page()
+  var (book, _, _, column) = divided_tier_page()
   _ = book.turn(column, at(500, 770), at(1300, 170))
   (y, place) = each((700, 0), (200, 1))
   squeezed = book.reading_order()[place]
@@ -187,7 +173,7 @@ test "a backward turn that would also squeeze a panel away names that panel" {
 // This is what README.md advises.
 test "a border that can't turn upright is straightened by rejoining and cutting again" {
   var (book, panel) = new_book(b5)
-  before = book.cut(panel, at(0, 1200), at(1820, 1200))
+  before = cut_row(edit book, panel, 1200)
   _ = book.turn(before.cut, at(900, 2400), at(901, 170))
   left = book.add_balloon(before.first, speech(400, 900))
   right = book.add_balloon(before.second, speech(1400, 900))
