@@ -133,15 +133,6 @@ fn Tree.replacing(self, id: PanelId, with_tree: Tree) -> Tree {
   }
 }
 
-fn Tree.slid(self, id: CutId, through: Point) -> Tree {
-  :split(cut, a, b) = self else return self
-  :split(
-    if cut.id == id { Cut { ..cut, through } } else { cut },
-    a.slid(id, through),
-    b.slid(id, through),
-  )
-}
-
 fn Tree.with_cut(self, moved: Cut) -> Tree {
   :split(cut, a, b) = self else return self
   :split(if cut.id == moved.id { moved } else { cut }, a.with_cut(moved), b.with_cut(moved))
@@ -351,14 +342,15 @@ fn Run.cut(edit self) {
 
 fn Run.slide(edit self) {
   cuts = @tree().cuts()
-  if cuts.is_empty() { return }
-  (id, through) = (cuts[@rng.below(cuts.size)].id, @point())
-  moved = @book.slide(id, through) catch :would_squeeze(_) {
-    expect not has_room(@tree().slid(id, through), @paper, tolerance)
+  cut = @rng.choice(cuts) else return
+  through = @point()
+  tree = @tree().with_cut(Cut { ..cut, through })
+  moved = @book.slide(cut.id, through) catch :would_squeeze(_) {
+    expect not has_room(tree, @paper, tolerance)
     return
   }
 
-  @pages[@open].tree = @tree().slid(id, through)
+  @pages[@open].tree = tree
   @expect_moved(moved)
 }
 
@@ -682,6 +674,62 @@ fn Run.expect_book_agreement(self) {
   }
 }
 
+type Step =
+  | insert_page
+  | cut
+  | cut_or_rejoin
+  | slide
+  | turn
+  | rejoin
+  | add_balloon
+  | place_balloon
+  | remove_balloon
+  | add_picture
+  | remove_picture
+  | save
+  | go_back
+  | reopen
+  | use_gone_ids
+
+// Starts from one blank page, takes that many random steps, and checks the whole book after each.
+// A step is drawn in proportion to its weight.
+fn expect_random_run(paper: Format, seed: Int, steps: Int, weights: [(Step, Size)]) {
+  var run = Run { paper, book: Book.new(paper), rng: random.new(seed) }
+  run.insert_page()
+  run.save()
+
+  choices = weights.flat_map(((step, weight)) => List.filled(weight, step))
+  for _ in 0..steps {
+    if choices.has(:insert_page) { run.open = run.rng.below(run.pages.size) }
+    run.take_step(choices[run.rng.below(choices.size)])
+
+    expect has_room(run.tree(), paper, -tolerance)
+    for page in run.pages { expect_agreement(run.book, page.id, page.tree, paper) }
+    run.expect_book_agreement()
+    _ = reopened(run.book)
+  }
+}
+
+fn Run.take_step(edit self, step: Step) {
+  match step {
+    :insert_page => @insert_page()
+    :cut => @cut()
+    :cut_or_rejoin => if @tree().cuts().size < 4 { @cut() } else { @rejoin() }
+    :slide => @slide()
+    :turn => @turn()
+    :rejoin => @rejoin()
+    :add_balloon => @add_balloon()
+    :place_balloon => @place_balloon()
+    :remove_balloon => @remove_balloon()
+    :add_picture => @add_picture()
+    :remove_picture => @remove_picture()
+    :save => @save()
+    :go_back => @go_back()
+    :reopen => @book = reopened(@book)
+    :use_gone_ids => @use_gone_ids()
+  }
+}
+
 const tiny = Format {
   width: 25,
   height: 35,
@@ -706,103 +754,59 @@ const largest = Format {
 
 test "random edits agree with the model" {
   set_time_limit(120s)
-  paper = each(format, tiny, largest)
-  var run = Run { paper, book: Book.new(paper), rng: random.new(each(0..60)) }
-  run.insert_page()
-
-  for _ in 0..150 {
-    match run.rng.below(10) {
-      0..=3 => run.cut()
-      4..=6 => run.slide()
-      7 => run.rejoin()
-      else => run.add_balloon()
-    }
-
-    expect has_room(run.tree(), paper, -tolerance)
-    expect_agreement(run.book, run.page(), run.tree(), paper)
-    run.expect_book_agreement()
-    _ = reopened(run.book)
-  }
+  expect_random_run(each(format, tiny, largest), seed: each(0..60), steps: 150, weights: [
+    (:cut, 4),
+    (:slide, 3),
+    (:rejoin, 1),
+    (:add_balloon, 2),
+  ])
 }
 
 // A crowded page refuses most turns, so this one keeps to a few panels.
 test "random turns agree with the model" {
   set_time_limit(120s)
-  paper = each(format, tiny, largest)
-  var run = Run { paper, book: Book.new(paper), rng: random.new(each(0..30)) }
-  run.insert_page()
-
-  for _ in 0..150 {
-    match run.rng.below(12) {
-      0..=1 => if run.tree().cuts().size < 4 { run.cut() } else { run.rejoin() }
-      2 => run.slide()
-      3..=9 => run.turn()
-      else => run.add_balloon()
-    }
-
-    expect has_room(run.tree(), paper, -tolerance)
-    expect_agreement(run.book, run.page(), run.tree(), paper)
-    run.expect_book_agreement()
-    _ = reopened(run.book)
-  }
+  expect_random_run(each(format, tiny, largest), seed: each(0..30), steps: 150, weights: [
+    (:cut_or_rejoin, 2),
+    (:slide, 1),
+    (:turn, 7),
+    (:add_balloon, 2),
+  ])
 }
 
 test "every kind of call, all over a growing book, agrees with the model" {
   set_time_limit(120s)
   paper = Format { ..each(format, tiny, largest), first_page: each(PageSide.all) }
-  var run = Run { paper, book: Book.new(paper), rng: random.new(each(0..12)) }
-  run.insert_page()
-
-  for _ in 0..300 {
-    run.open = run.rng.below(run.pages.size)
-    match run.rng.below(68) {
-      0 => run.insert_page()
-      1..=10 => run.cut()
-      11..=22 => run.slide()
-      23..=26 => run.rejoin()
-      27..=41 => run.add_balloon()
-      42..=49 => run.place_balloon()
-      50..=52 => run.remove_balloon()
-      53..=55 => run.add_picture()
-      56..=57 => run.remove_picture()
-      58..=65 => run.turn()
-      else => run.use_gone_ids()
-    }
-
-    expect has_room(run.tree(), paper, -tolerance)
-    for page in run.pages { expect_agreement(run.book, page.id, page.tree, paper) }
-    run.expect_book_agreement()
-    _ = reopened(run.book)
-  }
+  expect_random_run(paper, seed: each(0..12), steps: 300, weights: [
+    (:insert_page, 1),
+    (:cut, 10),
+    (:slide, 12),
+    (:rejoin, 4),
+    (:add_balloon, 15),
+    (:place_balloon, 8),
+    (:remove_balloon, 3),
+    (:add_picture, 3),
+    (:remove_picture, 2),
+    (:turn, 8),
+    (:use_gone_ids, 2),
+  ])
 }
 
 test "edits among saves, reopenings and goings back agree with the model" {
   set_time_limit(120s)
-  paper = each(format, tiny, largest)
-  var run = Run { paper, book: Book.new(paper), rng: random.new(each(0..20)) }
-  run.insert_page()
-  run.save()
-
-  for _ in 0..300 {
-    run.open = run.rng.below(run.pages.size)
-    match run.rng.below(44) {
-      0..=1 => run.insert_page()
-      2..=10 => run.cut()
-      11..=14 => run.slide()
-      15..=16 => run.rejoin()
-      17..=22 => run.add_balloon()
-      23 => run.place_balloon()
-      24 => run.remove_balloon()
-      25..=26 => run.add_picture()
-      27 => run.remove_picture()
-      28..=31 => run.save()
-      32..=34 => run.go_back()
-      35..=36 => run.book = reopened(run.book)
-      37..=40 => run.turn()
-      else => run.use_gone_ids()
-    }
-
-    for page in run.pages { expect_agreement(run.book, page.id, page.tree, paper) }
-    run.expect_book_agreement()
-  }
+  expect_random_run(each(format, tiny, largest), seed: each(0..20), steps: 300, weights: [
+    (:insert_page, 2),
+    (:cut, 9),
+    (:slide, 4),
+    (:rejoin, 2),
+    (:add_balloon, 6),
+    (:place_balloon, 1),
+    (:remove_balloon, 1),
+    (:add_picture, 2),
+    (:remove_picture, 1),
+    (:save, 4),
+    (:go_back, 3),
+    (:reopen, 2),
+    (:turn, 4),
+    (:use_gone_ids, 3),
+  ])
 }
