@@ -51,7 +51,7 @@ fn Balloon.kept_within(self, bounds: [Bound], frame: Rectangle) -> Balloon {
 type Extent = Int where 0 <= it <= geometry.max_coordinate
 
 pub spec fn has_a_point(bounds: [Bound], frame: Rectangle) -> Bool {
-  any point: Point { fits(point, 0, 0, bounds, frame) }
+  any point: Point { has_box_inside(point, 0, 0, bounds, frame) }
 }
 
 // Returns the nearest centre at which a box is within the bounds.
@@ -63,10 +63,10 @@ fn nearest_place(
   frame: Rectangle,
 ) -> Point? {
   claim if result is some(centre) {
-    fits(centre, width, height, bounds, frame)
+    has_box_inside(centre, width, height, bounds, frame)
       and is_nearest(centre, start, width, height, bounds, frame)
   } else {
-    every centre: Point { not fits(centre, width, height, bounds, frame) }
+    every centre: Point { not has_box_inside(centre, width, height, bounds, frame) }
   }
 
   insets = bounds.map(bound => bound.inset_for_box(width, height))
@@ -114,13 +114,14 @@ spec fn is_landing(
 ) -> Bool {
   decreases width + height
 
-  if fits(centre, width, height, bounds, frame) {
+  if has_box_inside(centre, width, height, bounds, frame) {
     return is_nearest(centre, before.centre, width, height, bounds, frame)
   }
 
   width + height > 0
     and every other: Point {
-      not (fits(other, width, height, bounds, frame) and stays_near(other, before, bounds, frame))
+      not (has_box_inside(other, width, height, bounds, frame)
+        and stays_near(other, before, bounds, frame))
     }
     and is_landing(centre, before, width / 2, height / 2, bounds, frame)
 }
@@ -134,7 +135,7 @@ spec fn is_nearest(
   frame: Rectangle,
 ) -> Bool {
   every other: Point {
-    if fits(other, width, height, bounds, frame) {
+    if has_box_inside(other, width, height, bounds, frame) {
       centre.squared_distance(start) <= other.squared_distance(start)
     }
   }
@@ -144,14 +145,21 @@ spec fn is_nearest(
 // its own longer side.
 spec fn stays_near(centre: Point, before: Oval, bounds: [Bound], frame: Rectangle) -> Bool {
   every other: Point {
-    if fits(other, 0, 0, bounds, frame) {
+    if has_box_inside(other, 0, 0, bounds, frame) {
       centre.distance(before.centre)
         <= other.distance(before.centre) + max(before.width, before.height)
     }
   }
 }
 
-spec fn fits(centre: Point, width: Int, height: Int, bounds: [Bound], frame: Rectangle) -> Bool {
+// A box of this size around the centre is within the bounds.
+spec fn has_box_inside(
+  centre: Point,
+  width: Int,
+  height: Int,
+  bounds: [Bound],
+  frame: Rectangle,
+) -> Bool {
   frame.contains(centre) and every bound in bounds { bound.contains_box(centre, width, height) }
 }
 

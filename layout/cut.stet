@@ -234,7 +234,7 @@ pub fn Border.bound(self) -> Bound {
     and result.b.abs() == @cut.b.abs()
   claim 0
     <= -2 * result.depth(@cut.through.corner())
-      - @cut.gutter * geometry.normal_length(@cut.a, @cut.b)
+      - @cut.gutter * geometry.vector_length(@cut.a, @cut.b)
     <= 1
 
   (a, b) = if @side == :first { (@cut.a, @cut.b) } else { (-@cut.a, -@cut.b) }

@@ -7,7 +7,7 @@ pub proof fn sides_are_apart(cut: Cut, corner: Corner) {
 
   claim first.depth(corner) < 0 or second.depth(corner) < 0
   claim first.a == -second.a and first.b == -second.b
-  claim first.c + second.c >= cut.gutter * geometry.normal_length(cut.a, cut.b)
+  claim first.c + second.c >= cut.gutter * geometry.vector_length(cut.a, cut.b)
 }
 
 // What's on the first side of a cut is above it or to its right. Unless the cut is a "/", it's

@@ -82,8 +82,8 @@ pub fn HalfPlane.contains(self, point: Point) -> Bool {
   @a * point.x + @b * point.y >= @c
 }
 
-// Returns the length of (a, b), rounded up.
-pub fn normal_length(a: Coefficient, b: Coefficient) -> Int {
+// Returns the length of the vector (a, b), rounded up.
+pub fn vector_length(a: Coefficient, b: Coefficient) -> Int {
   claim 0 <= result <= 4 * normal_scale and result * result >= a * a + b * b
   claim result == 0 or (result - 1) * (result - 1) < a * a + b * b
 
@@ -94,9 +94,9 @@ pub fn normal_length(a: Coefficient, b: Coefficient) -> Int {
 
 // Returns what to add to the c of a half-plane with this (a, b), to move it by half of `width`.
 pub fn half_of(width: Length, a: Coefficient, b: Coefficient) -> Int {
-  claim 0 <= result <= 1 << 42 and 0 <= 2 * result - width * normal_length(a, b) <= 1
+  claim 0 <= result <= 1 << 42 and 0 <= 2 * result - width * vector_length(a, b) <= 1
 
-  (width * normal_length(a, b)).ceil_div(2)
+  (width * vector_length(a, b)).ceil_div(2)
 }
 
 // Returns where the centre of a circle can be, if the circle is to stay within the bound. It gives
@@ -104,7 +104,7 @@ pub fn half_of(width: Length, a: Coefficient, b: Coefficient) -> Int {
 pub fn Bound.inset_for_circle(self, diameter: Length) -> HalfPlane {
   claim result.a == @a
     and result.b == @b
-    and 2 * (result.c + 1 - @c) >= diameter * normal_length(@a, @b)
+    and 2 * (result.c + 1 - @c) >= diameter * vector_length(@a, @b)
   claim every centre: Spot {
     if @holds_circle(centre, diameter) { result.surrounds(centre) }
   }
@@ -113,7 +113,7 @@ pub fn Bound.inset_for_circle(self, diameter: Length) -> HalfPlane {
 }
 
 pub spec fn HalfPlane.holds_circle(self, centre: Spot, diameter: Length) -> Bool {
-  @surrounds(centre) and 2 * @depth_at(centre) >= centre.w * diameter * normal_length(@a, @b)
+  @surrounds(centre) and 2 * @depth_at(centre) >= centre.w * diameter * vector_length(@a, @b)
 }
 
 // Returns where the centre of an upright box can be, if the box is to stay within the bound.
@@ -201,7 +201,7 @@ pub fn Point.distance(self, other: Point) -> Int {
   claim result >= 0 and result * result >= @squared_distance(other)
   claim result == 0 or (result - 1) * (result - 1) < @squared_distance(other)
 
-  normal_length(@x - other.x, @y - other.y)
+  vector_length(@x - other.x, @y - other.y)
 }
 
 pub spec fn Rectangle.contains(self, point: Point) -> Bool {
@@ -311,7 +311,7 @@ fn Shape.clipped(self, bound: HalfPlane) -> Shape? {
     next = kept[if at + 1 == kept.size { 0 } else { at + 1 }]
     if edge.to != next.from {
       closing = Edge { line: bound, from: edge.to, to: next.from }
-      proof closing_edge_fits(self, bound, edge, next, closing)
+      proof closing_edge_remains(self, bound, edge, next, closing)
       edges.push(closing)
     }
   }

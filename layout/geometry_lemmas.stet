@@ -102,7 +102,7 @@ proof fn depth_follows_advance(edge: Edge, bound: HalfPlane) {
 }
 
 // The new edge runs clockwise, because its end is within the line of the edge before it.
-proof fn closing_edge_fits(
+proof fn closing_edge_remains(
   shape: Shape,
   bound: HalfPlane,
   before: Edge,

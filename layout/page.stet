@@ -31,7 +31,7 @@ pub type Page {
     every earlier in @panels[..j] { earlier.id != later.id }
   }
   // **Not squeezed.**
-  claim every panel in @panels { panel.fits(@sheet) }
+  claim every panel in @panels { panel.is_valid_on(@sheet) }
   claim every panel in @panels {
     panel.id.page == @id and 1 <= panel.id.number < @next_number and every border in panel.borders {
       border.cut.id.page == @id and 1 <= border.cut.id.number < @next_number
@@ -221,7 +221,7 @@ pub spec fn is_cut(before: Page, after: Page, from: Point, to: Point, split: Spl
 fn half(whole: Panel, cut: Cut, side: Side, id: PanelId, sheet: Sheet) -> Panel? {
   claim if result is some(panel) {
     panel.id == id
-      and panel.fits(sheet)
+      and panel.is_valid_on(sheet)
       and is_half(whole, cut, side, panel)
       and panel.has_settled(balloons_on(side, cut, whole), sheet)
   } else {
@@ -309,7 +309,7 @@ fn Page.move_cut(edit self, cut: Cut) -> List<BalloonId> fails Refusal {
   for at, panel in @panels {
     // This is what moving_keeps_order needs of each panel.
     invariant every k in 0..at {
-      is_moved(@panels[k], panels[k], cut) and panels[k].fits(@sheet)
+      is_moved(@panels[k], panels[k], cut) and panels[k].is_valid_on(@sheet)
     }
 
     borders = panel.borders.map(border => with_cut(border, cut))

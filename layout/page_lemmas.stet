@@ -22,7 +22,7 @@ spec fn is_regrown(page: Page, at: Int, id: CutId, place: Int, grown: Panel) -> 
   if not (0 <= at < page.panels.size - 1 and 0 <= place < page.panels.size - 1) { return false }
   (panel, earlier) = (page.panels[old_place(place, at)], page.panels[at])
 
-  grown.fits(page.sheet)
+  grown.is_valid_on(page.sheet)
     and is_without_cut(panel.borders, grown.borders, id, earlier)
     and if place == at {
       grown.id == earlier.id

@@ -22,7 +22,7 @@ pub type Panel {
 
 // The panel and its balloons' centres are inside the frame, it fills its room, and it hasn't been
 // squeezed away.
-pub spec fn Panel.fits(self, sheet: Sheet) -> Bool {
+pub spec fn Panel.is_valid_on(self, sheet: Sheet) -> Bool {
   fills(@shape, @borders, sheet)
     and follow_from(@shape, @core, @borders, sheet)
     and every bound in sheet.frame.bounds() {
@@ -89,14 +89,14 @@ pub fn Panel.new(
   claim if result is some(panel) {
     panel.id == id
       and panel.borders == borders
-      and panel.fits(sheet)
+      and panel.is_valid_on(sheet)
       and are_the_same(balloons, panel.balloons)
       and panel.has_settled(balloons, sheet)
   }
 
   claim if leave_room(borders, sheet) { result is not none }
   claim every other: Panel {
-    if other.fits(sheet) and other.borders == borders {
+    if other.is_valid_on(sheet) and other.borders == borders {
       result is some(panel) and panel == Panel { ..other, id, balloons: panel.balloons }
     }
   }
@@ -143,7 +143,7 @@ fn find_core(bounds: [Bound], sheet: Sheet) -> Corner? {
 pub fn Panel.with_balloons(self, take balloons: List<Balloon>, sheet: Sheet) -> Panel? {
   claim (result is not none) == every balloon in balloons { @contains(balloon.oval.centre, sheet) }
   claim if result is some(panel) { panel == Panel { ..self, balloons } }
-  claim if result is some(panel) and @fits(sheet) { panel.fits(sheet) }
+  claim if result is some(panel) and @is_valid_on(sheet) { panel.is_valid_on(sheet) }
 
   bounds = all_bounds(@borders, sheet)
   if not balloons.all(balloon => balloon.is_within(bounds)) { return none }
@@ -163,8 +163,8 @@ pub fn Panel.covers(self, other: Panel) -> Bool {
 // Returns the gutter of the cut between this panel and a later one. It runs as far as the borders
 // that they share.
 pub fn Panel.gutter_before(self, later: Panel, cut: Cut, sheet: Sheet) -> Shape {
-  proved require @fits(sheet) and @borders.has(cut.border(:first))
-  proved require later.fits(sheet) and later.borders.has(cut.border(:second))
+  proved require @is_valid_on(sheet) and @borders.has(cut.border(:first))
+  proved require later.is_valid_on(sheet) and later.borders.has(cut.border(:second))
 
   spec middle = crossing_of(cut, @core, later.core)
   proof gutter_has_a_middle(self, later, cut, sheet)
@@ -182,7 +182,7 @@ pub fn Panel.gutter_before(self, later: Panel, cut: Cut, sheet: Sheet) -> Shape 
 
 // Returns the area that the cut at this depth of the panel's borders divides.
 pub fn Panel.area_at(self, depth: Size, sheet: Sheet) -> Shape {
-  proved require @fits(sheet) and depth < @borders.size
+  proved require @is_valid_on(sheet) and depth < @borders.size
   claim area_within(@borders[..depth], sheet) == result
 
   prove every bound in sheet.frame.bounds() { bound.surrounds(@core.spot()) } by {

@@ -6,7 +6,7 @@ pub proof fn frame_has_room(sheet: Sheet) {
   frame = sheet.frame
   centre = Spot { x: frame.left + frame.right, y: frame.top + frame.bottom, w: 2 }
   prove every bound in frame.bounds() {
-    geometry.normal_length(bound.a, bound.b) == geometry.normal_scale
+    geometry.vector_length(bound.a, bound.b) == geometry.normal_scale
   }
 
   prove leave_room_at(centre, [], sheet)
@@ -50,7 +50,7 @@ proof fn core_is_well_inside(core: Corner, bound: Bound, sheet: Sheet) {
   require bound.a != 0 or bound.b != 0
   claim bound.depth(core) > 0 and bound.depth_at(rounded(core)) >= 0
 
-  (length, near) = (geometry.normal_length(bound.a, bound.b), rounded(core))
+  (length, near) = (geometry.vector_length(bound.a, bound.b), rounded(core))
   margin = geometry.half_of(sheet.smallest_panel, bound.a, bound.b) - 1
   prove length >= bound.a.abs() and length >= bound.b.abs()
   prove 2 * margin >= bound.a.abs() + bound.b.abs()
@@ -64,8 +64,8 @@ proof fn core_is_well_inside(core: Corner, bound: Bound, sheet: Sheet) {
 proof fn gutter_has_a_middle(earlier: Panel, later: Panel, cut: Cut, sheet: Sheet) {
   spec middle = crossing_of(cut, earlier.core, later.core)
 
-  require earlier.fits(sheet), earlier.borders.has(cut.border(:first))
-  require later.fits(sheet), later.borders.has(cut.border(:second))
+  require earlier.is_valid_on(sheet), earlier.borders.has(cut.border(:first))
+  require later.is_valid_on(sheet), later.borders.has(cut.border(:second))
 
   claim sheet.frame.surrounds(middle)
   claim every side: Side { cut.border(side).bound().depth_at(middle) < 0 }
@@ -135,12 +135,12 @@ proof fn crossing_is_in_the_gutter(cut: Cut, from: Corner, to: Corner, sheet: Sh
 }
 
 pub proof fn shape_is_its_area(panel: Panel, sheet: Sheet) {
-  require panel.fits(sheet)
+  require panel.is_valid_on(sheet)
   claim area_within(panel.borders, sheet) == panel.shape
 }
 
 pub proof fn own_balloons_are_settled(panel: Panel, sheet: Sheet) {
-  require panel.fits(sheet)
+  require panel.is_valid_on(sheet)
   claim panel.has_settled(panel.balloons, sheet)
 }
 
@@ -152,7 +152,7 @@ pub proof fn balloons_inside_stay_put(panel: Panel, before: [Balloon], sheet: Sh
 
 // No point of a panel is outside one that covers it.
 pub proof fn covering_loses_no_point(outer: Panel, inner: Panel, sheet: Sheet) {
-  require inner.fits(sheet), outer.covers(inner)
+  require inner.is_valid_on(sheet), outer.covers(inner)
   claim every point: Point {
     if inner.contains(point, sheet) { outer.contains(point, sheet) }
   } by {
@@ -167,7 +167,7 @@ pub proof fn covering_loses_no_point(outer: Panel, inner: Panel, sheet: Sheet) {
 // The point may be on the panel's edge. If it were outside the bound, so would be a spot that's a
 // little nearer to the core, and that one is well inside the panel.
 proof fn corners_hold_the_point(panel: Panel, point: Point, bound: Bound, sheet: Sheet) {
-  require panel.fits(sheet), panel.contains(point, sheet), panel.shape.is_within(bound)
+  require panel.is_valid_on(sheet), panel.contains(point, sheet), panel.shape.is_within(bound)
   claim bound.contains(point)
 
   weight = max(bound.depth_at(panel.core.spot()), 0) + 1

@@ -39,7 +39,7 @@ pub fn Page.restore(id: PageId, saved: [PanelParts], next_number: Int, sheet: Sh
   var panels = List<Panel>()
   for at, parts in saved {
     invariant panels.size == at
-    invariant every k in 0..at { panels[k].fits(sheet) and saved[k].are_of(panels[k]) }
+    invariant every k in 0..at { panels[k].is_valid_on(sheet) and saved[k].are_of(panels[k]) }
     invariant every page: Page {
       if page.is_saved_as(id, saved, next_number, sheet) { panels == page.panels[..at] }
     }
