@@ -110,8 +110,8 @@ fn Cut.read_from_top_right(self, shape: Shape) -> Cut {
     every spot: Spot { lean(@swapped(), spot) == -2 * line.depth_at(spot) }
   }
 
-  is_backward = @is_rising() and shape.top_right_corners().all(corner => line.depth(corner) < 0)
-  if is_backward { @swapped() } else { self }
+  must_swap = @is_rising() and shape.top_right_corners().all(corner => line.depth(corner) < 0)
+  if must_swap { @swapped() } else { self }
 }
 
 // Says whether the other side would be first, if the cut were drawn afresh across the shape.
@@ -168,30 +168,32 @@ pub fn Cut.moved_to(self, through: Point) -> Cut {
   Cut { ..self, through }
 }
 
-// Where a turn takes a cut. A backward one would bring the first side round to where no first side
-// may be, so the panels on each side of the old cut would be on the other side of this one.
-pub data Turn { cut: Cut, is_backward: Bool }
-
-// Turns the shorter way round, onto the line through two points.
-pub fn Cut.turned(self, from: Point, to: Point, sheet: Sheet) -> Turn fails Refusal {
+// Turns the shorter way round, onto the line through two points. Returns the border that the panels
+// on the first side would then have. That's a second side if they'd be neither above the line nor
+// to its right, since no cut can have its first side there.
+pub fn Cut.turned(self, from: Point, to: Point, sheet: Sheet) -> Border fails Refusal {
   proved require @has_gutter_for(sheet)
   claim succeeds == (@advance(from, to) != 0)
   claim if succeeds { result.cut.has_gutter_for(sheet) }
-  claim if succeeds { result.is_backward == @would_turn_backward(from, to) }
-  claim if succeeds and not result.is_backward { result.cut.is_turned_from(self, from, to, sheet) }
+  claim if succeeds {
+    (result.side == :second) == @would_read_lower_or_left_first(from, to)
+  }
+
+  claim if succeeds and result.side == :first { result.cut.is_turned_from(self, from, to, sheet) }
 
   line = Cut.along(@id, from, to, sheet) else fail :no_line
 
   proof parallel_cuts_are_as_steep(self, line)
 
   // An (a, b) of another length would round the gutter differently than a slide does.
-  if @a * line.b == @b * line.a { return Turn { cut: @moved_to(from), is_backward: false } }
+  if @a * line.b == @b * line.a { return @moved_to(from).border(:first) }
 
   agreement = @a * line.a + @b * line.b
   if agreement == 0 { fail :quarter_turn }
-  if agreement > 0 { return Turn { cut: line, is_backward: false } }
-  if line.is_rising() { return Turn { cut: line.swapped(), is_backward: false } }
-  Turn { cut: line, is_backward: true }
+  if agreement > 0 { return line.border(:first) }
+
+  // The panels come round to the line's second side, which only a "/" can make its first.
+  if line.is_rising() { line.swapped().border(:first) } else { line.border(:second) }
 }
 
 // Says how far along the cut the one point is from the other. It's 0 for a quarter turn, or if
@@ -201,7 +203,7 @@ spec fn Cut.advance(self, from: Point, to: Point) -> Int {
 }
 
 // After the shorter turn, the first side would be neither the upper one nor the right one.
-spec fn Cut.would_turn_backward(self, from: Point, to: Point) -> Bool {
+spec fn Cut.would_read_lower_or_left_first(self, from: Point, to: Point) -> Bool {
   (start, end) = if @advance(from, to) > 0 { (from, to) } else { (to, from) }
   end.x <= start.x and end.y <= start.y
 }
@@ -225,6 +227,11 @@ pub fn Cut.side_of(self, point: Point) -> Side {
 }
 
 pub fn Cut.border(self, side: Side) -> Border { Border { cut: self, side } }
+
+// Returns the other side of the same cut.
+pub fn Border.opposite(self) -> Border {
+  @cut.border(if @side == :first { :second } else { :first })
+}
 
 // Returns what's left for the panels on this side, once half of the gutter is taken from it.
 pub fn Border.bound(self) -> Bound {

@@ -103,7 +103,7 @@ pub proof fn turning_ignores_the_order_of_points(cut: Cut, from: Point, to: Poin
   require cut.has_gutter_for(sheet)
   claim if cut.turned(from, to, sheet) returns one {
     cut.turned(to, from, sheet) returns other
-      and other == Turn { ..one, cut: one.cut.moved_to(to) }
+      and other == Border { ..one, cut: one.cut.moved_to(to) }
       and every side: Side {
         other.cut.border(side).bound() == one.cut.border(side).bound()
       }

@@ -11,7 +11,7 @@ pub fn Page.slide(edit self, id: CutId, through: Point) -> List<BalloonId> fails
   claim if (old self).can_slide(id, through) { succeeds }
   claim if succeeds { is_cut_slid(old self, self, id, through) }
 
-  @move_cut(@find_cut(id).moved_to(through))
+  @move_cut(@find_cut(id).moved_to(through).border(:first))
 }
 
 // The page has that cut, and every panel would have room.
@@ -46,24 +46,15 @@ pub fn Page.turn(edit self, id: CutId, from: Point, to: Point) -> List<BalloonId
   claim if (old self).can_turn(id, from, to) { succeeds }
   claim if succeeds { is_cut_turned(old self, self, id, from, to) }
 
-  turn = @find_cut(id).turned(from, to, @sheet)
-  if not turn.is_backward { return @move_cut(turn.cut) }
-
-  // A backward turn is always refused, but a squeezed panel is the reason that comes first.
-  for panel in @panels {
-    borders = panel.borders.map(border => across_cut(border, turn.cut))
-    if Panel.new(panel.id, borders, [], @sheet) is none { fail :would_squeeze(panel.id) }
-  }
-
-  fail :backward_turn
+  @move_cut(@find_cut(id).turned(from, to, @sheet))
 }
 
 // The page has that cut, it can come round that way, and every panel would have room.
 pub spec fn Page.can_turn(self, id: CutId, from: Point, to: Point) -> Bool {
   @find_cut(id) returns cut
-    and cut.turned(from, to, @sheet) returns turn
-    and not turn.is_backward
-    and @has_room_with(turn.cut)
+    and cut.turned(from, to, @sheet) returns leading
+    and leading.side == :first
+    and @has_room_with(leading.cut)
 }
 
 // That cut has turned onto the line and nothing else has. If the line is parallel, that's a slide.
@@ -75,39 +66,45 @@ pub spec fn is_cut_turned(before: Page, after: Page, id: CutId, from: Point, to:
     and (is_cut_slid(before, after, id, from) or not was.is_parallel_to(from, to))
 }
 
-fn across_cut(border: Border, cut: Cut) -> Border {
-  if border.cut.id != cut.id { return border }
-  cut.border(if border.side == :first { :second } else { :first })
-}
+// Moves a cut, given the new border of the panels on its first side. Returns the balloons that it
+// pushed.
+fn Page.move_cut(edit self, leading: Border) -> List<BalloonId> fails Refusal {
+  spec cut = leading.cut
 
-// Puts a cut in place of the one that has its id. Returns the balloons that it pushed.
-fn Page.move_cut(edit self, cut: Cut) -> List<BalloonId> fails Refusal {
   proved require cut.has_gutter_for(@sheet)
   claim if fails { identical(self, old self) }
   claim @id == old @id and @sheet == old @sheet and @next_number == old @next_number
   claim keeps_its_balloons(old self, self)
-  claim if (old self).has_room_with(cut) { succeeds }
-  claim if succeeds { is_cut_moved(old self, self, cut) }
+  claim if leading.side == :first and (old self).has_room_with(cut) { succeeds }
+  claim if succeeds { leading.side == :first and is_cut_moved(old self, self, cut) }
+
+  // A move that would swap the cut's sides is refused, but only after the loop, since a squeezed
+  // panel is the reason that comes first. It leaves the balloons out, as they can be slow to push.
+  keeps_order = leading.side == :first
 
   var panels = List<Panel>(), moved = List<BalloonId>()
   for at, panel in @panels {
     // This is what moving_keeps_order needs of each panel.
-    invariant every k in 0..at {
-      is_moved(@panels[k], panels[k], cut) and panels[k].is_valid_on(@sheet)
+    invariant if keeps_order {
+      every k in 0..at {
+        is_moved(@panels[k], panels[k], cut) and panels[k].is_valid_on(@sheet)
+      }
     }
 
-    borders = panel.borders.map(border => with_cut(border, cut))
-    if borders == panel.borders {
+    borders = panel.borders.map(border => moved_border(border, leading))
+    if keeps_order and borders == panel.borders {
       proof own_balloons_are_settled(panel, @sheet)
       panels.push(panel)
       continue
     }
 
-    resized =
-      Panel.new(panel.id, borders, panel.balloons, @sheet) else fail :would_squeeze(panel.id)
-    moved.append(resized.moved_balloons(panel.balloons))
+    balloons = if keeps_order { panel.balloons[..] } else { [] }
+    resized = Panel.new(panel.id, borders, balloons, @sheet) else fail :would_squeeze(panel.id)
+    moved.append(resized.moved_balloons(balloons))
     panels.push(resized)
   }
+
+  if not keeps_order { fail :backward_turn }
 
   proof moving_keeps_order(self, panels, cut)
   proof moving_keeps_a_tree(self, panels, cut)
@@ -116,7 +113,15 @@ fn Page.move_cut(edit self, cut: Cut) -> List<BalloonId> fails Refusal {
   moved
 }
 
-fn with_cut(border: Border, cut: Cut) -> Border {
+// The panels on a moved cut's second side stay across the line from those on its first.
+fn moved_border(border: Border, leading: Border) -> Border {
+  claim if leading.side == :first { result == with_cut(border, leading.cut) }
+
+  if border.cut.id != leading.cut.id { return border }
+  if border.side == :first { leading } else { leading.opposite() }
+}
+
+spec fn with_cut(border: Border, cut: Cut) -> Border {
   claim result.side == border.side
   claim result.cut == if border.cut.id == cut.id { cut } else { border.cut }
 
