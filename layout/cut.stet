@@ -46,18 +46,30 @@ fn Cut.along(id: CutId, from: Point, to: Point, sheet: Sheet) -> Cut? {
 
   if from == to { return none }
   (run, rise) = (to.x - from.x, to.y - from.y)
-  is_row = rise.abs() <= run.abs()
   scale = 2 * (normal_scale / max(run.abs(), rise.abs()))
   (a, b) = (rise * scale, -run * scale)
-  is_forward = if is_row { b < 0 } else { a > 0 }
+  is_forward = points_by_angle(a, b)
 
   Cut {
     id,
     a: if is_forward { a } else { -a },
     b: if is_forward { b } else { -b },
     through: from,
-    gutter: if is_row { sheet.row_gutter } else { sheet.column_gutter },
+    gutter: gutter_for(a, b, sheet),
   }
+}
+
+// Says whether a cut with this (a, b) is at most 45 degrees from level.
+fn is_row(a: Coefficient, b: Coefficient) -> Bool { a.abs() <= b.abs() }
+
+fn gutter_for(a: Coefficient, b: Coefficient, sheet: Sheet) -> Length {
+  if is_row(a, b) { sheet.row_gutter } else { sheet.column_gutter }
+}
+
+// Says whether (a, b) points to the side that goes first by angle alone: a row's upper side, or a
+// column's right one.
+fn points_by_angle(a: Coefficient, b: Coefficient) -> Bool {
+  if is_row(a, b) { b < 0 } else { a > 0 }
 }
 
 // It runs through both points, reads back as through the first, and has the gutter for that slope.
@@ -89,8 +101,7 @@ pub fn Cut.restore(
   }
 
   if not (b < 0 or a > 0) or max(a.abs(), b.abs()) < normal_scale { return none }
-  gutter = if a.abs() <= b.abs() { sheet.row_gutter } else { sheet.column_gutter }
-  Cut { id, a, b, through, gutter }
+  Cut { id, a, b, through, gutter: gutter_for(a, b, sheet) }
 }
 
 // The gutter goes by the cut's angle, so a save needn't hold it.
@@ -119,8 +130,7 @@ pub fn Cut.is_backward_across(self, shape: Shape) -> Bool {
   claim result == not @has_first_side_for(shape)
 
   if not @is_rising() { return false }
-  is_row = @a.abs() <= @b.abs()
-  by_angle = if is_row == (@b < 0) { self } else { @swapped() }
+  by_angle = if points_by_angle(@a, @b) { self } else { @swapped() }
   by_angle.read_from_top_right(shape) != self
 }
 
