@@ -334,6 +334,10 @@ proof fn divided_panels_are_apart(earlier: Panel, later: Panel) {
   }
 }
 
+spec fn divides(border: Border, later: Panel) -> Bool {
+  border.side == :first and later.borders.has(border.cut.border(:second))
+}
+
 spec fn shuts_out(panel: Panel, balloons: [Balloon]) -> Bool {
   any border in panel.borders {
     every balloon in balloons { not border.bound().contains(balloon.oval.centre) }

@@ -2,9 +2,10 @@ part panel_lemmas
 
 import ./balloon { Balloon, are_the_same }
 import ./cut { Border, Cut, Side, lean, sides_are_apart }
-import ./geometry { Bound, Corner, Point, Shape, Spot }
+import ./geometry { Bound, Corner, HalfPlane, Point, Shape, Spot }
 import ./ids { BalloonId, PanelId }
 import ./sheet { Sheet }
+import ./tree
 
 pub type Panel {
   pub readonly id: PanelId,
@@ -160,24 +161,18 @@ pub fn Panel.covers(self, other: Panel) -> Bool {
   @borders.all(border => other.shape.is_within(border.bound()))
 }
 
-// Returns the gutter of the cut between this panel and a later one. It runs as far as the borders
-// that they share.
-pub fn Panel.gutter_before(self, later: Panel, cut: Cut, sheet: Sheet) -> Shape {
-  proved require @is_valid_on(sheet) and @borders.has(cut.border(:first))
-  proved require later.is_valid_on(sheet) and later.borders.has(cut.border(:second))
-
-  spec middle = crossing_of(cut, @core, later.core)
-  proof gutter_has_a_middle(self, later, cut, sheet)
-
-  var bounds = cut.gutter_bounds()
-  for depth, border in @borders {
-    invariant every bound in bounds { bound.surrounds(middle) }
-
-    if later.borders.get(depth) != border { break }
-    bounds.push(border.bound())
+// Returns the gutter of the cut at this depth of the panel's borders. It runs right across the area
+// that the cut divides.
+pub fn Panel.gutter_at(self, depth: Size, sheet: Sheet) -> Shape {
+  proved require @is_valid_on(sheet) and depth < @borders.size
+  proved require any later: Panel {
+    later.is_valid_on(sheet) and tree.fork_at(depth, @borders, later.borders)
   }
 
-  sheet.frame.clipped(bounds) else never
+  proof gutter_has_area(self, depth, sheet)
+
+  // The order of the bounds settles which corner the outline starts at, and callers can see that.
+  sheet.frame.clipped(@borders[depth].cut.gutter_bounds() + @bounds_around(depth)) else never
 }
 
 // Returns the area that the cut at this depth of the panel's borders divides.
@@ -193,7 +188,14 @@ pub fn Panel.area_at(self, depth: Size, sheet: Sheet) -> Shape {
     core_is_well_inside(@core, border.bound(), sheet)
   }
 
-  area_within(@borders[..depth], sheet) else never
+  sheet.frame.clipped(@bounds_around(depth)) else never
+}
+
+// Returns what bounds the area that the cut at this depth divides: the cuts that it's nested in.
+fn Panel.bounds_around(self, depth: Size) -> List<HalfPlane> {
+  proved require depth < @borders.size
+
+  @borders[..depth].map(border => border.bound())
 }
 
 fn all_bounds(borders: [Border], sheet: Sheet) -> List<Bound> {

@@ -60,6 +60,24 @@ proof fn core_is_well_inside(core: Corner, bound: Bound, sheet: Sheet) {
   prove bound.depth_at(near) * core.w >= 0
 }
 
+proof fn gutter_has_area(panel: Panel, depth: Size, sheet: Sheet) {
+  require panel.is_valid_on(sheet), depth < panel.borders.size
+
+  spec cut = panel.borders[depth].cut
+  spec bounds = cut.gutter_bounds() + panel.bounds_around(depth)
+
+  claim every later: Panel {
+    if later.is_valid_on(sheet) and tree.fork_at(depth, panel.borders, later.borders) {
+      any spot: Spot {
+        sheet.frame.surrounds(spot) and every bound in bounds { bound.surrounds(spot) }
+      }
+    }
+  } by {
+    gutter_has_a_middle(panel, later, cut, sheet)
+    prove every bound in bounds { bound.surrounds(crossing_of(cut, panel.core, later.core)) }
+  }
+}
+
 // A gutter has some area, around the spot where its cut crosses the way between two panels' cores.
 proof fn gutter_has_a_middle(earlier: Panel, later: Panel, cut: Cut, sheet: Sheet) {
   spec middle = crossing_of(cut, earlier.core, later.core)

@@ -43,11 +43,17 @@ pub spec fn cross_forward(path: [Border], other: [Border]) -> Bool {
   }
 }
 
+// Returns the depth of the cut that parts a leaf from the next, which is the innermost that has it
+// on its first side. The last leaf has none.
+pub fn parting_depth(path: [Border]) -> Size? {
+  path.find_last_where(border => border.side == :first)
+}
+
 // Says whether these are the paths of one leaf and the next.
 pub fn are_neighbours(earlier: [Border], later: [Border]) -> Bool {
   claim result == meet(earlier, later)
 
-  depth = earlier.find_last_where(border => border.side == :first) else return false
+  depth = parting_depth(earlier) else return false
   depth < later.size
     and later[..depth] == earlier[..depth]
     and later[depth] == earlier[depth].cut.border(:second)

@@ -8,9 +8,8 @@ pub fn Page.gutters(self) -> List<(Cut, Shape)> {
   claim every at in 0..result.size { @is_parted_by(result[at].0, at) }
 
   List.filled_by(@panels.size - 1, at => {
-    (earlier, later) = (@panels[at], @panels[at + 1])
-    cut = cut_between(earlier, later)
-    (cut, earlier.gutter_before(later, cut, @sheet))
+    (cut, depth) = @cut_after(at)
+    (cut, @panels[at].gutter_at(depth, @sheet))
   })
 }
 
@@ -27,7 +26,7 @@ pub fn Page.backward_cuts(self) -> List<CutId> {
 
   proof cuts_follow_panels(self)
   var backward = List<CutId>()
-  for at, panel in @panels {
+  for at in 0..@panels.size - 1 {
     invariant every id in backward { @has_backward_cut(id) }
     invariant every done in @panels[..at] {
       if done.borders.find_last_where(border => border.side == :first) is some(depth)
@@ -36,10 +35,8 @@ pub fn Page.backward_cuts(self) -> List<CutId> {
       }
     }
 
-    // The cut that parts a panel from the next is the innermost that has it on its first side.
-    depth = panel.borders.find_last_where(border => border.side == :first) else continue
-    cut = panel.borders[depth].cut
-    if cut.is_backward_across(panel.area_at(depth, @sheet)) { backward.push(cut.id) }
+    (cut, depth) = @cut_after(at)
+    if cut.is_backward_across(@panels[at].area_at(depth, @sheet)) { backward.push(cut.id) }
   }
 
   backward
@@ -60,14 +57,15 @@ spec fn is_backward_at(depth: Int, borders: [Border], sheet: Sheet) -> Bool {
     and not borders[depth].cut.has_first_side_for(area)
 }
 
-fn cut_between(earlier: Panel, later: Panel) -> Cut {
-  proved require are_divided(earlier, later)
-  claim earlier.borders.has(result.border(:first)) and later.borders.has(result.border(:second))
+// Returns the cut that parts the panel at this position from the next, and its depth in the borders
+// of both.
+fn Page.cut_after(self, at: Size) -> (Cut, Size) {
+  proved require at < @panels.size - 1
+  claim tree.meet_at(result.1, @panels[at].borders, @panels[at + 1].borders)
+  claim result.0 == @panels[at].borders[result.1].cut
 
-  divider = earlier.borders.last_where(border => divides(border, later)) else never
-  divider.cut
-}
-
-fn divides(border: Border, later: Panel) -> Bool {
-  border.side == :first and later.borders.has(border.cut.border(:second))
+  prove tree.meet(paths_of(@panels)[at], paths_of(@panels)[at + 1])
+  borders = @panels[at].borders
+  depth = tree.parting_depth(borders) else never
+  (borders[depth].cut, depth)
 }

@@ -13,7 +13,7 @@ pub fn Page.rejoin(edit self, one: PanelId, other: PanelId) -> PanelId fails Ref
   if (i - j).abs() != 1 { fail :not_consecutive }
   at = min(i, j)
   (earlier, later) = (@panels[at], @panels[at + 1])
-  divider = cut_between(earlier, later)
+  (divider, _) = @cut_after(at)
   gathered = earlier.balloons + later.balloons
 
   var panels = List<Panel>()
