@@ -14,7 +14,6 @@ pub fn Page.rejoin(edit self, one: PanelId, other: PanelId) -> PanelId fails Ref
   at = min(i, j)
   (earlier, later) = (@panels[at], @panels[at + 1])
   (divider, _) = @cut_after(at)
-  gathered = earlier.balloons + later.balloons
 
   var panels = List<Panel>()
   for place in 0..@panels.size - 1 {
@@ -23,22 +22,14 @@ pub fn Page.rejoin(edit self, one: PanelId, other: PanelId) -> PanelId fails Ref
     // This is what rejoining_keeps_order needs of each panel.
     invariant every k in 0..place { is_regrown(self, at, divider.id, k, panels[k]) }
 
-    panel = @panels[if place < at { place } else { place + 1 }]
-    borders = without_cut(panel.borders, divider.id, earlier)
-    id = if place == at { earlier.id } else { panel.id }
-    balloons = if place == at { gathered } else { panel.balloons }
-    grown = Panel.new(id, borders, balloons, @sheet) else fail :no_whole_border
-
-    // If a third panel lies along the cut, it shows here, by growing or by being cut into.
-    if not (grown.covers(panel)
-        and if place == at { grown.covers(earlier) } else { panel.covers(grown) }) {
-      fail :no_whole_border
+    regrown = if place == at {
+      joined_panel(earlier, later, divider.id, @sheet)
+    } else {
+      panel = @panels[if place < at { place } else { place + 1 }]
+      unchanged_panel(panel, divider.id, earlier, @sheet)
     }
 
-    proof covering_loses_no_point(grown, panel, @sheet)
-    proof covering_loses_no_point(grown, if place == at { earlier } else { panel }, @sheet)
-    proof balloons_inside_stay_put(grown, balloons, @sheet)
-    panels.push(grown)
+    panels.push(regrown else fail :no_whole_border)
   }
 
   proof rejoining_keeps_order(self, panels, at, divider)
@@ -47,6 +38,34 @@ pub fn Page.rejoin(edit self, one: PanelId, other: PanelId) -> PanelId fails Ref
   joined = earlier.id
   @panels = panels
   joined
+}
+
+// Returns the panel that two make once the cut between them is gone, or none if it would trim
+// either of them.
+fn joined_panel(earlier: Panel, later: Panel, cut: CutId, sheet: Sheet) -> Panel? {
+  proved require earlier.is_valid_on(sheet) and later.is_valid_on(sheet)
+
+  balloons = earlier.balloons + later.balloons
+  joined = try Panel.new(earlier.id, without_cut(later.borders, cut, earlier), balloons, sheet)
+  if not (joined.covers(later) and joined.covers(earlier)) { return none }
+
+  proof covering_loses_no_point(joined, later, sheet)
+  proof covering_loses_no_point(joined, earlier, sheet)
+  proof balloons_inside_stay_put(joined, balloons, sheet)
+  joined
+}
+
+// Returns one of the other panels once that cut is gone, or none if its shape would change. A third
+// panel that lies along the cut shows here, by growing or by being cut into.
+fn unchanged_panel(panel: Panel, cut: CutId, earlier: Panel, sheet: Sheet) -> Panel? {
+  proved require panel.is_valid_on(sheet)
+
+  after = try Panel.new(panel.id, without_cut(panel.borders, cut, earlier), panel.balloons, sheet)
+  if not (after.covers(panel) and panel.covers(after)) { return none }
+
+  proof covering_loses_no_point(after, panel, sheet)
+  proof balloons_inside_stay_put(after, panel.balloons, sheet)
+  after
 }
 
 // The joined panel takes the place of the two, and has the balloons of both. Every other panel
