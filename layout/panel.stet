@@ -118,8 +118,21 @@ fn room_within(borders: [Border], sheet: Sheet) -> Room? {
 }
 
 // Returns the frame, less what the borders take off, gutters included.
-pub fn area_within(borders: [Border], sheet: Sheet) -> Shape? {
-  sheet.frame.clipped(borders.map(border => border.bound()))
+pub fn area_within(borders: [Border], sheet: Sheet) -> Shape? { part_within([], borders, sheet) }
+
+// Returns the part of that area that's within some more bounds. Those clip it first, which settles
+// the corner that its outline starts at. Callers can see that, so keep the order.
+fn part_within(bounds: [HalfPlane], borders: [Border], sheet: Sheet) -> Shape? {
+  sheet.frame.clipped(followed_by(bounds, borders))
+}
+
+// Every edit comes here, so this allocates one list where `+` would allocate two.
+fn followed_by(bounds: [HalfPlane], borders: [Border]) -> List<HalfPlane> {
+  claim result == bounds + borders.map(border => border.bound())
+
+  List.filled_by(bounds.size + borders.size, at => {
+    if at < bounds.size { bounds[at] } else { borders[at - bounds.size].bound() }
+  })
 }
 
 fn find_core(bounds: [Bound], sheet: Sheet) -> Corner? {
@@ -171,8 +184,7 @@ pub fn Panel.gutter_at(self, depth: Size, sheet: Sheet) -> Shape {
 
   proof gutter_has_area(self, depth, sheet)
 
-  // The order of the bounds settles which corner the outline starts at, and callers can see that.
-  sheet.frame.clipped(@borders[depth].cut.gutter_bounds() + @bounds_around(depth)) else never
+  part_within(@borders[depth].cut.gutter_bounds(), @borders[..depth], sheet) else never
 }
 
 // Returns the area that the cut at this depth of the panel's borders divides.
@@ -188,14 +200,7 @@ pub fn Panel.area_at(self, depth: Size, sheet: Sheet) -> Shape {
     core_is_well_inside(@core, border.bound(), sheet)
   }
 
-  sheet.frame.clipped(@bounds_around(depth)) else never
-}
-
-// Returns what bounds the area that the cut at this depth divides: the cuts that it's nested in.
-fn Panel.bounds_around(self, depth: Size) -> List<HalfPlane> {
-  proved require depth < @borders.size
-
-  @borders[..depth].map(border => border.bound())
+  area_within(@borders[..depth], sheet) else never
 }
 
 fn all_bounds(borders: [Border], sheet: Sheet) -> List<Bound> {

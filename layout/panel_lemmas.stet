@@ -64,7 +64,7 @@ proof fn gutter_has_area(panel: Panel, depth: Size, sheet: Sheet) {
   require panel.is_valid_on(sheet), depth < panel.borders.size
 
   spec cut = panel.borders[depth].cut
-  spec bounds = cut.gutter_bounds() + panel.bounds_around(depth)
+  spec bounds = cut.gutter_bounds() + panel.borders[..depth].map(border => border.bound())
 
   claim every later: Panel {
     if later.is_valid_on(sheet) and tree.fork_at(depth, panel.borders, later.borders) {
