@@ -5,6 +5,7 @@
 
 pub module
 
+part book/warnings
 part save/contents, save/going_back
 
 // A panic would cost the drawing program its book.
@@ -597,60 +598,10 @@ export fn Book.warnings(self) -> Warnings {
     result.backward_cuts.has(id) == any each_page in @pages { each_page.has_backward_cut(id) }
   }
 
-  var near_binding = List<BalloonId>(), facing = Set<Picture>()
-  for at, each_page in @pages {
-    invariant every picture: Picture {
-      facing.has(picture) == any done in 1..at {
-        @pages[done - 1].id == picture.right
-          and @pages[done].id == picture.left
-          and @side_at(done) == :left
-      }
-    }
-
-    near_binding.append(@near_binding(at))
-    if at > 0 and @side_at(at) == :left {
-      facing.add(Picture { right: @pages[at - 1].id, left: each_page.id })
-    }
-  }
-
   Warnings {
-    near_binding,
-    split_pictures: @pictures.filter(picture => not facing.has(picture)),
-    backward_cuts: @pages.flat_map(each_page => each_page.backward_cuts()),
-  }
-}
-
-fn Book.near_binding(self, at: Size) -> List<BalloonId> {
-  require at < @pages.size
-  claim every id: BalloonId { result.has(id) == @has_in_zone(at, id) }
-
-  @pages[at].panels
-    .flat_map(panel => panel.balloons)
-    .filter(stored => is_near_binding(stored.oval, @side_at(at), @sheet))
-    .map(stored => stored.id)
-}
-
-fn is_near_binding(oval: balloon.Oval, side: PageSide, sheet: Sheet) -> Bool {
-  distance = match side {
-    :left => sheet.width - oval.centre.x
-    :right => oval.centre.x
-  }
-
-  2 * (distance - sheet.binding_zone) < oval.width
-}
-
-// Some of the balloon is in the zone along a right page's left edge, or a left page's right edge.
-// Everything is doubled, since a balloon's width may be odd.
-spec fn Book.has_in_zone(self, at: Int, id: BalloonId) -> Bool {
-  0 <= at < @pages.size and any panel in @pages[at].panels {
-    any stored in panel.balloons {
-      stored.id == id
-        and if @side_at(at) == :right {
-          2 * stored.oval.centre.x - stored.oval.width < 2 * @sheet.binding_zone
-        } else {
-          2 * stored.oval.centre.x + stored.oval.width > 2 * (@sheet.width - @sheet.binding_zone)
-        }
-    }
+    near_binding: @near_binding(),
+    split_pictures: @split_pictures(),
+    backward_cuts: @backward_cuts(),
   }
 }
 
