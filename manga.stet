@@ -5,8 +5,8 @@
 
 pub module
 
-part book/warnings
-part save/contents, save/going_back
+part book/conversions, book/warnings, book/terms, book/book_lemmas
+part save/contents, save/going_back, save/next_numbers
 
 // A panic would cost the drawing program its book.
 must not panic
@@ -93,8 +93,9 @@ pub type Book {
   pages: List<Page> = [],
   pictures: List<Picture> = [],
   // An item for each page id that has been given out, from 1 up. While that page is out of the
-  // book, this is the number of its next id. A page that's in the book keeps its own count, and its
-  // item is a blank page's.
+  // book, this is the number of its next id. A page that's in the book keeps its own count, so its
+  // item only holds its place. That's always `blank_next_number`, since a save has just the page's
+  // count, and has to open as the very same book.
   reserved: List<Int> = [],
 }
   claim every j in 0..@pages.size {
@@ -114,80 +115,6 @@ pub type Book {
   }
   // **No id comes free again,** even by going back.
   claim every method { @has_used_ids_of(old self) }
-
-// The page has been given its id, and so won't be inserted afresh.
-spec fn Book.has_used_page(self, id: PageId) -> Bool { 1 <= id.number <= @reserved.size }
-
-// The page, whether or not it's in the book, has given out this number or passed over it.
-spec fn Book.has_used(self, id: PageId, number: Int) -> Bool {
-  @has_used_page(id)
-    and (number < @reserved[id.number - 1]
-      or any each_page in @pages { each_page.id == id and number < each_page.next_number })
-}
-
-spec fn Book.has_used_ids_of(self, other: Book) -> Bool {
-  every id: PageId {
-    (@has_used_page(id) or not other.has_used_page(id))
-      and every number: Int { @has_used(id, number) or not other.has_used(id, number) }
-  }
-}
-
-// Every id that a caller can read from a book counts as used.
-pub proof fn ids_in_the_book_are_used(book: Book) {
-  claim every each_page in book.pages {
-    book.has_used_page(each_page.id) and every panel in each_page.panels {
-      book.has_used(panel.id.page, panel.id.number)
-        and every border in panel.borders {
-          book.has_used(border.cut.id.page, border.cut.id.number)
-        }
-        and every stored in panel.balloons { book.has_used(stored.id.page, stored.id.number) }
-    }
-  }
-}
-
-// **Every balloon once.** No id is in two places, anywhere in the book.
-pub proof fn balloons_have_one_place(
-  book: Book,
-  one: BalloonPlace,
-  other: BalloonPlace,
-  id: BalloonId,
-) {
-  require book.has_balloon_at(one, id), book.has_balloon_at(other, id)
-  claim one == other
-}
-
-pub spec data BalloonPlace { page: Int, panel: Int, balloon: Int }
-
-spec fn Book.has_balloon_at(self, place: BalloonPlace, id: BalloonId) -> Bool {
-  @pages.get(place.page) is some(its_page)
-    and its_page.panels.get(place.panel) is some(its_panel)
-    and its_panel.balloons.get(place.balloon) is some(stored)
-    and stored.id == id
-}
-
-// The format, the pictures, the order of the pages and every other page are as they were.
-spec fn changes_only(id: PageId, before: Book, after: Book) -> Bool {
-  has_same_format(before, after)
-    and after.pictures == before.pictures
-    and after.pages.size == before.pages.size
-    and every at, was in before.pages {
-      after.pages[at].id == was.id and (was.id == id or after.pages[at] == was)
-    }
-}
-
-spec fn has_same_format(before: Book, after: Book) -> Bool {
-  after.sheet == before.sheet and after.first_page == before.first_page
-}
-
-// The books differ in nothing but the ids that they've used.
-spec fn Book.reads_as(self, other: Book) -> Bool {
-  has_same_format(other, self)
-    and @pictures == other.pictures
-    and @pages.size == other.pages.size
-    and every at, each_page in @pages {
-      each_page.id == other.pages[at].id and each_page.panels == other.pages[at].panels
-    }
-}
 
 // Says in English why a call was refused.
 export fn explain(reason: Refusal) -> Text { "{reason}" }
@@ -234,10 +161,6 @@ export fn Book.open(bytes: [u8]) -> Book fails Refusal {
   read_book(envelope.unseal(bytes))
 }
 
-spec fn Book.is_saved_in(self, bytes: [u8]) -> Bool {
-  any contents: List<Int> { envelope.holds(bytes, contents) and @is_saved_as(contents) }
-}
-
 // Makes the book read as a saved one did, whether that's earlier or later. No id that either of
 // them has given out is given out again. Returns the pages to redraw, in reading order. It's
 // refused as `open` is, or if the save is of an `other_format`.
@@ -253,36 +176,6 @@ export fn Book.go_back(edit self, bytes: [u8]) -> List<PageId> fails Refusal {
   claim if succeeds { lists_changes(result, old self, self) }
 
   @go_back_to(Book.open(bytes))
-}
-
-// For each page id that has been given out, from 1 up, returns the number of that page's next id.
-fn Book.next_numbers(self) -> List<Int> {
-  claim @has_next_numbers(result)
-
-  var numbers = @reserved
-  for each_page in @pages { numbers[each_page.id.number - 1] = each_page.next_number }
-  numbers
-}
-
-spec fn Book.has_next_numbers(self, numbers: [Int]) -> Bool {
-  are_alike_but_for(@pages, numbers, @reserved)
-    and every each_page in @pages { numbers[each_page.id.number - 1] == each_page.next_number }
-}
-
-// Returns what a book of these pages has to reserve, to have these next numbers.
-fn reserved_beside(pages: [Page], take numbers: List<Int>) -> List<Int> {
-  proved require every each_page in pages { 1 <= each_page.id.number <= numbers.size }
-  claim are_alike_but_for(pages, result, old numbers)
-  claim every each_page in pages { result[each_page.id.number - 1] == blank_next_number }
-
-  for each_page in pages { numbers[each_page.id.number - 1] = blank_next_number }
-  numbers
-}
-
-spec fn are_alike_but_for(pages: [Page], numbers: [Int], others: [Int]) -> Bool {
-  numbers.size == others.size and every at in 0..numbers.size {
-    numbers[at] == others[at] or any each_page in pages { each_page.id.number == at + 1 }
-  }
 }
 
 // Inserts a page that has one panel, after `position` other pages.
@@ -329,22 +222,6 @@ export fn Book.panels(self, page_id: PageId) -> List<PanelLayout> fails Refusal 
   panels_of(@pages[@position(page_id)])
 }
 
-fn panels_of(its_page: Page) -> List<PanelLayout> {
-  its_page.panels.map(panel => {
-    PanelLayout {
-      id: panel.id,
-      outline: outline(panel.shape),
-      balloons: panel.balloons.map(Balloon.from),
-    }
-  })
-}
-
-spec fn PanelLayout.shows(self, panel: Panel) -> Bool {
-  @id == panel.id and @balloons.size == panel.balloons.size and every at, stored in panel.balloons {
-    @balloons[at].id == stored.id and @balloons[at].oval.equals(stored.oval)
-  }
-}
-
 // Lists a page's gutters. The nth is that of the cut that parts the nth panel from the next.
 export fn Book.gutters(self, page_id: PageId) -> List<Gutter> fails Refusal {
   claim succeeds == @has_page(page_id)
@@ -361,12 +238,6 @@ export fn Book.gutters(self, page_id: PageId) -> List<Gutter> fails Refusal {
   }
 
   gutters_of(@pages[@position(page_id)])
-}
-
-fn gutters_of(its_page: Page) -> List<Gutter> {
-  its_page.gutters().map(((cut, shape)) => {
-    Gutter { cut: cut.id, through: Point.from(cut.through), outline: outline(shape) }
-  })
 }
 
 // Lists all the book's panels in reading order.
@@ -388,14 +259,6 @@ export fn Book.reading_order(self) -> List<PanelId> {
   }
 
   @pages.flat_map(each_page => each_page.panels.map(panel => panel.id))
-}
-
-spec fn Book.is_read_before(self, earlier: PanelId, later: PanelId) -> Bool {
-  any at, each_page in @pages {
-    each_page.id == later.page
-      and (each_page.is_read_before(earlier, later)
-        or any before in 0..at { @pages[before].id == earlier.page })
-  }
 }
 
 // Cuts a panel in two along the whole line through two points, which may be anywhere on that line.
@@ -605,10 +468,6 @@ export fn Book.warnings(self) -> Warnings {
   }
 }
 
-spec fn Book.has_page(self, id: PageId) -> Bool {
-  any each_page in @pages { each_page.id == id }
-}
-
 fn Book.position(self, id: PageId) -> Size fails Refusal {
   claim if succeeds { result < @pages.size and @pages[result].id == id }
 
@@ -619,75 +478,4 @@ fn Book.side_at(self, position: Size) -> PageSide {
   claim (position % 2 == 0) == (result == @first_page)
 
   if (position % 2 == 0) == (@first_page == :left) { :left } else { :right }
-}
-
-fn Point.checked(self) -> geometry.Point fails Refusal {
-  claim succeeds == (@x.abs() <= max_coordinate and @y.abs() <= max_coordinate)
-  claim if succeeds { @equals(result) }
-
-  geometry.Point {
-    x: Coordinate.of(@x) else fail :out_of_range,
-    y: Coordinate.of(@y) else fail :out_of_range,
-  }
-}
-
-spec fn Point.equals(self, stored: geometry.Point) -> Bool { @x == stored.x and @y == stored.y }
-
-fn Point.from(point: geometry.Point) -> Point { Point { x: point.x, y: point.y } }
-
-fn Oval.checked(self) -> balloon.Oval fails Refusal {
-  claim succeeds
-    == (@centre.checked() returns _
-      and 1 <= @width <= max_coordinate
-      and 1 <= @height <= max_coordinate)
-  claim if succeeds { @equals(result) }
-
-  balloon.Oval {
-    centre: @centre.checked(),
-    width: Length.of(@width) else fail :out_of_range,
-    height: Length.of(@height) else fail :out_of_range,
-  }
-}
-
-spec fn Oval.equals(self, stored: balloon.Oval) -> Bool {
-  @centre.equals(stored.centre) and @width == stored.width and @height == stored.height
-}
-
-fn Balloon.from(stored: balloon.Balloon) -> Balloon {
-  oval = stored.oval
-  Balloon {
-    id: stored.id,
-    oval: Oval { centre: Point.from(oval.centre), width: oval.width, height: oval.height },
-  }
-}
-
-fn Format.sheet(self) -> Sheet? {
-  (width, height) = (try Length.of(@width), try Length.of(@height))
-  smallest_panel = try PanelSize.of(@smallest_panel)
-  Frame { left, top, right, bottom } = @frame
-  if not (0 <= left < right <= width and 0 <= top < bottom <= height) { return none }
-  if min(right - left, bottom - top) < smallest_panel { return none }
-  if not 0 <= @binding_zone <= width { return none }
-
-  Sheet {
-    width,
-    height,
-    frame: Rectangle { left, top, right, bottom },
-    row_gutter: try Length.of(@row_gutter),
-    column_gutter: try Length.of(@column_gutter),
-    smallest_panel,
-    binding_zone: @binding_zone,
-  }
-}
-
-fn outline(shape: Shape) -> List<Vertex> {
-  shape.edges.map(edge => {
-    corner = edge.from
-    Vertex { x: quotient(corner.x, corner.w), y: quotient(corner.y, corner.w) }
-  })
-}
-
-// Divides in two steps, so that a corner on a whole number comes out exactly.
-fn quotient(numerator: i128, denominator: geometry.Denominator) -> F64 {
-  F64(numerator / denominator) + F64(Int(numerator % denominator)) / F64(denominator)
 }

@@ -2,6 +2,10 @@
 
 part of manga
 
+spec fn Book.is_saved_in(self, bytes: [u8]) -> Bool {
+  any contents: List<Int> { envelope.holds(bytes, contents) and @is_saved_as(contents) }
+}
+
 spec fn Book.is_saved_as(self, contents: [Int]) -> Bool {
   opaque
 
