@@ -103,6 +103,8 @@ pub proof fn cut_has_one_place(paths: [List<Border>], i: Int, depth: Int, j: Int
       }
     }
   } by {
+    // Each pair's earlier leaf is on the cut's first side, and the other pair's later one across
+    // it.
     prove cross_forward(paths[x - 1], paths[y]) and cross_forward(paths[y - 1], paths[x])
   }
 }
